@@ -1,0 +1,74 @@
+// The log of water temperatures. It holds only what was typed, with no running total, so a
+// correction leaves no trace of the mistake.
+import json { Json }
+import ./units { Celsius, Minute }
+
+pub data Reading is Json { at: Minute, celsius: Celsius }
+
+pub type Refusal = time_taken | before_start | start_too_late | no_such_reading | start_is_needed
+
+// The readings are in the order that they were typed. The first is from when the seed went in.
+pub type Readings { pub readonly all: List<Reading> } where all.size >= 1
+  claim every i in 1..@all.size { @all[0].at < @all[i].at }
+  // allow(slow-guard): A soak has a few dozen readings.
+  claim every i in 0..@all.size {
+    every j in 0..i { @all[j].at != @all[i].at }
+  }
+
+pub Readings is Json
+
+pub fn Readings.new(first: Reading) -> Readings { Readings { all: [first] } }
+
+pub fn Readings.start(self) -> Minute { @all[0].at }
+
+pub fn Readings.position(self, at: Minute) -> Size? { @all.find_where(reading => reading.at == at) }
+
+// A reading holds until the next one is taken. Before the start, this gives the first.
+pub fn Readings.in_force(self, minute: Int) -> Reading {
+  claim @all.has(result)
+  claim if minute >= @start() { result.at <= minute } else { result == @all[0] }
+  claim every other in @all { other.at <= result.at or other.at > minute }
+
+  var latest = @all[0]
+  for reading in @all {
+    if latest.at < reading.at <= minute { latest = reading }
+  }
+
+  latest
+}
+
+pub fn Readings.add(edit self, reading: Reading) {
+  claim succeeds == (reading.at > old @start() and old @position(reading.at) is none)
+  claim @all == if succeeds { old @all + [reading] } else { old @all }
+
+  if @position(reading.at) is not none { fail Refusal.time_taken }
+  if reading.at < @start() { fail Refusal.before_start }
+  @all.push(reading)
+}
+
+// Replaces the reading that's logged for `at`. Changing the first one's time moves the start.
+pub fn Readings.correct(edit self, at: Minute, right: Reading) {
+  claim if fails { identical(self, old self) }
+  claim if succeeds {
+    @all == (old @all).map(it => if it.at == at { right } else { it })
+  }
+
+  position = @position(at) else fail Refusal.no_such_reading
+  if right.at != at and @position(right.at) is not none { fail Refusal.time_taken }
+  if position > 0 and right.at < @start() { fail Refusal.before_start }
+  if position == 0 and @all.any(it => it.at != at and it.at < right.at) {
+    fail Refusal.start_too_late
+  }
+
+  @all[position] = right
+}
+
+pub fn Readings.remove(edit self, at: Minute) {
+  claim if fails { identical(self, old self) }
+  claim if succeeds { @position(at) is none and @all.size == old @all.size - 1 }
+  claim @start() == old @start()
+
+  position = @position(at) else fail Refusal.no_such_reading
+  if position == 0 { fail Refusal.start_is_needed }
+  _ = @all.remove(position)
+}

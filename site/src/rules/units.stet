@@ -1,0 +1,15 @@
+// Times and temperatures are exact numbers, so no rounding builds up over a long soak.
+
+pub const hour = 60
+pub const day = 24 * hour
+
+// The last minute of the year 9999, where calendars end.
+pub const last_minute = 4_223_371_679
+
+// A point in time, in minutes since the start of 1970.
+pub type Minute = Int where 0 <= it <= last_minute
+
+pub type Degrees = Decimal(1)
+
+// Colder water is ice, and hotter water cooks the seed.
+pub type Celsius = Degrees where 0.0 <= it <= 45.0, "Enter a temperature from 0 to 45 °C."
