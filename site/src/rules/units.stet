@@ -13,3 +13,6 @@ pub type Degrees = Decimal(1)
 
 // Colder water is ice, and hotter water cooks the seed.
 pub type Celsius = Degrees where 0.0 <= it <= 45.0, "Enter a temperature from 0 to 45 °C."
+
+// Warmth is counted in tenths of a degree for a minute. This much of it is 1 °C for a day.
+pub const degree_day = 10 * day

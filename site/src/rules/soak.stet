@@ -1,0 +1,126 @@
+// The soak timer. Each minute that the seed is in the water adds that minute's temperature.
+import json { Json }
+import ./readings { Reading, Readings }
+import ./units { Minute }
+
+// A time when the seed was drained too soon, and then put back.
+pub data DrySpell is Json { from: Minute, to: Minute }
+
+pub data Soak is Json {
+  readings: Readings,
+  dry_spells: List<DrySpell> = [],
+  drained_at: Minute? = none,
+}
+
+pub fn Soak.new(first: Reading) -> Soak { Soak { readings: Readings(first) } }
+
+pub fn Soak.start(self) -> Minute { @readings.start() }
+
+pub fn Soak.is_drained(self) -> Bool { @drained_at is not none }
+
+pub fn Soak.drain(edit self, at: Minute) {
+  if @drained_at is none { @drained_at = at }
+}
+
+pub fn Soak.put_back(edit self, at: Minute) {
+  from = @drained_at else return
+  if from < at { @dry_spells.push(DrySpell { from, to: at }) }
+  @drained_at = none
+}
+
+// The warmth that one minute adds.
+pub fn Soak.pace(self, minute: Int) -> Int {
+  if minute < @start() { return 0 }
+  if @drained_at is some(drained) and drained <= minute { return 0 }
+  if @dry_spells.any(spell => spell.from <= minute < spell.to) { return 0 }
+  @readings.in_force(minute).celsius.units
+}
+
+// What the timer has to come to, added up a minute at a time.
+pub spec fn minute_by_minute(soak: Soak, from: Int, until: Int) -> Int {
+  claim result >= 0
+  decreases max(0, until - from)
+
+  if until <= from {
+    0
+  } else {
+    minute_by_minute(soak, from, until - 1) + soak.pace(until - 1)
+  }
+}
+
+// The warmth that the seed has gathered by `now`.
+pub fn Soak.warmth(self, now: Int) -> Int {
+  claim result == minute_by_minute(self, @start(), now)
+
+  @warmth_between(@start(), now)
+}
+
+pub fn Soak.warmth_between(self, from: Int, until: Int) -> Int {
+  claim result == minute_by_minute(self, from, until)
+
+  var total = 0, at = from
+  while at < until {
+    invariant from <= at <= max(from, until) and total == minute_by_minute(self, from, at)
+
+    next = @steady_until(at, until)
+    proof steady_stretch(self, from, at, next)
+    total += @pace(at) * (next - at)
+    at = next
+  }
+
+  total
+}
+
+// The next minute at which the pace may change, or `limit` if that's sooner.
+fn Soak.steady_until(self, from: Int, limit: Int) -> Int {
+  require from < limit
+  claim from < result <= limit
+  claim every minute in from..result { @pace(minute) == @pace(from) }
+
+  var next = limit
+  for i, reading in @readings.all {
+    invariant from < next <= limit
+    invariant every seen in @readings.all[..i] { not (from < seen.at < next) }
+
+    if from < reading.at < next { next = reading.at }
+  }
+
+  prove every minute in from..next { @readings.in_force(minute) == @readings.in_force(from) }
+  for i, spell in @dry_spells {
+    invariant every seen in @dry_spells[..i] {
+      not (from < seen.from < next or from < seen.to < next)
+    }
+
+    if from < spell.from < next { next = spell.from }
+    if from < spell.to < next { next = spell.to }
+  }
+
+  if @drained_at is some(drained) and from < drained < next { next = drained }
+  next
+}
+
+proof fn steady_stretch(soak: Soak, from: Int, at: Int, until: Int) {
+  require from <= at <= until
+  require every minute in at..until { soak.pace(minute) == soak.pace(at) }
+  claim minute_by_minute(soak, from, until)
+    == minute_by_minute(soak, from, at) + soak.pace(at) * (until - at)
+  decreases until - at
+
+  if at < until { steady_stretch(soak, from, at, until - 1) }
+}
+
+pub proof fn waiting_never_loses_warmth(soak: Soak, earlier: Int, later: Int) {
+  require earlier <= later
+  claim soak.warmth(earlier) <= soak.warmth(later)
+  decreases later - earlier
+
+  if earlier < later { waiting_never_loses_warmth(soak, earlier, later - 1) }
+}
+
+pub proof fn drained_seed_gathers_nothing(soak: Soak, drained: Minute, later: Int) {
+  require soak.drained_at == drained and drained <= later
+  claim soak.warmth(later) == soak.warmth(drained)
+  decreases later - drained
+
+  if drained < later { drained_seed_gathers_nothing(soak, drained, later - 1) }
+}
