@@ -38,7 +38,7 @@ pub fn Soak.pace(self, minute: Int) -> Int {
 
 // What the timer has to come to, added up a minute at a time.
 pub spec fn minute_by_minute(soak: Soak, from: Int, until: Int) -> Int {
-  claim result >= 0
+  claim 0 <= result <= 450 * max(0, until - from)
   decreases max(0, until - from)
 
   if until <= from {
@@ -49,13 +49,13 @@ pub spec fn minute_by_minute(soak: Soak, from: Int, until: Int) -> Int {
 }
 
 // The warmth that the seed has gathered by `now`.
-pub fn Soak.warmth(self, now: Int) -> Int {
+pub fn Soak.warmth(self, now: Minute) -> Int {
   claim result == minute_by_minute(self, @start(), now)
 
   @warmth_between(@start(), now)
 }
 
-pub fn Soak.warmth_between(self, from: Int, until: Int) -> Int {
+pub fn Soak.warmth_between(self, from: Minute, until: Minute) -> Int {
   claim result == minute_by_minute(self, from, until)
 
   var total = 0, at = from
@@ -72,7 +72,7 @@ pub fn Soak.warmth_between(self, from: Int, until: Int) -> Int {
 }
 
 // The next minute at which the pace may change, or `limit` if that's sooner.
-fn Soak.steady_until(self, from: Int, limit: Int) -> Int {
+fn Soak.steady_until(self, from: Minute, limit: Minute) -> Minute {
   require from < limit
   claim from < result <= limit
   claim every minute in from..result { @pace(minute) == @pace(from) }
@@ -109,7 +109,7 @@ proof fn steady_stretch(soak: Soak, from: Int, at: Int, until: Int) {
   if at < until { steady_stretch(soak, from, at, until - 1) }
 }
 
-pub proof fn waiting_never_loses_warmth(soak: Soak, earlier: Int, later: Int) {
+pub proof fn waiting_never_loses_warmth(soak: Soak, earlier: Minute, later: Minute) {
   require earlier <= later
   claim soak.warmth(earlier) <= soak.warmth(later)
   decreases later - earlier
@@ -117,7 +117,7 @@ pub proof fn waiting_never_loses_warmth(soak: Soak, earlier: Int, later: Int) {
   if earlier < later { waiting_never_loses_warmth(soak, earlier, later - 1) }
 }
 
-pub proof fn drained_seed_gathers_nothing(soak: Soak, drained: Minute, later: Int) {
+pub proof fn drained_seed_gathers_nothing(soak: Soak, drained: Minute, later: Minute) {
   require soak.drained_at == drained and drained <= later
   claim soak.warmth(later) == soak.warmth(drained)
   decreases later - drained
