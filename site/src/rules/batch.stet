@@ -1,0 +1,94 @@
+// One batch of seed, from floating to counting. It holds only what she has entered. Its warmth,
+// its timers and which steps are open are all worked out from that.
+import json { Json }
+import time { Date }
+import ./readings { Reading }
+import ./sample { Sample }
+import ./soak { Soak, minute_by_minute }
+import ./steps { Chore }
+import ./targets { Targets }
+import ./units { Minute, hour }
+
+pub data Batch is Json {
+  targets: Targets = Targets {},
+  sowing_day: Date? = none,
+  ticked: List<Chore> = [],
+  soak: Soak? = none,
+  water_changes: List<Minute> = [],
+  samples: List<Sample> = [],
+}
+
+// Everything that she can tell the page about a batch.
+pub type Entry =
+  | set_targets(Targets)
+  | plan_sowing(Date?)
+  | tick(Chore)
+  | untick(Chore)
+  | start(Reading)
+  | measure(Reading)
+  | correct(at: Minute, right: Reading)
+  | remove_reading(at: Minute)
+  | change_water(at: Minute)
+  | undo_water_change(at: Minute)
+  | drain(at: Minute)
+  | undo_drain
+  | put_back(at: Minute)
+  | count(Sample)
+  | remove_count(Sample)
+
+// This fails if the log of readings refuses the entry.
+pub fn Batch.enter(edit self, entry: Entry) {
+  claim if fails { identical(self, old self) }
+
+  // Changing the water never resets the soak, or touches anything else.
+  claim if entry is :change_water(_) | :undo_water_change(_) {
+    succeeds and identical(self, Batch { ..old self, water_changes: @water_changes })
+  }
+
+  match entry {
+    :set_targets(targets) => @targets = targets
+    :plan_sowing(date) => @sowing_day = date
+    :tick(chore) => if not @ticked.has(chore) { @ticked.push(chore) }
+    :untick(chore) => @ticked.retain(other => other != chore)
+    :start(first) => if @soak is none { @soak = Soak(first) }
+    :measure(reading) => if edit @soak is some(soak) { soak.readings.add(reading) }
+    :correct(at, right) => if edit @soak is some(soak) { soak.readings.correct(at, right) }
+    :remove_reading(at) => if edit @soak is some(soak) { soak.readings.remove(at) }
+    :change_water(at) => @water_changes.push(at)
+    :undo_water_change(at) => if @water_changes.find(at) is some(i) { _ = @water_changes.remove(i) }
+    :drain(at) => if edit @soak is some(soak) { soak.drain(at) }
+    :undo_drain => if edit @soak is some(soak) { soak.drained_at = none }
+    :put_back(at) => if edit @soak is some(soak) { soak.put_back(at) }
+    :count(sample) => if not @samples.has(sample) { @samples.push(sample) }
+    :remove_count(sample) => @samples.retain(other => other != sample)
+  }
+}
+
+pub fn Batch.warmth(self, now: Minute) -> Int { @soak?.warmth(now) else 0 }
+
+pub fn Batch.is_warm_enough(self, now: Minute) -> Bool { @warmth(now) >= @targets.warmth() }
+
+pub fn Batch.is_drained(self) -> Bool { @soak is some(soak) and soak.is_drained() }
+
+pub fn Batch.is_sprouting_open(self, now: Minute) -> Bool {
+  claim result
+    == (@soak is some(soak)
+      and soak.drained_at is not none
+      and minute_by_minute(soak, soak.start(), now) >= @targets.degree_days * 10 * 24 * 60)
+
+  @is_warm_enough(now) and @is_drained()
+}
+
+// The second timer. It runs by the clock from the last fresh water, while the seed is in the tub.
+pub fn Batch.fresh_water_due(self) -> Int? {
+  claim (result is none) == (@soak is none or @is_drained())
+  claim if result is some(due) {
+    every at in @water_changes { due >= at + @targets.water_hours * 60 }
+  }
+
+  soak = try @soak
+  if soak.is_drained() { return none }
+  changed = @water_changes.max() else 0
+  put_back = soak.dry_spells.last()?.to else 0
+  max(soak.start(), max(changed, put_back)) + @targets.water_hours * hour
+}
