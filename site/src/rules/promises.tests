@@ -1,0 +1,23 @@
+import ./units { Celsius }
+
+// The proof is about entries that are accepted, so this one mixes in those that are refused.
+test "a mistyped temperature makes no difference to what's refused later" (
+  typo: Celsius,
+  later: List<Entry>,
+) {
+  right = Reading { at: 2, celsius: 12.0 }
+  var mistaken = Batch {}
+  mistaken.enter(:start(Reading { at: 1, celsius: 10.0 }))
+  var ideal = copy mistaken
+  mistaken.enter(:measure(Reading { ..right, celsius: typo }))
+  ideal.enter(:measure(right))
+  for entry in later {
+    if is_about(entry, right) { continue }
+    expect (after(mistaken, entry) is none) == (after(ideal, entry) is none)
+    mistaken.enter(entry) catch _ { continue }
+    ideal.enter(entry)
+  }
+
+  mistaken.enter(:correct(right.at, right))
+  expect mistaken == ideal
+}
