@@ -1,0 +1,55 @@
+// All that the page saves. Skipping ahead in time works on a practice copy of the batch, so that
+// seed in a real tub is never credited with warmth that it hasn't had.
+import json { Json }
+import ./batch { Batch, Entry }
+import ./units { Minute, last_minute }
+
+pub data Practice is Json { batch: Batch, minutes_ahead: Size }
+
+pub data Notebook is Json { real: Batch = Batch {}, practice: Practice? = none }
+
+// The batch that's on show.
+pub fn Notebook.batch(self) -> Batch { @practice?.batch else @real }
+
+pub fn Notebook.minutes_ahead(self) -> Size { @practice?.minutes_ahead else 0 }
+
+// The time for the batch that's on show, when the device says `clock`.
+pub fn Notebook.now(self, clock: Minute) -> Minute { min(clock + @minutes_ahead(), last_minute) }
+
+pub fn Notebook.enter(edit self, entry: Entry) {
+  claim if old @practice is not none { identical(@real, old @real) }
+
+  if edit @practice is some(practice) { practice.batch.enter(entry) } else { @real.enter(entry) }
+}
+
+// Clears the batch that's on show, but for its targets.
+pub fn Notebook.start_over(edit self) {
+  claim if old @practice is not none { identical(@real, old @real) }
+
+  fresh = Batch { targets: @batch().targets }
+  if edit @practice is some(practice) { practice.batch = fresh } else { @real = fresh }
+}
+
+pub fn Notebook.skip_ahead(edit self, minutes: Size) {
+  claim identical(@real, old @real) and @batch() == old @batch()
+  claim @practice is not none and @minutes_ahead() == old @minutes_ahead() + minutes
+
+  @practice = Practice { batch: @batch(), minutes_ahead: @minutes_ahead() + minutes }
+}
+
+pub fn Notebook.end_practice(edit self) {
+  claim @batch() == old @real and @minutes_ahead() == 0
+
+  @practice = none
+}
+
+test "what's entered after skipping ahead goes when the practice ends" {
+  var notebook = Notebook {}
+  notebook.enter(:tick(:mix_brine))
+  notebook.skip_ahead(60)
+  notebook.enter(:tick(:skim))
+  notebook.skip_ahead(30)
+  expect notebook.now(1000) == 1090 and notebook.batch().ticked == [:mix_brine, :skim]
+  notebook.end_practice()
+  expect notebook.now(1000) == 1000 and notebook.batch().ticked == [:mix_brine]
+}
