@@ -5,7 +5,7 @@ import time { Date }
 import ./readings { Reading }
 import ./sample { Sample }
 import ./soak { Soak, minute_by_minute }
-import ./steps { Chore }
+import ./steps { Chore, Step }
 import ./targets { Targets }
 import ./units { Minute, hour }
 
@@ -91,4 +91,33 @@ pub fn Batch.fresh_water_due(self) -> Int? {
   changed = @water_changes.max() else 0
   put_back = soak.dry_spells.last()?.to else 0
   max(soak.start(), max(changed, put_back)) + @targets.water_hours * hour
+}
+
+// The count that the advice to sow or wait goes by.
+pub fn Batch.latest_sample(self) -> Sample? { @samples.last() }
+
+pub fn Batch.is_open(self, step: Step, now: Minute) -> Bool {
+  step is :float | :rinse | :soak or @is_sprouting_open(now)
+}
+
+pub fn Batch.is_done(self, step: Step, now: Minute) -> Bool {
+  if not @is_open(step, now) { return false }
+  match step {
+    :float | :rinse => step.chores().all(chore => @ticked.has(chore))
+    :soak => @is_sprouting_open(now)
+    :sprout => not @samples.is_empty()
+    :count => @latest_sample() is some(sample) and sample.says_sow(@targets.sprouted_percent)
+  }
+}
+
+// The step to show her when she comes back.
+pub fn Batch.current_step(self, now: Minute) -> Step {
+  claim @is_open(result, now)
+
+  if @is_sprouting_open(now) {
+    return if @samples.is_empty() { :sprout } else { :count }
+  }
+
+  if @soak is not none or @is_done(:rinse, now) { return :soak }
+  if @is_done(:float, now) { :rinse } else { :float }
 }

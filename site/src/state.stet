@@ -1,0 +1,41 @@
+// What the page knows: the saved notebook, the time, and which step is on show.
+import storage
+import ./rules/batch { Entry }
+import ./rules/notebook { Notebook }
+import ./rules/steps { Step }
+import ./rules/units { Minute }
+import ./calendar
+
+// The area :unsent is the one that survives a browser being killed.
+live saved = storage.slot("rice-notebook", Notebook {}, area: :unsent)
+
+var clock = read_clock()
+
+pub live batch = @saved.value.batch()
+pub live now = @saved.value.now(@clock)
+
+pub var step = @batch.current_step(@now)
+
+fn read_clock() -> Minute {
+  calendar.minute_of(Clock.now()) else panic("the device's clock is outside 1970 to 9999")
+}
+
+task tick {
+  loop {
+    moment = Clock.now()
+    await sleep(moment.round_down(1m) + 1m - moment)
+    @clock = read_clock()
+  }
+}
+
+// A sleeping phone runs no timers.
+task catch_up_on_waking {
+  loop {
+    await Window.wait_for(["visibilitychange", "focus"])
+    @clock = read_clock()
+  }
+}
+
+pub fn enter(entry: Entry) { @saved.change(it => it.enter(entry)) }
+
+pub fn show(chosen: Step) { @step = chosen }

@@ -1,0 +1,27 @@
+// The two steps that come before the soak.
+import ./checklist { Checklist }
+import ./trail { Onward, StepTitle }
+
+pub view FloatStep() {
+  <div class="step">
+    <div class="work">
+      <StepTitle title="Float off the empty grains">
+        "Five steps take dry seed to sprouts that are ready to sow. First, let salt water pick out the best grains."
+      </StepTitle>
+      <Checklist step={:float}/>
+      <Onward to={:rinse}>"On to rinsing"</Onward>
+    </div>
+  </div>
+}
+
+pub view RinseStep() {
+  <div class="step">
+    <div class="work">
+      <StepTitle title="Rinse the good seed">
+        "The salt has done its job, and now all of it has to go."
+      </StepTitle>
+      <Checklist step={:rinse}/>
+      <Onward to={:soak}>"On to soaking"</Onward>
+    </div>
+  </div>
+}
