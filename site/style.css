@@ -23,8 +23,8 @@
 
 /* The padding keeps a focused control clear of the time bar. */
 html { scroll-padding-bottom: 7rem }
-body { background: var(--cream); color: var(--ink) }
-h1, h2, h3 { color: inherit; font-weight: 700 }
+body { margin: 0; padding: 0; background: var(--cream) }
+h1, h2, h3 { margin: 0; color: inherit; font-weight: 700 }
 h2 { font-size: 1.6rem; line-height: 1.2 }
 h3 { display: flex; align-items: center; gap: .45rem; font-size: 1.05rem }
 p { margin: 0 }

@@ -23,3 +23,15 @@ test "moving on takes the focus to the next step's title" {
   tab.click("On to rinsing")
   expect tab.is_focused(css("h2", text: "Rinse the good seed"))
 }
+
+test "the pictures follow the chores" {
+  tab = open_tab("/")
+  expect tab.count(css(".egg.floating")) == 0
+  tab.click("Mix salt water")
+  expect tab.count(css(".egg.floating")) == 1
+  go(tab, "Rinse")
+  tab.click("Rinse off the salt")
+  expect tab.count(css(".shower")) == 1 and tab.count(css(".mesh-bag")) == 0
+  tab.click("Bag it loosely")
+  expect tab.count(css(".mesh-bag")) == 1
+}
