@@ -32,13 +32,20 @@ p { margin: 0 }
 /* Each step has its picture on one side, and its work on the other. */
 .step { display: grid; grid-template-columns: minmax(0, 5fr) minmax(0, 6.5fr); gap: 1.25rem; align-items: start }
 .work { display: grid; grid-template-columns: minmax(0, 1fr); gap: .9rem }
+.work:focus, h2:focus { outline: none }
 .work > hgroup { display: grid; gap: .35rem }
 
 .panel, .picture { background: var(--paper); border: 2px solid var(--straw); border-radius: 20px }
 .panel { display: grid; grid-template-columns: minmax(0, 1fr); gap: .65rem; align-content: start; padding: 1rem 1.15rem }
+.panel > header { display: flex; flex-wrap: wrap; align-items: center; justify-content: space-between; gap: .3rem 1rem }
 .panel.calling { border-color: var(--sun); background: var(--sun-pale) }
 .picture { margin: 0; overflow: hidden }
 .picture figcaption { display: grid; gap: .55rem; margin: 0; padding: .9rem 1.15rem 1.1rem; color: inherit; font-size: 1rem }
+
+progress { appearance: none; display: block; width: 100%; height: .85rem; overflow: hidden; border: 0; border-radius: 1rem; background: #f1e6c6 }
+progress::-webkit-progress-bar { background: none }
+progress::-webkit-progress-value { border-radius: 1rem; background: var(--bar, #f5ab18); transition: inline-size .8s }
+progress::-moz-progress-bar { border-radius: 1rem; background: var(--bar, #f5ab18) }
 
 .figure { font: 700 2.2rem/1.1 var(--font-heading); font-variant-numeric: tabular-nums }
 .hint { color: var(--muted-foreground); font-size: .9rem }

@@ -1,6 +1,8 @@
+import widgets/dialog
 import widgets/tabs
 import ./state
 import ./views/preparing { FloatStep, RinseStep }
+import ./views/soaking { SoakStep }
 import ./views/trail { Trail }
 
 view Page() {
@@ -15,9 +17,11 @@ view Page() {
         match state.step {
           :float => <FloatStep/>
           :rinse => <RinseStep/>
+          :soak => <SoakStep/>
           else => <h2 id="step-title" tabindex="-1">{state.step.label}</h2>
         }
       </tabs.Panel>
     </main>
+    <dialog.ConfirmDialog/>
   </div>
 }

@@ -1,5 +1,5 @@
 // What the page tests share. Their clock starts on Monday, March 1, 2027, just after 9:00 AM.
-import test_tabs { BrowserTab, css }
+import test_tabs { BrowserTab, css, open_tab, wait }
 
 pub fn go(tab: BrowserTab, step: Str) { tab.click(css("[role=tab]", showing: step)) }
 
@@ -10,4 +10,24 @@ pub fn shown(tab: BrowserTab, selector: Str) -> Text {
 
 pub fn steps_marked(tab: BrowserTab, mark: Str) -> Text {
   shown(tab, "[aria-label={mark}] + .step-name")
+}
+
+pub fn start_soak(celsius: Str) -> BrowserTab {
+  tab = open_tab("/")
+  go(tab, "Soak")
+  tab.type("Water temperature in °C", celsius)
+  tab.click("Start the soak")
+  tab
+}
+
+pub fn add_reading(tab: BrowserTab, celsius: Str) {
+  tab.type("Water temperature in °C", celsius)
+  tab.click("Add reading")
+}
+
+// Closes the page, and opens it again after this much real time.
+pub fn come_back(tab: BrowserTab, later: Duration) -> BrowserTab {
+  tab.close()
+  wait(later)
+  open_tab("/")
 }

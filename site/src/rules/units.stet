@@ -16,3 +16,12 @@ pub type Celsius = Degrees where 0.0 <= it <= 45.0, "Enter a temperature from 0 
 
 // Warmth is counted in tenths of a degree for a minute. This much of it is 1 °C for a day.
 pub const degree_day = 10 * day
+
+// It's rounded down, so that a soak that falls short is never shown as having reached its target.
+pub fn in_degree_days(warmth: Int) -> Degrees {
+  claim every target in 1..=1000 {
+    (result.units >= target * 10) == (warmth >= target * degree_day)
+  }
+
+  Degrees.units(warmth / day)
+}

@@ -4,7 +4,6 @@
 
 .marker { display: grid; place-items: center; width: 1.7rem; height: 1.7rem; border-radius: 50%; background: var(--paper); font-size: .9rem }
 .marker.done { background: var(--leaf); color: white }
-h2:focus { outline: none }
 
 @media (max-width: 600px) {
   .trail :global([role=tab]) { flex-direction: column; gap: .2rem; font-size: .85rem }

@@ -1,0 +1,113 @@
+// The one form for a water temperature, whether it starts the soak, adds to it or corrects it.
+import widgets/dialog
+import ../calendar
+import ../rules/batch { Entry }
+import ../rules/readings { Reading, Refusal }
+import ../rules/units { Celsius, Minute }
+import ../state
+
+pub type Purpose = start | measure | correct(Reading)
+
+table button_label(purpose: Purpose) -> Str {
+  :start      => "Start the soak"
+  :measure    => "Add reading"
+  :correct(_) => "Save correction"
+}
+
+table explain(refusal: Refusal) -> Str {
+  :time_taken      => "There's already a reading for that minute."
+  :before_start    => "That's before the seed went in the water."
+  :start_too_late  => "The soak has to start before its other readings."
+  :no_such_reading => "That reading is no longer in the log."
+  :start_is_needed => "The first reading starts the soak, so it has to stay."
+}
+
+fn entry_for(purpose: Purpose, reading: Reading) -> Entry {
+  match purpose {
+    :start => :start(reading)
+    :measure => :measure(reading)
+    :correct(wrong) => :correct(wrong.at, reading)
+  }
+}
+
+pub view ReadingForm(purpose: Purpose, on.saved, children: view()) {
+  var celsius: Celsius? = if purpose is :correct(wrong) { wrong.celsius } else { none }
+  var taken: Moment? = if purpose is :correct(wrong) { calendar.moment_of(wrong.at) } else { none }
+  var is_earlier = purpose is :correct(_)
+  var problem = ""
+
+  fn chosen_time() -> Minute? {
+    if @is_earlier { calendar.minute_of(try @taken) } else { state.now }
+  }
+
+  fn submit() {
+    temperature = @celsius else return
+    if chosen_time() is some(at) and at <= state.now {
+      await save(Reading { at, celsius: temperature })
+    } else {
+      @problem = "Check the date and time. A reading can't be in the future."
+    }
+  }
+
+  fn save(reading: Reading) {
+    var entry = entry_for(purpose, reading)
+    if purpose is :measure and logged_at(reading.at) is some(logged) {
+      if not await asks_to_replace(logged) { return }
+      entry = :correct(logged.at, reading)
+    }
+
+    state.enter(entry) catch refusal {
+      @problem = explain(refusal)
+      return
+    }
+
+    (@celsius, @is_earlier, @problem) = (none, false, "")
+    await on.saved()
+  }
+
+  <form on.submit={await submit()} on.input={@problem = ""}>
+    <label class="temperature">
+      "Water temperature"
+      <span class="input">
+        <input
+          inputmode="decimal"
+          aria-label="Water temperature in °C"
+          autocomplete="off"
+          required
+          value={edit @celsius}
+        />
+        "°C"
+      </span>
+    </label>
+    if @is_earlier {
+      <label>"Date and time" <input type="datetime-local" required value={edit @taken}/></label>
+    }
+    <div class="buttons">
+      <button class="primary">{button_label(purpose)}</button>
+      if purpose is not :correct(_) {
+        <button
+          type="button"
+          class="ghost"
+          on.click={(@is_earlier, @taken) = (not @is_earlier, calendar.moment_of(state.now))}
+        >
+          if @is_earlier { "Just now" } else { "Earlier…" }
+        </button>
+      }
+      children()
+    </div>
+    if @problem != "" { <p class="problem" role="alert">{@problem}</p> }
+  </form>
+}
+
+fn logged_at(at: Minute) -> Reading? {
+  soak = try state.batch.soak
+  soak.readings.all[try soak.readings.position(at)]
+}
+
+fn asks_to_replace(logged: Reading) -> Bool {
+  await dialog.confirm(
+    "Replace the reading of {logged.celsius} °C?",
+    detail: "It's logged for the same minute, {calendar.date_and_time(logged.at)}.",
+    accept: "Replace it",
+  )
+}
