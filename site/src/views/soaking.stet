@@ -1,19 +1,16 @@
 // The soak: its timer, and what she does at the tub each morning and evening.
 import icons { Icon }
 import ../calendar
-import ../rules/comfort { comfort_at }
 import ../rules/forecast
 import ../rules/soak { Soak }
-import ../rules/units { in_degree_days }
 import ../state
 import ./reading_form { ReadingForm }
+import ./soak_picture { SoakPicture }
 import ./trail { StepTitle }
 
 pub view SoakStep() {
   <div class="step">
-    <figure class="picture">
-      <SoakTimer/>
-    </figure>
+    <SoakPicture/>
     <div class="work" tabindex="-1">
       if state.batch.soak is some(soak) {
         <h2 id="step-title" class="sr-only" tabindex="-1">"Soak the seed"</h2>
@@ -23,27 +20,6 @@ pub view SoakStep() {
       }
     </div>
   </div>
-}
-
-view SoakTimer() {
-  live gathered = in_degree_days(state.batch.warmth(state.now))
-  live target = state.batch.targets.degree_days
-
-  <figcaption>
-    <p id="warmth"><strong class="figure">"{@gathered}"</strong>" of {@target} degree-days"</p>
-    <progress aria-label="Warmth gathered" max={@target * 10} value={@gathered.units}></progress>
-    <p id="pace" class="hint">{pace_text()}</p>
-  </figcaption>
-}
-
-fn pace_text() -> Text {
-  soak = state.batch.soak else return "The timer starts when the seed goes in."
-  if soak.is_drained() {
-    return "The timer is stopped while the seed is out of the water."
-  }
-
-  celsius = soak.readings.in_force(state.now).celsius
-  "At {celsius} °C, each day adds {celsius} degree-days. {comfort_at(celsius).advice}"
 }
 
 view StartSoak() {

@@ -1,0 +1,45 @@
+// The swelling grain, with the soak timer under it.
+import ../art/grains { Mood }
+import ../art/tub { Tub }
+import ../rules/comfort { comfort_at }
+import ../rules/units { Celsius, in_degree_days }
+import ../state
+
+live warmth = state.batch.warmth(state.now)
+live swollen = min(100, @warmth * 100 / state.batch.targets.warmth())
+
+pub view SoakPicture() {
+  live gathered = in_degree_days(@warmth)
+  live target = state.batch.targets.degree_days
+
+  <figure class="picture">
+    <Tub swollen={@swollen} mood={mood()} celsius={water_temperature()}/>
+    <figcaption>
+      <p id="warmth"><strong class="figure">"{@gathered}"</strong>" of {@target} degree-days"</p>
+      <progress aria-label="Warmth gathered" max={@target * 10} value={@gathered.units}></progress>
+      <p id="pace" class="hint" class.problem={mood() == :flustered}>{pace_text()}</p>
+    </figcaption>
+  </figure>
+}
+
+fn water_temperature() -> Celsius? {
+  soak = try state.batch.soak
+  if soak.is_drained() { none } else { soak.readings.in_force(state.now).celsius }
+}
+
+fn mood() -> Mood {
+  match water_temperature().map(celsius => comfort_at(celsius)) {
+    some(:hot) => :flustered
+    _ if @swollen == 100 => :overjoyed
+    some(:cold) => :chilly
+    some(_) => :happy
+    none => :asleep
+  }
+}
+
+fn pace_text() -> Text {
+  if state.batch.soak is none { return "The timer starts when the seed goes in." }
+  celsius =
+    water_temperature() else return "The timer is stopped while the seed is out of the water."
+  "At {celsius} °C, each day adds {celsius} degree-days. {comfort_at(celsius).advice}"
+}
