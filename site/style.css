@@ -29,6 +29,10 @@ h2 { font-size: 1.6rem; line-height: 1.2 }
 h3 { display: flex; align-items: center; gap: .45rem; font-size: 1.05rem }
 p { margin: 0 }
 
+/* These are pressed outdoors, with wet fingers. */
+:is(.panel, dialog) :is(button:not(.small, table *), .input, input[type^=date]) { min-height: 2.75rem }
+.input { align-items: center; padding-right: .7rem }
+
 /* Each step has its picture on one side, and its work on the other. */
 .step { display: grid; grid-template-columns: minmax(0, 5fr) minmax(0, 6.5fr); gap: 1.25rem; align-items: start }
 .work { display: grid; grid-template-columns: minmax(0, 1fr); gap: .9rem }
@@ -43,8 +47,8 @@ p { margin: 0 }
 .picture figcaption { display: grid; gap: .55rem; margin: 0; padding: .9rem 1.15rem 1.1rem; color: inherit; font-size: 1rem }
 
 progress { appearance: none; display: block; width: 100%; height: .85rem; overflow: hidden; border: 0; border-radius: 1rem; background: #f1e6c6 }
-progress::-webkit-progress-bar { background: none }
-progress::-webkit-progress-value { border-radius: 1rem; background: var(--bar, #f5ab18); transition: inline-size .8s }
+progress::-webkit-progress-bar { height: 100%; background: none }
+progress::-webkit-progress-value { border-radius: 1rem; background: var(--bar, #f5ab18) }
 progress::-moz-progress-bar { border-radius: 1rem; background: var(--bar, #f5ab18) }
 
 .figure { font: 700 2.2rem/1.1 var(--font-heading); font-variant-numeric: tabular-nums }

@@ -15,9 +15,11 @@ pub view Tub(swollen: Int, mood: Mood, celsius: Degrees?) {
     />
     <path d="M74 170h332" stroke={outline} stroke-width="4"/>
     if celsius is not none { <Water opacity={0.95}/> }
-    <g transform="translate(240 236)"><BigGrain swollen={swollen} mood={mood}/></g>
+    <g transform="translate(240 {if celsius is none { 278 - swollen * 28 / 100 } else { 236 }})">
+      <BigGrain swollen={swollen} mood={mood}/>
+    </g>
     if celsius is some(temperature) {
-      <Water opacity={0.12}/>
+      <Water opacity={0.06}/>
       <Bubbles count={min(2 + temperature.units / 25, 14)}/>
       <Thermometer celsius={temperature}/>
     }
