@@ -3,6 +3,7 @@ import widgets/tabs
 import ./state
 import ./views/preparing { FloatStep, RinseStep }
 import ./views/soaking { SoakStep }
+import ./views/time_bar { TimeBar }
 import ./views/trail { Trail }
 
 view Page() {
@@ -22,6 +23,7 @@ view Page() {
         }
       </tabs.Panel>
     </main>
+    <TimeBar/>
     <dialog.ConfirmDialog/>
   </div>
 }

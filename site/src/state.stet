@@ -1,5 +1,6 @@
 // What the page knows: the saved notebook, the time, and which step is on show.
 import storage
+import widgets/dialog
 import ./rules/batch { Entry }
 import ./rules/notebook { Notebook }
 import ./rules/steps { Step }
@@ -13,6 +14,8 @@ var clock = read_clock()
 
 pub live batch = @saved.value.batch()
 pub live now = @saved.value.now(@clock)
+pub live is_practice = @saved.value.practice is not none
+pub live minutes_ahead = @saved.value.minutes_ahead()
 
 pub var step = @batch.current_step(@now)
 
@@ -39,3 +42,21 @@ task catch_up_on_waking {
 pub fn enter(entry: Entry) { @saved.change(it => it.enter(entry)) }
 
 pub fn show(chosen: Step) { @step = chosen }
+
+pub fn skip_ahead(minutes: Size) { @saved.change(it => it.skip_ahead(minutes)) }
+
+pub action end_practice() {
+  skip if running
+
+  if @batch != @saved.value.real {
+    is_sure = await dialog.confirm(
+      "Leave the practice run?",
+      detail: "What you entered while practicing will go. Your real batch is just as you left it.",
+      accept: "Leave practice",
+    )
+    if not is_sure { return }
+  }
+
+  @saved.change(it => it.end_practice())
+  @step = @batch.current_step(@now)
+}

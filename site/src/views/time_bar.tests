@@ -1,0 +1,35 @@
+import test_tabs { open_tab, wait }
+import ../helpers { add_reading, shown, start_soak }
+
+with test_tabs
+
+test "skipping ahead moves the clock and the timer, and lasts through a reload" {
+  tab = start_soak("12")
+  for skip in ["+1 h", "+12 h", "+1 day"] { tab.click(skip) }
+  tab.reload()
+  expect shown(tab, ".clock small") == "Practice, 1 day 13 h ahead"
+  expect shown(tab, "#now") == "Tue, Mar 2, 10:00 PM"
+  expect shown(tab, "#warmth") == "18.5 of 100 degree-days"
+  tab.click("To the target")
+  expect shown(tab, "#now") == "Tue, Mar 9, 5:00 PM"
+  expect shown(tab, "#warmth") == "100.0 of 100 degree-days" and tab.is_disabled("To the target")
+}
+
+test "the real soak goes on untouched behind a practice run" {
+  tab = start_soak("12")
+  tab.click("+1 h")
+  add_reading(tab, "30")
+  wait(2h)
+  tab.click("Back to real time")
+  tab.click("Cancel")
+  expect shown(tab, "#warmth") == "3.0 of 100 degree-days"
+  tab.click("Back to real time")
+  tab.click("Leave practice")
+  expect shown(tab, ".clock small") == "Real time"
+  expect shown(tab, "#warmth") == "1.0 of 100 degree-days"
+}
+
+test "there's no target to skip to before the soak, or in freezing water" {
+  expect open_tab("/").is_disabled("To the target")
+  expect start_soak("0").is_disabled("To the target")
+}
