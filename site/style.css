@@ -56,6 +56,8 @@ progress::-moz-progress-bar { border-radius: 1rem; background: var(--bar, #f5ab1
 .problem { color: var(--clay); font-weight: 600 }
 .onward { justify-self: start; min-height: 3rem; padding-inline: 1.4rem }
 
+.toasts { --toasts-inset: auto 1rem 6.5rem auto }
+
 @media (max-width: 820px) {
   .step { grid-template-columns: minmax(0, 1fr); gap: .9rem; max-width: 36rem; margin-inline: auto }
   h2 { font-size: 1.35rem }

@@ -1,16 +1,23 @@
 import widgets/dialog
 import widgets/tabs
+import widgets/toasts
 import ./state
+import ./views/fresh_water
 import ./views/preparing { FloatStep, RinseStep }
 import ./views/soaking { SoakStep }
 import ./views/time_bar { TimeBar }
 import ./views/trail { Trail }
 
+const name = "Rice Seed Soaking Guide"
+
 view Page() {
+  <title>
+    {if fresh_water.is_due { "Fresh water, please! · {name}" } else { name }}
+  </title>
   <div id="top" class="page light">
     <header>
       <img src="/grain.svg" alt="" width="44" height="44"/>
-      <h1>"Rice Seed Soaking Guide"</h1>
+      <h1>{name}</h1>
     </header>
     <main>
       <Trail/>
@@ -25,5 +32,6 @@ view Page() {
     </main>
     <TimeBar/>
     <dialog.ConfirmDialog/>
+    <toasts.ToastList/>
   </div>
 }

@@ -1,6 +1,7 @@
 // What the page knows: the saved notebook, the time, and which step is on show.
 import storage
 import widgets/dialog
+import widgets/toasts
 import ./rules/batch { Entry }
 import ./rules/notebook { Notebook }
 import ./rules/steps { Step }
@@ -8,7 +9,12 @@ import ./rules/units { Minute }
 import ./calendar
 
 // The area :unsent is the one that survives a browser being killed.
-live saved = storage.slot("rice-notebook", Notebook {}, area: :unsent)
+live saved = storage.slot(
+  "rice-notebook",
+  Notebook {},
+  area: :unsent,
+  on.outside_change: enter_with_undo.stop(),
+)
 
 var clock = read_clock()
 
@@ -40,6 +46,20 @@ task catch_up_on_waking {
 }
 
 pub fn enter(entry: Entry) { @saved.change(it => it.enter(entry)) }
+
+pub action enter_with_undo(entry: Entry, message: Text, undo: Entry) {
+  restart if running
+
+  enter(entry)
+  if await toasts.show_with_button(message, "Undo") { enter(undo) }
+}
+
+// An Undo belongs to the batch that it was offered for.
+task withdraw_undo {
+  restart on @is_practice
+
+  enter_with_undo.stop()
+}
 
 pub fn show(chosen: Step) { @step = chosen }
 

@@ -1,4 +1,4 @@
-.water { fill: #74cdee }
+.murk { transition: opacity 1s }
 .bubble { fill: #ffffff55; stroke: white; stroke-width: 2; animation: rise 5s linear infinite }
 
 @keyframes rise {

@@ -3,8 +3,9 @@ import ../rules/units { Degrees }
 import ./grains { BigGrain, Mood, outline }
 import ./scenery { Scenery, Shadow }
 
-// `celsius` is none when there's no water in the tub.
-pub view Tub(swollen: Int, mood: Mood, celsius: Degrees?) {
+// `celsius` is none when there's no water in the tub. The water clouds over as `staleness`
+// nears 100.
+pub view Tub(swollen: Int, mood: Mood, celsius: Degrees?, staleness: Int) {
   <Scenery label="A big grain in a tub, {swollen}% swollen and {mood.description}">
     <Shadow half_width={172}/>
     <path d="M74 170h332l-24 198H98z" fill="#dcab69"/>
@@ -14,12 +15,11 @@ pub view Tub(swollen: Int, mood: Mood, celsius: Degrees?) {
       stroke-width="3"
     />
     <path d="M74 170h332" stroke={outline} stroke-width="4"/>
-    if celsius is not none { <Water opacity={0.95}/> }
+    if celsius is not none { <Water staleness={staleness}/> }
     <g transform="translate(240 {if celsius is none { 278 - swollen * 28 / 100 } else { 236 }})">
       <BigGrain swollen={swollen} mood={mood}/>
     </g>
     if celsius is some(temperature) {
-      <Water opacity={0.06}/>
       <Bubbles count={min(2 + temperature.units / 25, 14)}/>
       <Thermometer celsius={temperature}/>
     }
@@ -34,12 +34,11 @@ pub view Tub(swollen: Int, mood: Mood, celsius: Degrees?) {
   </Scenery>
 }
 
-view Water(opacity: F64) {
-  <path
-    class="water"
-    d="M80 194q20-12 40 0t40 0 40 0 40 0 40 0 40 0 40 0 40 0l-20 170H100z"
-    opacity={opacity}
-  />
+view Water(staleness: Int) {
+  shape = "M80 194q20-12 40 0t40 0 40 0 40 0 40 0 40 0 40 0 40 0l-20 170H100z"
+
+  <path d={shape} fill="#74cdee" opacity="0.95"/>
+  <path class="murk" d={shape} fill="#a9bf8a" opacity={F64(staleness) / 125.0}/>
 }
 
 // They rise on both sides of the grain, and there are more in warmer water.

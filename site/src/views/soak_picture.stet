@@ -4,6 +4,7 @@ import ../art/tub { Tub }
 import ../rules/comfort { comfort_at }
 import ../rules/units { Celsius, in_degree_days }
 import ../state
+import ./fresh_water
 
 live warmth = state.batch.warmth(state.now)
 live swollen = min(100, @warmth * 100 / state.batch.targets.warmth())
@@ -13,7 +14,12 @@ pub view SoakPicture() {
   live target = state.batch.targets.degree_days
 
   <figure class="picture">
-    <Tub swollen={@swollen} mood={mood()} celsius={water_temperature()}/>
+    <Tub
+      swollen={@swollen}
+      mood={mood()}
+      celsius={water_temperature()}
+      staleness={fresh_water.staleness}
+    />
     <figcaption>
       <p id="warmth"><strong class="figure">"{@gathered}"</strong>" of {@target} degree-days"</p>
       <progress aria-label="Warmth gathered" max={@target * 10} value={@gathered.units}></progress>

@@ -4,6 +4,7 @@ import ../calendar
 import ../rules/forecast
 import ../rules/soak { Soak }
 import ../state
+import ./fresh_water { FreshWater }
 import ./reading_form { ReadingForm }
 import ./soak_picture { SoakPicture }
 import ./trail { StepTitle }
@@ -15,6 +16,7 @@ pub view SoakStep() {
       if state.batch.soak is some(soak) {
         <h2 id="step-title" class="sr-only" tabindex="-1">"Soak the seed"</h2>
         if not soak.is_drained() { <TakeReading soak={soak}/> }
+        <FreshWater/>
       } else {
         <StartSoak/>
       }

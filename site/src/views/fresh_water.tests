@@ -1,0 +1,46 @@
+import test_tabs { css, open_tab, wait }
+import ../helpers { add_reading, come_back, shown, start_soak }
+
+with test_tabs
+
+test "the water timer calls on the minute, and changing the water leaves the soak alone" {
+  tab = come_back(start_soak("12"), 24h - 1m)
+  expect shown(tab, "#fresh-water h3") == "Fresh water in 1 min"
+  wait(1m)
+  expect shown(tab, "#fresh-water h3") == "Time for fresh water!"
+  expect tab.title() == "Fresh water, please! · Rice Seed Soaking Guide"
+  expect tab.attribute(css(".murk"), "opacity") == "0.8"
+  tab.click("I changed the water")
+  expect shown(tab, "#fresh-water .hint") == "Due Wed, Mar 3, 9:00 AM · 1 change so far"
+  expect shown(tab, "#warmth") == "12.0 of 100 degree-days"
+  expect tab.title() == "Rice Seed Soaking Guide"
+  expect tab.attribute(css(".murk"), "opacity") == "0"
+}
+
+test "a change that's pressed twice counts once, and can be undone" {
+  tab = come_back(start_soak("12"), 5h)
+  tab.double_click("I changed the water")
+  expect shown(tab, "#fresh-water .hint") == "Due Tue, Mar 2, 2:00 PM · 1 change so far"
+  tab.click("Undo")
+  expect shown(tab, "#fresh-water .hint") == "Due Tue, Mar 2, 9:00 AM · 0 changes so far"
+}
+
+test "an Undo isn't carried from the real batch to a practice one" {
+  tab = start_soak("12")
+  tab.click("I changed the water")
+  expect tab.is_visible("Undo")
+  tab.click("+1 h")
+  expect not tab.is_visible("Undo")
+}
+
+test "two tabs work on one soak, and neither loses what the other enters" {
+  first = come_back(start_soak("12"), 5h)
+  second = open_tab("/")
+  first.type("Water temperature in °C", "14")
+  second.click("I changed the water")
+  first.click("Add reading")
+  for tab in [first, second] {
+    expect shown(tab, "#fresh-water .hint").ends_with("1 change so far")
+    expect shown(tab, ".thermometer") == "14.0 °C"
+  }
+}
