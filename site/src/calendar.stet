@@ -11,6 +11,11 @@ pub fn date_of(minute: Int) -> Date {
   locale.local_date(moment_of(minute)) else time.date(moment_of(minute))
 }
 
+pub fn noon_on(date: Date) -> Int {
+  noon = time.TimeOfDay { hour: 12, minute: 0, second: 0, ms: 0 }
+  (locale.moment_at(date, noon) else date.at(noon)).seconds().floor_div(60)
+}
+
 pub fn date_text(date: Date) -> Text {
   "{locale.date(date, :short_weekday)}, {locale.date(date, :month_and_day)}"
 }

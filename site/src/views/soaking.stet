@@ -5,6 +5,7 @@ import ../rules/forecast
 import ../rules/soak { Soak }
 import ../state
 import ./fresh_water { FreshWater }
+import ./plan { Plan }
 import ./reading_form { ReadingForm }
 import ./soak_picture { SoakPicture }
 import ./trail { StepTitle }
@@ -15,10 +16,12 @@ pub view SoakStep() {
     <div class="work" tabindex="-1">
       if state.batch.soak is some(soak) {
         <h2 id="step-title" class="sr-only" tabindex="-1">"Soak the seed"</h2>
+        <Plan/>
         if not soak.is_drained() { <TakeReading soak={soak}/> }
         <FreshWater/>
       } else {
         <StartSoak/>
+        <Plan/>
       }
     </div>
   </div>
