@@ -51,7 +51,10 @@ pub action enter_with_undo(entry: Entry, message: Text, undo: Entry) {
   restart if running
 
   enter(entry)
-  if await toasts.show_with_button(message, "Undo") { enter(undo) }
+  if not await toasts.show_with_button(message, "Undo") { return }
+  enter(undo) catch _ {
+    toasts.show("That can't be undone, as the log has changed since.")
+  }
 }
 
 // An Undo belongs to the batch that it was offered for.

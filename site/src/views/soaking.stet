@@ -5,6 +5,7 @@ import ../rules/forecast
 import ../rules/soak { Soak }
 import ../state
 import ./fresh_water { FreshWater }
+import ./log { ReadingsLog }
 import ./plan { Plan }
 import ./reading_form { ReadingForm }
 import ./soak_picture { SoakPicture }
@@ -25,6 +26,12 @@ pub view SoakStep() {
       }
     </div>
   </div>
+  if state.batch.soak is some(soak) {
+    // The key closes a correction that was begun on the other batch.
+    <div class="step records" key={state.is_practice}>
+      <ReadingsLog soak={soak}/>
+    </div>
+  }
 }
 
 view StartSoak() {

@@ -1,0 +1,87 @@
+// The table of readings, where any of them can be corrected or removed.
+import fields
+import icons { Icon }
+import extra/data_table
+import widgets/dialog
+import ../calendar
+import ../rules/logbook
+import ../rules/readings { Reading }
+import ../rules/soak { Soak }
+import ../rules/units { Degrees, in_degree_days }
+import ../state
+import ./reading_form { ReadingForm }
+
+pub data Row { reading: Reading, added: Degrees }
+pub Row is fields.Fields
+
+pub view ReadingsLog(soak: Soak) {
+  var correcting: Reading? = none
+
+  live rows = logbook.lines(soak, state.now)
+    .map(line => Row { reading: line.reading, added: in_degree_days(line.added) })
+  live columns = [
+    data_table.column("reading.at", "Taken"),
+    data_table.column("reading.celsius", "°C"),
+    data_table.column("added", "Added"),
+    data_table.actions_column("Correct", width: 48),
+  ]
+  live table = data_table.table(
+    @rows,
+    row => "{row.reading.at}",
+    @columns,
+    default_sort: "-reading.at",
+    is_paged: false,
+  )
+
+  <section id="log" class="panel" tabindex="-1">
+    <h3><Icon name={icons.notebook_pen}/>"Readings"</h3>
+    <p class="hint">
+      "Each adds degree-days until the next. Correct one, and everything is worked out afresh."
+    </p>
+    <data_table.Table table={@table} label="Readings" cards={false} style.max-height="17rem">
+      view cell(row, field) {
+        taken = calendar.date_and_time(row.reading.at)
+        match field {
+          "reading.at" => "{taken}"
+          "reading.celsius" => <strong>"{row.reading.celsius}"</strong>
+          "added" => "+{row.added}"
+          else => <button
+            class="icon ghost"
+            aria-label="Correct {taken}"
+            on.click={@correcting = row.reading}
+          >
+            <Icon name={icons.pencil}/>
+          </button>
+        }
+      }
+    </data_table.Table>
+    if @correcting is some(reading) {
+      <Correction
+        reading={reading}
+        position={soak.readings.position(reading.at)}
+        on.close={@correcting = none}
+      />
+    }
+  </section>
+}
+
+// `position` is 0 for the reading that starts the soak, and none if another tab has removed it.
+view Correction(reading: Reading, position: Size?, on.close) {
+  fn remove() {
+    state.enter_with_undo(:remove_reading(reading.at), "Reading removed.", :measure(reading))
+    on.close()
+  }
+
+  <dialog.Dialog aria-label="Correct a reading" on.close={on.close()}>
+    <h2>"Correct a reading"</h2>
+    if position == 0 {
+      <p>"This one's time is when the seed went in, so changing it moves the start."</p>
+    }
+    <ReadingForm purpose={:correct(reading)} on.saved={on.close()}>
+      <button type="button" on.click={on.close()}>"Cancel"</button>
+      if position is some(i) and i > 0 {
+        <button type="button" class="ghost danger" on.click={remove()}>"Remove"</button>
+      }
+    </ReadingForm>
+  </dialog.Dialog>
+}

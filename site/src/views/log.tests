@@ -1,0 +1,105 @@
+import test_tabs { BrowserTab, css, open_tab }
+import ../helpers { add_reading, go, shown }
+
+with test_tabs
+
+// Three readings, 12 hours apart, and then a day's wait.
+fn soak_with(second_reading: Str, browser: Str = "tab") -> BrowserTab {
+  tab = open_tab("/", browser: browser)
+  go(tab, "Soak")
+  tab.type("Water temperature in °C", "10")
+  tab.click("Start the soak")
+  for celsius in [second_reading, "11"] {
+    tab.click("+12 h")
+    add_reading(tab, celsius)
+  }
+
+  tab.click("+1 day")
+  tab
+}
+
+fn retype(tab: BrowserTab, celsius: Str) { tab.type(css("dialog .temperature input"), celsius) }
+
+test "the log lists each reading and what it added, newest first" {
+  tab = soak_with("14")
+  expect shown(tab, "#log tbody tr:has(button)").split_text(" | ").list() == [
+    "Tue, Mar 2, 9:00 AM 11.0 +11.0",
+    "Mon, Mar 1, 9:00 PM 14.0 +7.0",
+    "Mon, Mar 1, 9:00 AM 10.0 +5.0",
+  ]
+}
+
+test "after a correction, the whole page is as if she'd typed it right" {
+  careful = soak_with("14", browser: "careful")
+  hasty = soak_with("41", browser: "hasty")
+  expect shown(hasty, "#warmth") == "36.5 of 100 degree-days"
+  hasty.click("Correct Mon, Mar 1, 9:00 PM")
+  retype(hasty, "14")
+  hasty.click("Save correction")
+  expect shown(hasty, "#warmth") == "23.0 of 100 degree-days"
+  expect hasty.screen() == careful.screen()
+  saved = careful.stored(:unsent, "rice-notebook")
+  expect saved is not none and hasty.stored(:unsent, "rice-notebook") == saved
+}
+
+test "a correction that's abandoned changes nothing, and isn't there next time" {
+  tab = soak_with("14")
+  tab.click("Correct Mon, Mar 1, 9:00 PM")
+  retype(tab, "30")
+  tab.press("escape")
+  expect shown(tab, "#warmth") == "23.0 of 100 degree-days"
+  tab.click("Correct Mon, Mar 1, 9:00 PM")
+  expect tab.value(css("dialog .temperature input")) == "14.0"
+}
+
+test "the first reading moves the start, but can't pass the others or be removed" {
+  tab = soak_with("14")
+  tab.click("Correct Mon, Mar 1, 9:00 AM")
+  expect not tab.is_visible("Remove")
+  tab.type("Date and time", "2027-03-01T22:00")
+  tab.click("Save correction")
+  expect shown(tab, ".problem") == "The soak has to start before its other readings."
+  tab.type("Date and time", "2027-02-28T09:00")
+  tab.click("Save correction")
+  expect shown(tab, "#warmth") == "33.0 of 100 degree-days"
+}
+
+test "a reading can be removed, and brought back" {
+  tab = soak_with("14")
+  tab.click("Correct Mon, Mar 1, 9:00 PM")
+  tab.click("Remove")
+  expect shown(tab, "#warmth") == "21.0 of 100 degree-days"
+  tab.click("Undo")
+  expect shown(tab, "#warmth") == "23.0 of 100 degree-days"
+}
+
+test "a removal can't be undone over a reading that has taken its minute" {
+  tab = soak_with("14")
+  add_reading(tab, "31")
+  tab.click("Correct Wed, Mar 3, 9:00 AM")
+  tab.click("Remove")
+  add_reading(tab, "13")
+  tab.click("Undo")
+  expect tab.is_visible("That can't be undone, as the log has changed since.")
+  expect shown(tab, ".thermometer") == "13.0 °C"
+}
+
+test "a correction isn't saved if another tab has removed its reading" {
+  tab = soak_with("14")
+  other = open_tab("/")
+  tab.click("Correct Mon, Mar 1, 9:00 PM")
+  other.click("Correct Mon, Mar 1, 9:00 PM")
+  other.click("Remove")
+  tab.click("Save correction")
+  expect shown(tab, ".problem") == "That reading is no longer in the log."
+  expect not tab.is_visible("Remove")
+}
+
+test "a practice correction can't land on the real batch" {
+  tab = soak_with("14")
+  other = open_tab("/")
+  tab.click("Correct Mon, Mar 1, 9:00 AM")
+  other.click("Back to real time")
+  other.click("Leave practice")
+  expect not tab.is_visible("Save correction")
+}

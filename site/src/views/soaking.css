@@ -1,0 +1,1 @@
+.records { margin-top: 1.25rem; align-items: stretch }
