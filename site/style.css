@@ -46,6 +46,12 @@ p { margin: 0 }
 .picture { margin: 0; overflow: hidden }
 .picture figcaption { display: grid; gap: .55rem; margin: 0; padding: .9rem 1.15rem 1.1rem; color: inherit; font-size: 1rem }
 
+/* A large checkbox, with a title and a line of detail beside it. */
+.tick { display: grid; flex: 1 1 16rem; grid-template-columns: auto 1fr; gap: .15rem .9rem; width: auto; margin: 0; font-size: 1rem; font-weight: 400; cursor: pointer }
+.tick > input { grid-area: 1 / 1 / 3 / 2; align-self: center; width: 1.6rem; height: 1.6rem; margin: 0 }
+.tick > :is(strong, span) { grid-column: 2 }
+.tick > strong { font: 700 1.05rem var(--font-heading) }
+
 progress { appearance: none; display: block; width: 100%; height: .85rem; overflow: hidden; border: 0; border-radius: 1rem; background: #f1e6c6 }
 progress::-webkit-progress-bar { height: 100%; background: none }
 progress::-webkit-progress-value { border-radius: 1rem; background: var(--bar, #f5ab18) }

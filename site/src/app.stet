@@ -2,6 +2,7 @@ import widgets/dialog
 import widgets/tabs
 import widgets/toasts
 import ./state
+import ./views/draining { ClosedStep }
 import ./views/fresh_water
 import ./views/preparing { FloatStep, RinseStep }
 import ./views/soaking { SoakStep }
@@ -23,6 +24,7 @@ view Page() {
       <Trail/>
       <tabs.Panel id="steps">
         match state.step {
+          _ if not state.batch.is_open(state.step, state.now) => <ClosedStep/>
           :float => <FloatStep/>
           :rinse => <RinseStep/>
           :soak => <SoakStep/>

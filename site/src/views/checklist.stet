@@ -16,7 +16,7 @@ pub view Checklist(step: Step) {
   <ul class="checklist">
     for chore in step.chores() {
       <li>
-        <label>
+        <label class="tick">
           <input
             type="checkbox"
             aria-label={chore.title}

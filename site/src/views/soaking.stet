@@ -4,6 +4,7 @@ import ../calendar
 import ../rules/forecast
 import ../rules/soak { Soak }
 import ../state
+import ./draining { Draining }
 import ./fresh_water { FreshWater }
 import ./log { ReadingsLog }
 import ./plan { Plan }
@@ -20,6 +21,7 @@ pub view SoakStep() {
         <Plan/>
         if not soak.is_drained() { <TakeReading soak={soak}/> }
         <FreshWater/>
+        <Draining drained_at={soak.drained_at}/>
       } else {
         <StartSoak/>
         <Plan/>
