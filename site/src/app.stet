@@ -6,6 +6,7 @@ import ./views/draining { ClosedStep }
 import ./views/fresh_water
 import ./views/preparing { FloatStep, RinseStep }
 import ./views/soaking { SoakStep }
+import ./views/sprouting { SproutStep }
 import ./views/time_bar { TimeBar }
 import ./views/trail { Trail }
 
@@ -28,6 +29,7 @@ view Page() {
           :float => <FloatStep/>
           :rinse => <RinseStep/>
           :soak => <SoakStep/>
+          :sprout => <SproutStep/>
           else => <h2 id="step-title" tabindex="-1">{state.step.label}</h2>
         }
       </tabs.Panel>

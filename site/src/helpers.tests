@@ -31,3 +31,11 @@ pub fn come_back(tab: BrowserTab, later: Duration) -> BrowserTab {
   wait(later)
   open_tab("/")
 }
+
+// A batch that reached its target and was drained, on March 11 at 9:00 AM.
+pub fn drained_batch() -> BrowserTab {
+  tab = start_soak("10")
+  tab.click("To the target")
+  tab.click("I've drained the tub")
+  tab
+}

@@ -29,12 +29,14 @@ pub table Mood | description: Str {
 }
 
 // The big grain, centered on the origin. It's slim at 0% swollen, and 220 units tall at 100%.
-pub view BigGrain(swollen: Int, mood: Mood) {
+// Its children are drawn behind it, and sway with it.
+pub view BigGrain(swollen: Int, mood: Mood, children: view()) {
   live share = F64(swollen) / 100.0
   live width = 0.5 + 0.5 * @share
   live height = 0.74 + 0.26 * @share
 
   <g class="big-grain" stroke={outline} stroke-width="4">
+    children()
     <g class="swelling body" style.transform="scale({@width}, {@height})">
       <path
         d={
