@@ -2,6 +2,7 @@ import widgets/dialog
 import widgets/tabs
 import widgets/toasts
 import ./state
+import ./views/counting { CountStep }
 import ./views/draining { ClosedStep }
 import ./views/fresh_water
 import ./views/preparing { FloatStep, RinseStep }
@@ -30,7 +31,7 @@ view Page() {
           :rinse => <RinseStep/>
           :soak => <SoakStep/>
           :sprout => <SproutStep/>
-          else => <h2 id="step-title" tabindex="-1">{state.step.label}</h2>
+          :count => <CountStep/>
         }
       </tabs.Panel>
     </main>

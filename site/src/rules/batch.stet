@@ -35,6 +35,7 @@ pub type Entry =
   | put_back(at: Minute)
   | count(Sample)
   | remove_count(Sample)
+  | restore_count(sample: Sample, position: Size)
 
 // This fails if the log of readings refuses the entry.
 pub fn Batch.enter(edit self, entry: Entry) {
@@ -59,8 +60,11 @@ pub fn Batch.enter(edit self, entry: Entry) {
     :drain(at) => if edit @soak is some(soak) { soak.drain(at) }
     :undo_drain => if edit @soak is some(soak) { soak.drained_at = none }
     :put_back(at) => if edit @soak is some(soak) { soak.put_back(at) }
-    :count(sample) => if not @samples.has(sample) { @samples.push(sample) }
+    :count(sample) => @samples = @samples.filter(other => other != sample) + [sample]
     :remove_count(sample) => @samples.retain(other => other != sample)
+    :restore_count(sample, position) => if not @samples.has(sample) {
+      @samples.insert(min(position, @samples.size), sample)
+    }
   }
 }
 

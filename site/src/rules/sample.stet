@@ -4,9 +4,10 @@ import ./targets { Percent }
 import ./units { Minute }
 
 pub type SampleSize = Int where 10 <= it <= 400, "Count from 10 to 400 grains."
+pub type Sprouted = Int where it >= 0, "Enter how many have sprouted, or 0."
 
-pub data Sample is Json { at: Minute, grains: SampleSize, sprouted: Int }
-  where 0 <= sprouted <= grains
+pub data Sample is Json { at: Minute, grains: SampleSize, sprouted: Sprouted }
+  where sprouted <= grains
 
 // It's rounded down, so that a sample that falls short is never shown as meeting its goal.
 pub fn Sample.percent(self) -> Int { @sprouted * 100 / @grains }

@@ -1,0 +1,56 @@
+import test_tabs { BrowserTab, css }
+import ../helpers { drained_batch, go, shown, steps_marked }
+
+with test_tabs
+
+fn at_the_count() -> BrowserTab {
+  tab = drained_batch()
+  go(tab, "Count")
+  tab
+}
+
+fn count(tab: BrowserTab, sprouted: Str, grains: Str) {
+  tab.type("Grains in the sample", grains)
+  tab.type("Sprouted grains", sprouted)
+  tab.click("Check the count")
+}
+
+test "she waits until a sample meets the goal, and then sows" {
+  tab = at_the_count()
+  count(tab, "37", "50")
+  expect shown(tab, "#advice")
+    .starts_with("Wait a little 74% have sprouted, which is 3 grains short.")
+  expect tab.count(css(".small-grain")) == 50 and tab.count(css(".shoot")) == 37
+  tab.click("+12 h")
+  count(tab, "40", "50")
+  tab.reload()
+  expect shown(tab, "#advice").starts_with("Time to sow! 80% have sprouted.")
+  expect shown(tab, "#counts strong") == "40 of 50, or 80% | 37 of 50, or 74%"
+  expect steps_marked(tab, "Done") == "Soak | Sprout | Count"
+}
+
+test "a count that can't be right isn't recorded" {
+  (sprouted, grains) = each(("51", "50"), ("", "50"), ("-1", "50"), ("0", "0"))
+  tab = at_the_count()
+  count(tab, sprouted, grains)
+  expect shown(tab, "#advice") == ""
+  expect tab.is_visible("That's more sprouts than there are grains.") == (sprouted == "51")
+}
+
+test "bringing back an old count doesn't make it the latest" {
+  tab = at_the_count()
+  count(tab, "60", "100")
+  if each(true, false) { tab.click("+12 h") }
+  count(tab, "90", "100")
+  tab.click("Remove 60 of 100")
+  expect shown(tab, "#counts strong") == "90 of 100, or 90%"
+  tab.click("Undo")
+  expect shown(tab, "#counts strong") == "90 of 100, or 90% | 60 of 100, or 60%"
+  expect shown(tab, "#advice .figure") == "Time to sow!"
+}
+
+test "the advice follows the last count, even if it repeats one from that minute" {
+  tab = at_the_count()
+  for sprouted in ["60", "90", "60"] { count(tab, sprouted, "100") }
+  expect shown(tab, "#advice .figure") == "Wait a little"
+}
