@@ -1,3 +1,4 @@
+import icons { Icon }
 import widgets/dialog
 import widgets/tabs
 import widgets/toasts
@@ -8,6 +9,7 @@ import ./views/fresh_water
 import ./views/preparing { FloatStep, RinseStep }
 import ./views/soaking { SoakStep }
 import ./views/sprouting { SproutStep }
+import ./views/targets { TargetsButton }
 import ./views/time_bar { TimeBar }
 import ./views/trail { Trail }
 
@@ -21,8 +23,15 @@ view Page() {
     <header>
       <img src="/grain.svg" alt="" width="44" height="44"/>
       <h1>{name}</h1>
+      <TargetsButton key={state.is_practice}/>
+      <button class="ghost" aria-label="New batch" on.click={state.start_over()}>
+        <Icon name={icons.rotate_ccw}/><span class="wide-only">"New batch"</span>
+      </button>
     </header>
     <main>
+      if state.is_unreadable {
+        <p class="alert warning">"Your saved batch couldn't be read, so this is a new one."</p>
+      }
       <Trail/>
       <tabs.Panel id="steps">
         match state.step {

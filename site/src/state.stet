@@ -21,6 +21,7 @@ var clock = read_clock()
 pub live batch = @saved.value.batch()
 pub live now = @saved.value.now(@clock)
 pub live is_practice = @saved.value.practice is not none
+pub live is_unreadable = @saved.is_unreadable
 pub live minutes_ahead = @saved.value.minutes_ahead()
 
 pub var step = @batch.current_step(@now)
@@ -57,11 +58,12 @@ pub action enter_with_undo(entry: Entry, message: Text, undo: Entry) {
   }
 }
 
-// An Undo belongs to the batch that it was offered for.
-task withdraw_undo {
+// An Undo, or a question about clearing, belongs to the batch that it was offered for.
+task withdraw_offers {
   restart on @is_practice
 
   enter_with_undo.stop()
+  start_over.stop()
 }
 
 pub fn show(chosen: Step) { @step = chosen }
@@ -82,4 +84,19 @@ pub action end_practice() {
 
   @saved.change(it => it.end_practice())
   @step = @batch.current_step(@now)
+}
+
+pub action start_over() {
+  skip if running
+
+  is_sure = await dialog.confirm(
+    if @is_practice { "Start a new practice batch?" } else { "Start a new batch?" },
+    detail: "This one's ticks, readings, counts and sowing day will go. Your targets will stay.",
+    accept: "Clear this batch",
+    is_destructive: true,
+  )
+  if not is_sure { return }
+  enter_with_undo.stop()
+  @saved.change(it => it.start_over())
+  @step = :float
 }

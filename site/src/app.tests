@@ -1,0 +1,20 @@
+import test_tabs { open_tab }
+import ./helpers { shown, start_soak }
+
+with test_tabs
+
+test "a question about the practice batch can't clear the real one" {
+  tab = start_soak("10")
+  tab.click("+1 h")
+  tab.click("New batch")
+  expect tab.is_visible("Clear this batch")
+  open_tab("/").click("Back to real time")
+  expect not tab.is_visible("Clear this batch") and tab.is_visible("Add reading")
+}
+
+test "she's told if her saved batch can't be read" {
+  tab = open_tab("/")
+  tab.store(:unsent, "rice-notebook", `{"real": {"soak": {"readings": {"all": []}}}}`)
+  tab.reload()
+  expect shown(tab, ".alert").starts_with("Your saved batch couldn't be read")
+}

@@ -1,0 +1,55 @@
+import test_tabs { BrowserTab, css }
+import ../helpers { drained_batch, go, shown, start_soak }
+
+with test_tabs
+
+fn set_target(tab: BrowserTab, name: Str, value: Str) {
+  tab.click("Targets")
+  tab.type(css("[name={name}]"), value)
+  tab.click("Save targets")
+}
+
+test "each target changes its own timer or verdict, in the middle of a batch" {
+  tab = start_soak("10")
+  set_target(tab, "degree_days", "60")
+  set_target(tab, "water_hours", "48")
+  set_target(tab, "sprout_hours", "24")
+  set_target(tab, "sprouted_percent", "90")
+  expect shown(tab, ".soaked") == "Soaked Sun, Mar 7 9:00 AM"
+  expect shown(tab, ".sprouted") == "Sprouted Mon, Mar 8 9:00 AM"
+  expect shown(tab, "#fresh-water h3") == "Fresh water in 2 days"
+  tab.click("To the target")
+  tab.click("I've drained the tub")
+  go(tab, "Count")
+  tab.type("Sprouted grains", "85")
+  tab.click("Check the count")
+  expect shown(tab, "#advice").contains("5 grains short")
+}
+
+test "raising the warmth target closes the step that she's on" {
+  tab = drained_batch()
+  go(tab, each("Sprout", "Count"))
+  set_target(tab, "degree_days", "101")
+  expect shown(tab, "h2") == "The soak comes first"
+}
+
+test "a target that's out of range is explained, and not saved" {
+  tab = start_soak("10")
+  set_target(tab, "degree_days", "0")
+  expect tab.is_visible("Enter a whole number from 10 to 300.")
+  tab.click("Cancel")
+  expect shown(tab, "#warmth") == "0.0 of 100 degree-days"
+}
+
+test "a new batch needs a yes, and keeps only the targets" {
+  tab = start_soak("10")
+  set_target(tab, "degree_days", "120")
+  tab.click("New batch")
+  tab.click("Cancel")
+  expect tab.is_visible("Add reading")
+  tab.click("New batch")
+  tab.click("Clear this batch")
+  expect shown(tab, "h2") == "Float off the empty grains"
+  go(tab, "Soak")
+  expect tab.is_visible("Start the soak") and shown(tab, "#warmth") == "0.0 of 120 degree-days"
+}
