@@ -24,3 +24,28 @@ test "a reading that was typed late takes its place in time" {
   soak.readings.add(Reading { at: day, celsius: 12.0 })
   expect lines(soak, 4 * day).map(line => line.added / degree_day) == [10, 24, 14]
 }
+
+pub data Point { at: Minute, warmth: Int }
+
+// The corners of the graph of warmth against time, from the start until now.
+pub fn curve(soak: Soak, now: Minute) -> List<Point> {
+  claim result.size > 0 and result[result.size - 1].warmth == soak.warmth(now)
+  claim every point in result { point.warmth == soak.warmth(point.at) }
+
+  var points: List<Point> = [Point { at: soak.start(), warmth: 0 }]
+  var at = soak.start()
+  while at < now {
+    at = soak.steady_until(at, now)
+    points.push(Point { at, warmth: soak.warmth(at) })
+  }
+
+  points
+}
+
+test "the curve is flat while the seed is out of the water" {
+  var soak = Soak(Reading { at: 0, celsius: 10.0 })
+  soak.drain(day)
+  soak.put_back(3 * day)
+  corners = curve(soak, 4 * day).map(point => (point.at / day, point.warmth / degree_day))
+  expect corners == [(0, 0), (1, 10), (3, 10), (4, 20)]
+}

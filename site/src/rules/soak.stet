@@ -72,7 +72,7 @@ pub fn Soak.warmth_between(self, from: Minute, until: Minute) -> Int {
 }
 
 // The next minute at which the pace may change, or `limit` if that's sooner.
-fn Soak.steady_until(self, from: Minute, limit: Minute) -> Minute {
+pub fn Soak.steady_until(self, from: Minute, limit: Minute) -> Minute {
   require from < limit
   claim from < result <= limit
   claim every minute in from..result { @pace(minute) == @pace(from) }

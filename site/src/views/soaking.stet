@@ -4,6 +4,7 @@ import ../calendar
 import ../rules/forecast
 import ../rules/soak { Soak }
 import ../state
+import ./chart { WarmthChart }
 import ./draining { Draining }
 import ./fresh_water { FreshWater }
 import ./log { ReadingsLog }
@@ -32,6 +33,7 @@ pub view SoakStep() {
     // The key closes a correction that was begun on the other batch.
     <div class="step records" key={state.is_practice}>
       <ReadingsLog soak={soak}/>
+      <WarmthChart soak={soak}/>
     </div>
   }
 }
