@@ -3,6 +3,7 @@ import storage
 import widgets/dialog
 import widgets/toasts
 import ./rules/batch { Entry }
+import ./rules/example { example_batch }
 import ./rules/notebook { Notebook }
 import ./rules/steps { Step }
 import ./rules/units { Minute }
@@ -69,6 +70,12 @@ task withdraw_offers {
 pub fn show(chosen: Step) { @step = chosen }
 
 pub fn skip_ahead(minutes: Size) { @saved.change(it => it.skip_ahead(minutes)) }
+
+pub fn open_example() {
+  today = calendar.date_of(@clock)
+  underway = example_batch(today, calendar.noon_on(today), @clock)
+  @saved.change(it => it.practice_on(underway))
+}
 
 pub action end_practice() {
   skip if running

@@ -37,6 +37,12 @@ pub fn Notebook.skip_ahead(edit self, minutes: Size) {
   @practice = Practice { batch: @batch(), minutes_ahead: @minutes_ahead() + minutes }
 }
 
+pub fn Notebook.practice_on(edit self, example: Batch) {
+  claim identical(@real, old @real)
+
+  @practice = Practice { batch: example, minutes_ahead: 0 }
+}
+
 pub fn Notebook.end_practice(edit self) {
   claim @batch() == old @real and @minutes_ahead() == 0
 

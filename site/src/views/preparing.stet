@@ -12,9 +12,19 @@ pub view FloatStep() {
         "Five steps take dry seed to sprouts that are ready to sow. First, let salt water pick out the best grains."
       </StepTitle>
       <Checklist step={:float}/>
-      <Onward to={:rinse}>"On to rinsing"</Onward>
+      <div class="row">
+        <Onward to={:rinse}>"On to rinsing"</Onward>
+        if not state.is_practice {
+          <button class="onward" on.click={peek()}>"Peek at an example soak"</button>
+        }
+      </div>
     </div>
   </div>
+}
+
+fn peek() {
+  state.open_example()
+  trail.go_to(:soak)
 }
 
 pub view RinseStep() {

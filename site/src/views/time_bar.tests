@@ -33,3 +33,15 @@ test "there's no target to skip to before the soak, or in freezing water" {
   expect open_tab("/").is_disabled("To the target")
   expect start_soak("0").is_disabled("To the target")
 }
+
+test "the example is a practice run, which leaves her own ticks alone" {
+  tab = open_tab("/")
+  tab.click("Mix salt water")
+  tab.click("Peek at an example soak")
+
+  // Ten half days come to 54.75, and two hours at 12.5 add 1.04.
+  expect shown(tab, "#warmth") == "55.7 of 100 degree-days"
+  tab.click("Back to real time")
+  tab.click("Leave practice")
+  expect tab.is_checked("Mix salt water") and not tab.is_checked("Stir in the seed")
+}
