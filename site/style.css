@@ -7,6 +7,9 @@
   --font-size: 16px;
   --font-heading: ui-rounded, "Hiragino Maru Gothic ProN", "Arial Rounded MT Bold", "Trebuchet MS", sans-serif;
 
+  --secondary: light-dark(#f9ebbf, #33302a);
+  --accent: light-dark(#f6e4ac, #3b372f);
+
   --ink: #46300f;
   --cream: #fff8e4;
   --paper: #fffefa;
@@ -28,6 +31,9 @@ h1, h2, h3 { margin: 0; color: inherit; font-weight: 700 }
 h2 { font-size: 1.6rem; line-height: 1.2 }
 h3 { display: flex; align-items: center; gap: .45rem; font-size: 1.05rem }
 p { margin: 0 }
+dialog { color: var(--ink) }
+dialog > :is(h2, p) { margin-bottom: .9rem }
+dialog > h2 { font-size: 1.3rem }
 
 /* These are pressed outdoors, with wet fingers. */
 :is(.panel, dialog) :is(button:not(.small, table *), .input, input[type^=date]) { min-height: 2.75rem }

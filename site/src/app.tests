@@ -1,4 +1,4 @@
-import test_tabs { open_tab }
+import test_tabs { css, open_tab }
 import ./helpers { shown, start_soak }
 
 with test_tabs
@@ -17,4 +17,16 @@ test "she's told if her saved batch can't be read" {
   tab.store(:unsent, "rice-notebook", `{"real": {"soak": {"readings": {"all": []}}}}`)
   tab.reload()
   expect shown(tab, ".alert").starts_with("Your saved batch couldn't be read")
+}
+
+test "nothing is cut off, on a phone or a laptop" {
+  set_time_limit(2m)
+  tab = open_tab("/")
+  tab.resize(each(360, 1280), 760)
+  tab.click("Peek at an example soak")
+  expect not tab.overflows_horizontally(css("html, #log, #log div:has(> table), #log td"))
+  for button in ["To the target", "I've drained the tub", "On to sprouting", "Count a sample"] {
+    tab.click(button)
+    expect not tab.overflows_horizontally(css("html, .panel"))
+  }
 }

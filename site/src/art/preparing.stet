@@ -1,6 +1,6 @@
 // The pictures for floating and rinsing. Each chore that's ticked off changes its picture.
 import ../rules/steps { Chore }
-import ./grains { SmallGrain, outline }
+import ./grains { BigGrain, SmallGrain, outline }
 import ./scenery { Scenery, Shadow }
 
 // Grains wait up here, out of sight, to be poured in.
@@ -47,6 +47,7 @@ pub view BrineJar(ticked: [Chore]) {
       stroke={outline}
       stroke-width="4"
     />
+    <g transform="translate(74 232) scale(0.68)"><BigGrain swollen={15} mood={:happy}/></g>
     <Sack x={76} name="SEED" color="#e3b56b"/>
     <Sack x={402} name="SALT" color="#fffdf5"/>
   </Scenery>
@@ -100,6 +101,7 @@ pub view RinsingSieve(ticked: [Chore]) {
         />
       }
     }
+    <g transform="translate(418 312) scale(0.68)"><BigGrain swollen={15} mood={:happy}/></g>
     if ticked.has(:bag) { <MeshBag/> }
     <g stroke={outline} stroke-width="4">
       <path d="M116 304c10 50 50 70 124 70s114-20 124-70z" fill="#e0ae62"/>

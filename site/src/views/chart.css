@@ -1,3 +1,4 @@
+#chart { grid-template-rows: auto 1fr auto; align-items: center }
 svg { width: 100%; height: auto; fill: none; stroke-linecap: round; stroke-linejoin: round }
 text { fill: var(--muted-foreground); font-size: 13px }
 circle { fill: var(--sun); stroke: var(--ink); stroke-width: 3 }

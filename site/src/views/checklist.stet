@@ -2,7 +2,7 @@ import ../rules/steps { Chore, Step }
 import ../state
 
 table how_to(chore: Chore) -> Str {
-  :mix_brine => "Dissolve about 2 kg of salt in 10 liters, until a fresh egg floats. For sticky rice, use 1.2 kg."
+  :mix_brine => "Dissolve about 2 kg of salt in 10 liters, until a fresh egg floats. For sticky rice, use 1.2 kg and no egg."
   :stir_in   => "Pour it in and stir well. Full grains sink, and empty ones bob to the top."
   :skim      => "Scoop them out with a sieve. They have too little in them to feed a seedling."
   :lift_out  => "These are your seed. Don't leave them standing in the salt water."

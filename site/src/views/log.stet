@@ -2,6 +2,7 @@
 import fields
 import icons { Icon }
 import extra/data_table
+import extra/data_table/pagination
 import widgets/dialog
 import ../calendar
 import ../rules/logbook
@@ -11,16 +12,24 @@ import ../rules/units { Degrees, in_degree_days }
 import ../state
 import ./reading_form { ReadingForm }
 
-pub data Row { reading: Reading, added: Degrees }
+pub data Row { taken: Moment, reading: Reading, added: Degrees }
 pub Row is fields.Fields
+
+fn row_for(line: logbook.Line) -> Row {
+  Row {
+    taken: calendar.moment_of(line.reading.at),
+    reading: line.reading,
+    added: in_degree_days(line.added),
+  }
+}
 
 pub view ReadingsLog(soak: Soak) {
   var correcting: Reading? = none
+  var query = data_table.Query { search: "", filter: "", sort: "", page: 1, page_size: 6 }
 
-  live rows = logbook.lines(soak, state.now)
-    .map(line => Row { reading: line.reading, added: in_degree_days(line.added) })
+  live rows = logbook.lines(soak, state.now).map(row_for)
   live columns = [
-    data_table.column("reading.at", "Taken"),
+    data_table.column("taken", "Taken", cell_class: "wrap"),
     data_table.column("reading.celsius", "°C"),
     data_table.column("added", "Added"),
     data_table.actions_column("Correct", width: 48),
@@ -29,8 +38,9 @@ pub view ReadingsLog(soak: Soak) {
     @rows,
     row => "{row.reading.at}",
     @columns,
-    default_sort: "-reading.at",
-    is_paged: false,
+    @query,
+    default_sort: "-taken",
+    on.query: @query = value,
   )
 
   <section id="log" class="panel" tabindex="-1">
@@ -38,11 +48,11 @@ pub view ReadingsLog(soak: Soak) {
     <p class="hint">
       "Each adds degree-days until the next. Correct one, and everything is worked out afresh."
     </p>
-    <data_table.Table table={@table} label="Readings" cards={false} style.max-height="17rem">
+    <data_table.Table table={@table} label="Readings" cards={false}>
       view cell(row, field) {
         taken = calendar.date_and_time(row.reading.at)
         match field {
-          "reading.at" => "{taken}"
+          "taken" => "{taken}"
           "reading.celsius" => <strong>"{row.reading.celsius}"</strong>
           "added" => "+{row.added}"
           else => <button
@@ -55,6 +65,13 @@ pub view ReadingsLog(soak: Soak) {
         }
       }
     </data_table.Table>
+    if @table.page_count > 1 {
+      <pagination.Pagination
+        page={@table.page_number}
+        page_count={@table.page_count}
+        on.change={@query.page = value}
+      />
+    }
     if @correcting is some(reading) {
       <Correction
         reading={reading}

@@ -4,7 +4,7 @@
 .soaked { --binding: var(--water) }
 .sprouted { --binding: var(--leaf) }
 .sowing { --binding: var(--clay) }
-strong { margin-top: .5rem; font: 700 1.25rem/1.2 var(--font-heading) }
+strong { margin-block: .45rem .15rem; font: 700 1.25rem/1.2 var(--font-heading) }
 #sowing-day { width: calc(100% - .7rem); max-width: 11rem; min-height: 2rem; padding-block: 0 }
 
 .verdict { padding: .45rem .8rem; border-radius: 12px; background: var(--cream); font-weight: 600 }

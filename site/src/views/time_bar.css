@@ -13,11 +13,14 @@ button { min-height: 2.3rem; font-size: .9rem; white-space: nowrap }
 .back { border-color: transparent; background: var(--sun); font-weight: 600 }
 
 @media (max-width: 880px) {
-  .caption { display: none }
+  .practice .caption { display: none }
 }
 
 @media (max-width: 720px) {
-  .clock, .skips { flex: 1 0 100%; gap: .3rem }
+  /* On a phone it keeps out of the way of her thumb, until she's practicing. */
+  .time-bar:not(.practice) { position: static }
+  .skips { flex-wrap: wrap }
+  .clock, .skips, .caption { flex: 1 0 100%; gap: .3rem }
   .skips button { flex: auto }
   button { padding-inline: .5rem; font-size: .85rem }
   strong { font-size: .9rem }
