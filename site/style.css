@@ -7,8 +7,8 @@
   --font-size: 16px;
   --font-heading: ui-rounded, "Hiragino Maru Gothic ProN", "Arial Rounded MT Bold", "Trebuchet MS", sans-serif;
 
-  --secondary: light-dark(#f9ebbf, #33302a);
-  --accent: light-dark(#f6e4ac, #3b372f);
+  --secondary: light-dark(#fbefc9, #2a2722);
+  --accent: light-dark(#f8e9b9, #2f2c26);
 
   --ink: #46300f;
   --cream: #fff8e4;

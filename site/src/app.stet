@@ -33,7 +33,9 @@ view Page() {
         <p class="alert warning">"Your saved batch couldn't be read, so this is a new one."</p>
       }
       <Trail/>
-      <tabs.Panel id="steps">
+      // The key drops a form that was begun on the practice batch, before it can reach the real
+      // one.
+      <tabs.Panel id="steps" key={state.is_practice}>
         match state.step {
           _ if not state.batch.is_open(state.step, state.now) => <ClosedStep/>
           :float => <FloatStep/>

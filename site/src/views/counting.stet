@@ -14,10 +14,12 @@ live latest = state.batch.latest_sample()
 pub view CountStep() {
   var grains: SampleSize? = @latest?.grains else usual_size
   var sprouted: Sprouted? = none
+  var is_left_blank = false
 
   live is_too_many = @grains is some(grains) and @sprouted is some(sprouted) and sprouted > grains
 
   fn record() {
+    @is_left_blank = @sprouted is none
     if @grains is some(grains) and @sprouted is some(sprouted) and not @is_too_many {
       state.enter(:count(Sample { at: state.now, grains, sprouted }))
       @sprouted = none
@@ -39,14 +41,17 @@ pub view CountStep() {
         "Take a pinch from the middle of the bag without choosing, and count the grains that show a "
         "white tip. Your goal is {@goal}%."
       </StepTitle>
-      <form class="panel" on.submit={record()}>
+      <form class="panel" on.submit={record()} on.input={@is_left_blank = false}>
         <label>
           "Grains in the sample" <input inputmode="numeric" required value={edit @grains}/>
         </label>
         <label>
-          "Sprouted grains" <input inputmode="numeric" required value={edit @sprouted}/>
+          "Sprouted grains" <input inputmode="numeric" value={edit @sprouted}/>
         </label>
         <button class="primary">"Check the count"</button>
+        if @is_left_blank {
+          <p class="problem" role="alert">"Enter how many have sprouted."</p>
+        }
         if @is_too_many {
           <p class="problem" role="alert">"That's more sprouts than there are grains."</p>
         }

@@ -19,11 +19,11 @@ table advice(is_reached: Bool, is_ticked: Bool) -> Str {
 }
 
 pub view Draining(drained_at: Minute?) {
-  var is_asking = false
+  var asking_about: Minute? = none
 
   fn untick() {
     if drained_at is some(at) and at < state.now {
-      @is_asking = true
+      @asking_about = at
     } else {
       state.enter(:undo_drain)
     }
@@ -46,8 +46,8 @@ pub view Draining(drained_at: Minute?) {
         <Onward to={:sprout}>"On to sprouting"</Onward>
       }
     </header>
-    if @is_asking and drained_at is some(at) {
-      <Undraining drained_at={at} on.close={@is_asking = false}/>
+    if drained_at is some(at) and @asking_about == at {
+      <Undraining drained_at={at} on.close={@asking_about = none}/>
     }
   </section>
 }

@@ -103,3 +103,13 @@ test "a practice correction can't land on the real batch" {
   other.click("Leave practice")
   expect not tab.is_visible("Save correction")
 }
+
+test "an old reading can be reached on the log's second page" {
+  tab = open_tab("/")
+  tab.click("Peek at an example soak")
+  tab.click(css("#log nav button", text: "2"))
+  tab.click("Correct Wed, Feb 24, 7:00 PM")
+  retype(tab, "12")
+  tab.click("Save correction")
+  expect shown(tab, "#warmth") == "54.7 of 100 degree-days"
+}

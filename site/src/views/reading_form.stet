@@ -41,7 +41,11 @@ pub view ReadingForm(purpose: Purpose, on.saved, children: view()) {
   }
 
   fn submit() {
-    temperature = @celsius else return
+    temperature = @celsius else {
+      @problem = "Enter the water's temperature."
+      return
+    }
+
     if chosen_time() is some(at) and at <= state.now {
       await save(Reading { at, celsius: temperature })
     } else {
@@ -73,7 +77,6 @@ pub view ReadingForm(purpose: Purpose, on.saved, children: view()) {
           inputmode="decimal"
           aria-label="Water temperature in °C"
           autocomplete="off"
-          required
           value={edit @celsius}
         />
         "°C"
@@ -105,9 +108,13 @@ fn logged_at(at: Minute) -> Reading? {
 }
 
 fn asks_to_replace(logged: Reading) -> Bool {
-  await dialog.confirm(
+  was_practice = state.is_practice
+  is_sure = await dialog.confirm(
     "Replace the reading of {logged.celsius} °C?",
     detail: "It's logged for the same minute, {calendar.date_and_time(logged.at)}.",
     accept: "Replace it",
   )
+
+  // Another tab may have switched batches meanwhile, and her answer wasn't about this one.
+  is_sure and state.is_practice == was_practice
 }

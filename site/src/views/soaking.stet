@@ -30,8 +30,7 @@ pub view SoakStep() {
     </div>
   </div>
   if state.batch.soak is some(soak) {
-    // The key closes a correction that was begun on the other batch.
-    <div class="step records" key={state.is_practice}>
+    <div class="step records">
       <ReadingsLog soak={soak}/>
       <WarmthChart soak={soak}/>
     </div>

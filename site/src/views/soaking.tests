@@ -64,3 +64,14 @@ test "she's warned about soaking seed that's still salty" {
   go(tab, "Soak")
   expect shown(tab, ".problem").contains("Wash off the salt")
 }
+
+test "a question about a practice reading can't replace a real one" {
+  tab = start_soak("10")
+  tab.click("+1 h")
+  tab.click("Earlier…")
+  tab.type("Date and time", "2027-03-01T09:00")
+  add_reading(tab, "30")
+  open_tab("/").click("Back to real time")
+  if tab.is_visible("Replace it") { tab.click("Replace it") }
+  expect shown(tab, ".thermometer") == "10.0 °C"
+}

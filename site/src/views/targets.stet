@@ -1,4 +1,5 @@
 // The button and the dialog for adjusting the targets.
+import editing { Draft }
 import icons { Icon }
 import widgets/dialog
 import ../rules/targets { Targets }
@@ -16,6 +17,9 @@ pub view TargetsButton() {
 }
 
 view TargetsDialog(targets: Targets, on.close) {
+  // allow(unchecked-edit): Only her other tabs can change these, and the draft follows them.
+  var draft = Draft.of(targets)
+
   fn save(chosen: Targets) {
     state.enter(:set_targets(chosen))
     on.close()
@@ -23,27 +27,27 @@ view TargetsDialog(targets: Targets, on.close) {
 
   <dialog.Dialog aria-label="Your targets" on.close={on.close()}>
     <h2>"Your targets"</h2>
-    <form on.submit={save(form)}>
+    <form edits={edit @draft} key={1} on.submit={save(form)}>
       <label>
         "Warmth, in degree-days"
-        <input name="degree_days" inputmode="numeric" value={targets.degree_days}/>
+        <input id="degree_days" inputmode="numeric" value={edit @draft.degree_days}/>
         <small>
           "100 suits most rice in a cool spring, and 120 a slow variety. A tropical soak of a day or two is 30 to 60."
         </small>
       </label>
       <label>
         "Hours between water changes"
-        <input name="water_hours" inputmode="numeric" value={targets.water_hours}/>
+        <input id="water_hours" inputmode="numeric" value={edit @draft.water_hours}/>
         <small>"Try 48 in cold water, or 12 in warm."</small>
       </label>
       <label>
         "Hours of sprouting"
-        <input name="sprout_hours" inputmode="numeric" value={targets.sprout_hours}/>
+        <input id="sprout_hours" inputmode="numeric" value={edit @draft.sprout_hours}/>
         <small>"It usually takes 24 to 48."</small>
       </label>
       <label>
         "Percent sprouted before sowing"
-        <input name="sprouted_percent" inputmode="numeric" value={targets.sprouted_percent}/>
+        <input id="sprouted_percent" inputmode="numeric" value={edit @draft.sprouted_percent}/>
         <small>"Good seed reaches 80 to 90."</small>
       </label>
       <footer>

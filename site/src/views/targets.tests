@@ -1,11 +1,11 @@
-import test_tabs { BrowserTab, css }
+import test_tabs { BrowserTab, css, open_tab }
 import ../helpers { drained_batch, go, shown, start_soak }
 
 with test_tabs
 
 fn set_target(tab: BrowserTab, name: Str, value: Str) {
   tab.click("Targets")
-  tab.type(css("[name={name}]"), value)
+  tab.type(css("#{name}"), value)
   tab.click("Save targets")
 }
 
@@ -52,4 +52,12 @@ test "a new batch needs a yes, and keeps only the targets" {
   expect shown(tab, "h2") == "Float off the empty grains"
   go(tab, "Soak")
   expect tab.is_visible("Start the soak") and shown(tab, "#warmth") == "0.0 of 120 degree-days"
+}
+
+test "two tabs that change different targets keep both changes" {
+  tab = start_soak("10")
+  tab.click("Targets")
+  tab.type(css("#degree_days"), "60")
+  set_target(open_tab("/"), "water_hours", "48")
+  expect tab.value(css("#water_hours")) == "48" and tab.value(css("#degree_days")) == "60"
 }
