@@ -97,8 +97,13 @@ pub fn Batch.fresh_water_due(self) -> Int? {
   max(soak.start(), max(changed, put_back)) + @targets.water_hours * hour
 }
 
-// The count that the advice to sow or wait goes by.
-pub fn Batch.latest_sample(self) -> Sample? { @samples.last() }
+// The count that the advice to sow or wait goes by. One from before a second soaking is out of
+// date.
+pub fn Batch.latest_sample(self) -> Sample? {
+  sample = try @samples.last()
+  drained = try (try @soak).drained_at
+  if sample.at >= drained { sample } else { none }
+}
 
 pub fn Batch.is_open(self, step: Step, now: Minute) -> Bool {
   step is :float | :rinse | :soak or @is_sprouting_open(now)
@@ -109,7 +114,7 @@ pub fn Batch.is_done(self, step: Step, now: Minute) -> Bool {
   match step {
     :float | :rinse => step.chores().all(chore => @ticked.has(chore))
     :soak => @is_sprouting_open(now)
-    :sprout => not @samples.is_empty()
+    :sprout => @latest_sample() is not none
     :count => @latest_sample() is some(sample) and sample.says_sow(@targets.sprouted_percent)
   }
 }
@@ -119,7 +124,7 @@ pub fn Batch.current_step(self, now: Minute) -> Step {
   claim @is_open(result, now)
 
   if @is_sprouting_open(now) {
-    return if @samples.is_empty() { :sprout } else { :count }
+    return if @latest_sample() is none { :sprout } else { :count }
   }
 
   if @soak is not none or @is_done(:rinse, now) { return :soak }

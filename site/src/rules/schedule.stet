@@ -7,7 +7,10 @@ import ./units { Degrees, Minute, day, hour }
 // Before there's a reading, plans go by water like this.
 pub const typical_water: Degrees = 12.0
 
-pub data Schedule { soaked: Minute, sprouted: Int }
+// After a count that falls short, the seed gets this much longer.
+const recount_wait = 12 * hour
+
+pub data Schedule { soaked: Minute, drained: Minute, sprouted: Int }
 
 fn sprouting_time(batch: Batch) -> Int { batch.targets.sprout_hours * hour }
 
@@ -18,7 +21,15 @@ pub fn expected(batch: Batch, now: Minute) -> Schedule? {
   soak = try batch.soak
   soaked = try forecast.expected_finish(soak, batch.targets.warmth(), now)
   drained = soak.drained_at else max(soaked, now)
-  Schedule { soaked, sprouted: drained + sprouting_time(batch) }
+  Schedule { soaked, drained, sprouted: sprouted_by(batch, drained) }
+}
+
+// What she has counted overrules the clock.
+fn sprouted_by(batch: Batch, drained: Minute) -> Int {
+  by_the_clock = drained + sprouting_time(batch)
+  sample = batch.latest_sample() else return by_the_clock
+  if sample.says_sow(batch.targets.sprouted_percent) { return sample.at }
+  max(by_the_clock, sample.at + recount_wait)
 }
 
 // The last minute at which seed could go into typical water, and have sprouted by `sowing`.
@@ -35,7 +46,8 @@ pub fn catch_up_temperature(batch: Batch, now: Minute, sowing: Int) -> Degrees? 
 test "sprouting follows the target, or the draining if that's late" {
   var batch = Batch {}
   batch.enter(:start(Reading { at: 0, celsius: 10.0 }))
-  expect expected(batch, day) == Schedule { soaked: 10 * day, sprouted: 11 * day + 12 * hour }
+  expect expected(batch, day)
+    == Schedule { soaked: 10 * day, drained: 10 * day, sprouted: 11 * day + 12 * hour }
   expect expected(batch, 12 * day)?.sprouted == 13 * day + 12 * hour
   expect catch_up_temperature(batch, 4 * day, 9 * day + 12 * hour) == 15.0
   batch.enter(:drain(12 * day))

@@ -98,7 +98,5 @@ view Outlook(frame: Frame, from: Point, plan: Schedule) {
     />
   }
 
-  drained = plan.sprouted - state.batch.targets.sprout_hours * hour
-
-  <path class="sprouting" d="M{frame.x(drained)} {level}H{frame.x(plan.sprouted)}"/>
+  <path class="sprouting" d="M{frame.x(plan.drained)} {level}H{frame.x(plan.sprouted)}"/>
 }

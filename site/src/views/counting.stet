@@ -59,7 +59,7 @@ pub view CountStep() {
       <div role="status">
         if @latest is some(sample) { <Advice sample={sample}/> }
       </div>
-      if @latest is not none { <PastCounts/> }
+      if not state.batch.samples.is_empty() { <PastCounts/> }
     </div>
   </div>
 }
@@ -75,7 +75,8 @@ view Advice(sample: Sample) {
       <p class="figure">"Wait a little"</p>
       <p>
         "{sample.percent()}% have sprouted, which is {sample.shortfall(@goal).with_noun("grain", "grains")} short. "
-        "Keep the seed warm and damp, and count again in half a day."
+        "Keep the seed warm and damp, and count again in half a day. "
+        "If the count stops rising, the seed is weak, so lower your goal and sow more thickly."
       </p>
     }
   </section>

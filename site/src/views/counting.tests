@@ -54,3 +54,12 @@ test "the advice follows the last count, even if it repeats one from that minute
   for sprouted in ["60", "90", "60"] { count(tab, sprouted, "100") }
   expect shown(tab, "#advice .figure") == "Wait a little"
 }
+
+test "a count from before a second soaking is listed, but gives no advice" {
+  tab = at_the_count()
+  count(tab, "10", "100")
+  go(tab, "Soak")
+  for step in ["I've drained the tub", "+1 day", "I've drained the tub"] { tab.click(step) }
+  go(tab, "Count")
+  expect shown(tab, "#counts strong") == "10 of 100, or 10%" and shown(tab, "#advice") == ""
+}

@@ -1,5 +1,5 @@
 import test_tabs { css }
-import ../helpers { drained_batch, shown }
+import ../helpers { drained_batch, go, shown }
 
 with test_tabs
 
@@ -14,4 +14,15 @@ test "the sprout grows from the draining until it's time to count" {
   tab.click("+12 h")
   expect shown(tab, "#sprout-timer") == "Time to count!"
   expect shown(tab, ".sprouted") == "Sprouted Fri, Mar 12 9:00 PM"
+}
+
+test "a count that falls short puts the finish back, and a good one settles it" {
+  (sprouted, finish) = each(("50", "Sat, Mar 13 9:00 PM"), ("90", "Sat, Mar 13 9:00 AM"))
+  tab = drained_batch()
+  for _ in 0..2 { tab.click("+1 day") }
+  go(tab, "Count")
+  tab.type("Sprouted grains", sprouted)
+  tab.click("Check the count")
+  go(tab, "Sprout")
+  expect shown(tab, ".sprouted") == "Sprouted {finish}"
 }
