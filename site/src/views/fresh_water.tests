@@ -10,11 +10,12 @@ test "the water timer calls on the minute, and changing the water leaves the soa
   expect shown(tab, "#fresh-water h3") == "Time for fresh water!"
   expect tab.title() == "Fresh water, please! · Rice Seed Soaking Guide"
   expect tab.attribute(css(".murk"), "opacity") == "0.8"
+  expect shown(tab, ".speech") == "Fresh water, please!"
   tab.click("I changed the water")
   expect shown(tab, "#fresh-water .hint") == "Due Wed, Mar 3, 9:00 AM · 1 change so far"
   expect shown(tab, "#warmth") == "12.0 of 100 degree-days"
   expect tab.title() == "Rice Seed Soaking Guide"
-  expect tab.attribute(css(".murk"), "opacity") == "0"
+  expect tab.attribute(css(".murk"), "opacity") == "0" and shown(tab, ".speech") == ""
 }
 
 test "a change that's pressed twice counts once, and can be undone" {

@@ -20,6 +20,9 @@ pub view SoakPicture() {
       celsius={water_temperature()}
       staleness={fresh_water.staleness}
     />
+    <div role="status">
+      if plea() is some(words) { <p class="speech">{words}</p> }
+    </div>
     <figcaption>
       <p id="warmth"><strong class="figure">"{@gathered}"</strong>" of {@target} degree-days"</p>
       <progress aria-label="Warmth gathered" max={@target * 10} value={@gathered.units}></progress>
@@ -41,6 +44,14 @@ fn mood() -> Mood {
     some(_) => :happy
     none => :asleep
   }
+}
+
+// What the grain calls out for, if anything.
+fn plea() -> Text? {
+  if water_temperature() is none { return none }
+  if @swollen == 100 { return "I'm full. Drain me!" }
+  if mood() == :flustered { return "Phew, too hot!" }
+  if fresh_water.is_due { "Fresh water, please!" } else { none }
 }
 
 fn pace_text() -> Text {

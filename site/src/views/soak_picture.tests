@@ -10,10 +10,11 @@ test "the grain swells with the degree-days, and shows how it likes the water" {
   tab = come_back(tab, 120h)
   add_reading(tab, "40")
   expect tab.name_of(css(".scene")) == "A big grain in a tub, 40% swollen and too hot"
-  expect shown(tab, ".thermometer") == "40.0 °C"
+  expect shown(tab, ".thermometer") == "40.0 °C" and shown(tab, ".speech") == "Phew, too hot!"
   tab = come_back(tab, 48h)
   add_reading(tab, "12")
   expect tab.name_of(css(".scene")) == "A big grain in a tub, 100% swollen and beaming"
+  expect shown(tab, ".speech") == "I'm full. Drain me!"
   wait(2s)
   expect tab.bounding_box(css(".body")).width > dry_width * 1.7
 }
