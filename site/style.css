@@ -36,7 +36,9 @@ dialog > :is(h2, p) { margin-bottom: .9rem }
 dialog > h2 { font-size: 1.3rem }
 
 /* These are pressed outdoors, with wet fingers. */
-:is(.panel, dialog) :is(button:not(.small, table *), .input, input[type^=date]) { min-height: 2.75rem }
+:is(.panel, dialog) :is(button:not(table *, nav *), .input, input[type^=date]) { min-height: 2.75rem }
+button:not(.primary, .ghost, .danger, [role=tab], table *, nav *, .toast *) { border: 1px solid #d9bf78 }
+.calling button:not(.primary, .ghost, :hover) { background: var(--paper) }
 .input { align-items: center; padding-right: .7rem }
 
 /* Each step has its picture on one side, and its work on the other. */

@@ -8,7 +8,6 @@ import ../state
 import ./soak_picture { SoakPicture }
 import ./trail { Onward, StepTitle }
 
-live is_warm_enough = state.batch.is_warm_enough(state.now)
 live is_drained = state.batch.is_drained()
 
 table advice(is_reached: Bool, is_ticked: Bool) -> Str {
@@ -29,7 +28,7 @@ pub view Draining(drained_at: Minute?) {
     }
   }
 
-  <section id="draining" class="panel" class.calling={@is_warm_enough != @is_drained}>
+  <section id="draining" class="panel" class.calling={state.is_warm_enough != @is_drained}>
     <header>
       <label class="tick">
         <input
@@ -40,7 +39,7 @@ pub view Draining(drained_at: Minute?) {
           on.change={if checked { state.enter(:drain(state.now)) } else { untick() }}
         />
         <strong>"I've drained the tub"</strong>
-        <span id="drain-advice" class="hint">{advice(@is_warm_enough, @is_drained)}</span>
+        <span id="drain-advice" class="hint">{advice(state.is_warm_enough, @is_drained)}</span>
       </label>
       if state.batch.is_sprouting_open(state.now) {
         <Onward to={:sprout}>"On to sprouting"</Onward>
@@ -82,7 +81,7 @@ pub view ClosedStep() {
       <StepTitle title="The soak comes first">
         "Sprouting and counting open as soon as both of these are true."
       </StepTitle>
-      <Condition title="The warmth target is reached" is_met={@is_warm_enough}>
+      <Condition title="The warmth target is reached" is_met={state.is_warm_enough}>
         "{in_degree_days(state.batch.warmth(state.now))} of {state.batch.targets.degree_days} degree-days"
       </Condition>
       <Condition title="Draining is ticked off" is_met={@is_drained}>

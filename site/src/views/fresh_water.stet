@@ -18,7 +18,7 @@ pub live staleness = match @minutes_left {
 pub view FreshWater() {
   minutes = @minutes_left else return
 
-  <section id="fresh-water" class="panel" class.calling={@is_due}>
+  <section id="fresh-water" class="panel" class.calling={@is_due and not state.is_warm_enough}>
     <header>
       <div>
         <h3>

@@ -14,7 +14,7 @@ pub view Plan() {
   <section id="plan" class="panel">
     <header>
       <h3><Icon name={icons.calendar_days}/>{headline()}</h3>
-      if state.batch.soak is some(soak) and not state.batch.is_warm_enough(state.now) {
+      if state.batch.soak is some(soak) and not state.is_warm_enough {
         <p class="hint">{basis(soak)}</p>
       }
     </header>

@@ -56,7 +56,7 @@ view TakeReading(soak: Soak) {
   live latest = soak.readings.in_force(state.now)
   live wait = forecast.next_reading_due(soak, state.now) - state.now
 
-  <section id="take-reading" class="panel" class.calling={@wait <= 0}>
+  <section id="take-reading" class="panel" class.calling={@wait <= 0 and not state.is_warm_enough}>
     <header>
       <h3>
         <Icon name={icons.thermometer}/>
