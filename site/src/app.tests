@@ -30,3 +30,10 @@ test "nothing is cut off, on a phone or a laptop" {
     expect not tab.overflows_horizontally(css("html, .panel"))
   }
 }
+
+test "no amount of poking about breaks the page" {
+  set_time_limit(3m)
+  tab = open_tab("/")
+  tab.click("Peek at an example soak")
+  tab.run_random_steps(80)
+}

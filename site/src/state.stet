@@ -32,18 +32,11 @@ fn read_clock() -> Minute {
   calendar.minute_of(Clock.now()) else panic("the device's clock is outside 1970 to 9999")
 }
 
+// It looks every second, so that a device that has just woken doesn't stamp an entry with the time
+// when it fell asleep. Nothing is worked out again until the minute changes.
 task tick {
   loop {
-    moment = Clock.now()
-    await sleep(moment.round_down(1m) + 1m - moment)
-    @clock = read_clock()
-  }
-}
-
-// A sleeping phone runs no timers.
-task catch_up_on_waking {
-  loop {
-    await Window.wait_for(["visibilitychange", "focus"])
+    await sleep(1s)
     @clock = read_clock()
   }
 }

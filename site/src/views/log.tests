@@ -1,4 +1,4 @@
-import test_tabs { BrowserTab, css, open_tab }
+import test_tabs { BrowserTab, css, open_blank_tab, open_tab }
 import ../helpers { add_reading, go, shown }
 
 with test_tabs
@@ -112,4 +112,22 @@ test "an old reading can be reached on the log's second page" {
   retype(tab, "12")
   tab.click("Save correction")
   expect shown(tab, "#warmth") == "54.7 of 100 degree-days"
+}
+
+test "a reading from the hour that the clocks repeat keeps its time when it's corrected" {
+  tab = open_blank_tab()
+  tab.set_time_zone("America/New_York")
+  tab.visit("/")
+
+  // This is the second 1:30 AM of November 1, 2026.
+  tab.store(
+    :unsent,
+    "rice-notebook",
+    `{"real":{"soak":{"readings":{"all":[{"at":29891910,"celsius":1.0}]}}}}`,
+  )
+  go(tab, "Soak")
+  tab.click("Correct Sun, Nov 1, 1:30 AM")
+  retype(tab, "2")
+  tab.click("Save correction")
+  expect (tab.stored(:unsent, "rice-notebook") else "").contains(`{"at":29891910,"celsius":2.0}`)
 }
