@@ -30,13 +30,18 @@ pub fn Soak.put_back(edit self, at: Minute) {
 
 // The warmth that one minute adds.
 pub fn Soak.pace(self, minute: Int) -> Int {
+  spec is_in_water = minute >= @start()
+    and minute < (@drained_at else minute + 1)
+    and every spell in @dry_spells { minute < spell.from or minute >= spell.to }
+  claim result == if is_in_water { @readings.in_force(minute).celsius.units } else { 0 }
+
   if minute < @start() { return 0 }
   if @drained_at is some(drained) and drained <= minute { return 0 }
   if @dry_spells.any(spell => spell.from <= minute < spell.to) { return 0 }
   @readings.in_force(minute).celsius.units
 }
 
-// What the timer has to come to, added up a minute at a time.
+// What the timer has to come to, added up a minute at a time. No minute adds over 45.0 °C.
 pub spec fn minute_by_minute(soak: Soak, from: Int, until: Int) -> Int {
   claim 0 <= result <= 450 * max(0, until - from)
   decreases max(0, until - from)
