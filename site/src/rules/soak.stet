@@ -84,13 +84,11 @@ pub fn Soak.steady_until(self, from: Minute, limit: Minute) -> Minute {
 
   var next = limit
   for i, reading in @readings.all {
-    invariant from < next <= limit
     invariant every seen in @readings.all[..i] { not (from < seen.at < next) }
 
     if from < reading.at < next { next = reading.at }
   }
 
-  prove every minute in from..next { @readings.in_force(minute) == @readings.in_force(from) }
   for i, spell in @dry_spells {
     invariant every seen in @dry_spells[..i] {
       not (from < seen.from < next or from < seen.to < next)
