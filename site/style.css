@@ -24,8 +24,9 @@
   --clay-pale: #ffe6d6;
 }
 
-/* The padding keeps a focused control clear of the time bar. */
-html { scroll-padding-bottom: 7rem }
+/* This keeps a focused control clear of the time bar. */
+main :is(input, button) { scroll-margin-bottom: 7rem }
+
 body { margin: 0; padding: 0; background: var(--cream) }
 h1, h2, h3 { margin: 0; color: inherit; font-weight: 700 }
 h2 { font-size: 1.6rem; line-height: 1.2 }

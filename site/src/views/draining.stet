@@ -63,13 +63,11 @@ view Undraining(drained_at: Minute, on.close) {
     <p>
       "You ticked off draining on {calendar.date_and_time(drained_at)}. Time out of the water adds no warmth."
     </p>
-    <footer>
-      <button on.click={on.close()}>"Cancel"</button>
+    <div class="answers">
       <button on.click={answer(:undo_drain)}>"No, it stayed in"</button>
-      <button class="primary" on.click={answer(:put_back(state.now))}>
-        "Yes, it's back in now"
-      </button>
-    </footer>
+      <button on.click={answer(:put_back(state.now))}>"Yes, it's back in now"</button>
+      <button class="ghost" on.click={on.close()}>"Cancel"</button>
+    </div>
   </dialog.Dialog>
 }
 

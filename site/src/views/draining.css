@@ -1,0 +1,1 @@
+.answers { display: grid; gap: .5rem }
