@@ -1,5 +1,8 @@
+import json
 import test_tabs { css, open_tab }
 import ./helpers { shown, start_soak }
+import ./rules/notebook { Notebook }
+import ./rules/readings { Reading }
 
 with test_tabs
 
@@ -36,4 +39,19 @@ test "no amount of poking about breaks the page" {
   tab = open_tab("/")
   tab.click("Peek at an example soak")
   tab.run_random_steps(80)
+}
+
+test "two months of readings in cold water still add up" {
+  now = 30_064_860  // This is March 1, 2027, at 9:00 AM.
+  var notebook = Notebook {}
+  for i in 0..120 {
+    reading = Reading { at: now - (120 - i) * 12 * 60, celsius: 1.5 }
+    notebook.enter(if i == 0 { :start(reading) } else { :measure(reading) })
+  }
+
+  tab = open_tab("/")
+  tab.store(:unsent, "rice-notebook", json.encode(notebook))
+  tab.reload()
+  expect shown(tab, "#warmth") == "90.0 of 100 degree-days"
+  expect shown(tab, "#plan h3") == "About 6 days 16 h of soaking to go"
 }

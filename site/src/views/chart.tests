@@ -13,6 +13,8 @@ test "the graph draws the warmth, the forecast and the sowing day to scale" {
 
   // It shows 12.5 days, so a day is 40 across from 44. A degree-day is 2 up from 234.
   expect tab.attribute(css("polyline"), "points") == "44,234 64,229 84,214"
+  expect tab.attribute(css("#chart circle"), "cx") == "84"
+  expect tab.attribute(css("#chart circle"), "cy") == "214"
   expect tab.attribute(css("path.expected"), "d") == "M84 214L444 34"
   expect tab.attribute(css("path.sprouting"), "d") == "M444 34H504"
   expect tab.attribute(css("path.sowing-flag"), "d") == "M489 234V4l22 9-22 9"

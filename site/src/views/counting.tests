@@ -63,3 +63,10 @@ test "a count from before a second soaking is listed, but gives no advice" {
   go(tab, "Count")
   expect shown(tab, "#counts strong") == "10 of 100, or 10%" and shown(tab, "#advice") == ""
 }
+
+test "the tray follows her typing" {
+  tab = at_the_count()
+  tab.type("Grains in the sample", "400")
+  tab.type("Sprouted grains", "12")
+  expect tab.count(css(".small-grain")) == 400 and tab.count(css(".shoot")) == 12
+}

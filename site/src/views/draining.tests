@@ -16,6 +16,8 @@ test "sprouting opens with both the warmth and the tick, and closes without the 
   expect conditions(tab) == "Not yet | Not yet"
   tab.click("To the target")
   expect conditions(tab) == "Yes | Not yet"
+  expect shown(tab, "#plan h3") == "Warmth target reached!"
+  expect shown(tab, "#drain-advice").starts_with("The seed has had its warmth.")
   tab.click("I've drained the tub")
   expect conditions(tab) == "" and steps_marked(tab, "Locked") == ""
   expect tab.is_visible("On to sprouting") and not tab.is_visible("I changed the water")
@@ -29,6 +31,7 @@ test "seed that's drained a minute early stays short, however long it waits" {
   tab.click("+1 day")
   expect shown(tab, "#warmth") == "99.9 of 100 degree-days"
   expect conditions(tab) == "Not yet | Yes"
+  expect shown(tab, "#drain-advice").starts_with("It's short of its warmth.")
 }
 
 test "unticking later asks whether the time in between should count" {

@@ -24,6 +24,7 @@ test "a change that's pressed twice counts once, and can be undone" {
   expect shown(tab, "#fresh-water .hint") == "Due Tue, Mar 2, 2:00 PM · 1 change so far"
   tab.click("Undo")
   expect shown(tab, "#fresh-water .hint") == "Due Tue, Mar 2, 9:00 AM · 0 changes so far"
+  expect tab.attribute(css("#fresh-water progress"), "value") == "79"  // 19 of 24 hours are left.
 }
 
 test "an Undo isn't carried from the real batch to a practice one" {

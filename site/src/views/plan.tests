@@ -45,6 +45,9 @@ test "before the soak, the sowing day says when to start, in her own time zone" 
   tab.press("enter")
   expect shown(tab, "#now") == "Mon, Mar 1, 6:00 PM"
   expect shown(tab, ".verdict") == "In 12.0 °C water, start soaking by Wed, Mar 10, 4:00 PM."
+  tab.type("Sowing day", "2027-03-11")
+  tab.press("enter")
+  expect shown(tab, ".verdict") == "In 12.0 °C water, the seed wouldn't be ready by noon that day."
 }
 
 test "freezing water has no finish, whatever the sowing day" {

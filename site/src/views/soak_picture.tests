@@ -11,6 +11,8 @@ test "the grain swells with the degree-days, and shows how it likes the water" {
   add_reading(tab, "40")
   expect tab.name_of(css(".scene")) == "A big grain in a tub, 40% swollen and too hot"
   expect shown(tab, ".thermometer") == "40.0 °C" and shown(tab, ".speech") == "Phew, too hot!"
+  expect tab.attribute(css(".picture progress"), "value") == "400"
+  expect tab.attribute(css(".picture progress"), "max") == "1000"
   tab = come_back(tab, 48h)
   add_reading(tab, "12")
   expect tab.name_of(css(".scene")) == "A big grain in a tub, 100% swollen and beaming"
