@@ -3,6 +3,6 @@
 
 .can { transform: translate(102px, 118px) rotate(4deg); transition: transform .5s }
 .can.pouring { transform: translate(92px, 84px) rotate(38deg) }
-.shower { stroke-dasharray: 10 14; animation: pour .5s linear infinite }
+.shower { stroke-dasharray: 10 14; animation: pour .5s linear 20 }
 
 @keyframes pour { to { stroke-dashoffset: -24 } }
