@@ -4,7 +4,7 @@ import json { Json }
 import time { Date }
 import ./readings { Reading }
 import ./sample { Sample }
-import ./soak { Soak, minute_by_minute }
+import ./soak { DrySpell, Soak, minute_by_minute }
 import ./steps { Chore, Step }
 import ./targets { Targets }
 import ./units { Minute, hour }
@@ -46,6 +46,24 @@ pub fn Batch.enter(edit self, entry: Entry) {
     succeeds and identical(self, Batch { ..old self, water_changes: @water_changes })
   }
 
+  // Ticking off draining takes effect, and so does either way of unticking it. Nothing else moves
+  // the tick, or the times that the seed was out of the water.
+  claim if old @soak is some(was) {
+    @soak is some(soak) and match entry {
+      :drain(at) => soak == Soak { ..was, drained_at: was.drained_at else at }
+      :undo_drain => soak == Soak { ..was, drained_at: none }
+      :put_back(to) => soak == Soak { ..was, drained_at: none, dry_spells: soak.dry_spells }
+        and if was.drained_at is some(from) and from < to {
+          soak.dry_spells == was.dry_spells + [DrySpell { from, to }]
+        } else {
+          soak.dry_spells == was.dry_spells
+        }
+      :measure(_) | :correct(_, _) | :remove_reading(_) => soak
+        == Soak { ..was, readings: soak.readings }
+      else => soak == was
+    }
+  }
+
   match entry {
     :set_targets(targets) => @targets = targets
     :plan_sowing(date) => @sowing_day = date
@@ -68,11 +86,23 @@ pub fn Batch.enter(edit self, entry: Entry) {
   }
 }
 
-pub fn Batch.warmth(self, now: Minute) -> Int { @soak?.warmth(now) else 0 }
+pub fn Batch.warmth(self, now: Minute) -> Int {
+  claim result == if @soak is some(soak) { minute_by_minute(soak, soak.start(), now) } else { 0 }
 
-pub fn Batch.is_warm_enough(self, now: Minute) -> Bool { @warmth(now) >= @targets.warmth() }
+  @soak?.warmth(now) else 0
+}
 
-pub fn Batch.is_drained(self) -> Bool { @soak is some(soak) and soak.is_drained() }
+pub fn Batch.is_warm_enough(self, now: Minute) -> Bool {
+  claim result == (@warmth(now) >= @targets.degree_days * 10 * 24 * 60)
+
+  @warmth(now) >= @targets.warmth()
+}
+
+pub fn Batch.is_drained(self) -> Bool {
+  claim result == (@soak is some(soak) and soak.drained_at is not none)
+
+  @soak is some(soak) and soak.is_drained()
+}
 
 pub fn Batch.is_sprouting_open(self, now: Minute) -> Bool {
   claim result
@@ -105,7 +135,13 @@ pub fn Batch.latest_sample(self) -> Sample? {
   if sample.at >= drained { sample } else { none }
 }
 
+// The page locks its steps by this.
 pub fn Batch.is_open(self, step: Step, now: Minute) -> Bool {
+  claim result == match step {
+    :float | :rinse | :soak => true
+    :sprout | :count => @is_warm_enough(now) and @is_drained()
+  }
+
   step is :float | :rinse | :soak or @is_sprouting_open(now)
 }
 

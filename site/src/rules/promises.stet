@@ -1,6 +1,7 @@
 // The promises that compare one history of a batch with another. The page doesn't run this code.
 import ./batch { Batch, Entry }
 import ./readings { Reading }
+import ./soak { drained_seed_gathers_nothing, same_pace_same_warmth }
 import ./units { Minute }
 
 // The batch after an entry, or none if that's refused.
@@ -85,4 +86,17 @@ proof fn survives_entry(
 
 pub proof fn fresh_water_costs_no_warmth(batch: Batch, at: Minute, now: Minute) {
   claim after(batch, :change_water(at)) is some(fresh) and fresh.warmth(now) == batch.warmth(now)
+}
+
+// She ticks off draining. If the target was reached, sprouting opens at once and stays open. If it
+// wasn't, no amount of waiting opens it.
+pub proof fn draining_opens_sprouting_if_earned(batch: Batch, now: Minute, later: Minute) {
+  require not batch.is_drained() and now <= later
+  claim after(batch, :drain(now)) is some(ticked)
+    and ticked.is_open(:sprout, later) == batch.is_warm_enough(now)
+
+  if batch.soak is some(wet) and after(batch, :drain(now))?.soak is some(dry) {
+    same_pace_same_warmth(wet, dry, now)
+    drained_seed_gathers_nothing(dry, now, later)
+  }
 }

@@ -18,11 +18,19 @@ pub fn Soak.start(self) -> Minute { @readings.start() }
 
 pub fn Soak.is_drained(self) -> Bool { @drained_at is not none }
 
+// Draining twice keeps the first time.
 pub fn Soak.drain(edit self, at: Minute) {
+  claim identical(self, Soak { ..old self, drained_at: old @drained_at else at })
+
   if @drained_at is none { @drained_at = at }
 }
 
 pub fn Soak.put_back(edit self, at: Minute) {
+  claim @drained_at is none and identical(@readings, old @readings)
+
+  // The time out of the water still adds nothing, and the warmth from before it is kept.
+  claim every minute in 0..at { @pace(minute) == (old self).pace(minute) }
+
   from = @drained_at else return
   if from < at { @dry_spells.push(DrySpell { from, to: at }) }
   @drained_at = none
@@ -126,4 +134,13 @@ pub proof fn drained_seed_gathers_nothing(soak: Soak, drained: Minute, later: Mi
   decreases later - drained
 
   if drained < later { drained_seed_gathers_nothing(soak, drained, later - 1) }
+}
+
+pub proof fn same_pace_same_warmth(one: Soak, other: Soak, now: Minute) {
+  require one.start() == other.start()
+  require every minute in 0..now { one.pace(minute) == other.pace(minute) }
+  claim one.warmth(now) == other.warmth(now)
+  decreases now
+
+  if now > 0 { same_pace_same_warmth(one, other, now - 1) }
 }
