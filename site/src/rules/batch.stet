@@ -64,6 +64,54 @@ pub fn Batch.enter(edit self, entry: Entry) {
     }
   }
 
+  // The log holds what she typed, and only the log can refuse an entry.
+  claim if old @soak is none {
+    if entry is :start(first) {
+      @soak is some(soak)
+        and soak.readings.all == [first]
+        and soak.dry_spells.is_empty()
+        and soak.drained_at is none
+    } else {
+      @soak is none
+    }
+  }
+
+  claim if succeeds and old @soak is some(was) and @soak is some(soak) {
+    match entry {
+      :measure(reading) => soak.readings.all == was.readings.all + [reading]
+      :correct(at, right) =>
+        soak.readings.all == was.readings.all.map(it => if it.at == at { right } else { it })
+      :remove_reading(at) => soak.readings.all.size == was.readings.all.size - 1
+        and every other in was.readings.all { soak.readings.all.has(other) == (other.at != at) }
+      else => true
+    }
+  }
+
+  claim succeeds or entry is :measure(_) | :correct(_, _) | :remove_reading(_)
+
+  // Each other part of the batch follows its own entries, and no others.
+  claim @targets == if entry is :set_targets(targets) { targets } else { old @targets }
+  claim @sowing_day == if entry is :plan_sowing(date) { date } else { old @sowing_day }
+  claim every chore: Chore {
+    @ticked.has(chore)
+      == (entry == :tick(chore) or (old @ticked.has(chore) and entry != :untick(chore)))
+  }
+
+  claim match entry {
+    :change_water(at) => @water_changes == old @water_changes + [at]
+    :undo_water_change(at) if old @water_changes.has(at) =>
+      is_permutation(@water_changes + [at], old @water_changes)
+    else => @water_changes == old @water_changes
+  }
+
+  claim match entry {
+    :count(sample) => @samples == (old @samples).filter(other => other != sample) + [sample]
+    :remove_count(sample) => @samples == (old @samples).filter(other => other != sample)
+    :restore_count(sample, _) if not old @samples.has(sample) =>
+      is_permutation(@samples, old @samples + [sample])
+    else => @samples == old @samples
+  }
+
   match entry {
     :set_targets(targets) => @targets = targets
     :plan_sowing(date) => @sowing_day = date

@@ -19,9 +19,21 @@ pub Readings is Json
 
 pub fn Readings.new(first: Reading) -> Readings { Readings { all: [first] } }
 
-pub fn Readings.start(self) -> Minute { @all[0].at }
+pub fn Readings.start(self) -> Minute {
+  claim @all.any(it => it.at == result) and @all.all(it => it.at >= result)
 
-pub fn Readings.position(self, at: Minute) -> Size? { @all.find_where(reading => reading.at == at) }
+  @all[0].at
+}
+
+pub fn Readings.position(self, at: Minute) -> Size? {
+  claim if result is some(i) {
+    i < @all.size and @all[i].at == at
+  } else {
+    @all.all(it => it.at != at)
+  }
+
+  @all.find_where(reading => reading.at == at)
+}
 
 // A reading holds until the next one is taken. Before the start, this gives the first.
 pub fn Readings.in_force(self, minute: Int) -> Reading {
@@ -48,6 +60,17 @@ pub fn Readings.add(edit self, reading: Reading) {
 
 // Replaces the reading that's logged for `at`. Changing the first one's time moves the start.
 pub fn Readings.correct(edit self, at: Minute, right: Reading) {
+  // It's refused only if that reading is gone, or its new time would clash with another's.
+  claim succeeds
+    == (old @all.any(it => it.at == at) and every other in old @all {
+      other.at == at
+        or if at == old @start() {
+          right.at < other.at
+        } else {
+          right.at != other.at and right.at > old @start()
+        }
+    })
+
   claim if fails { identical(self, old self) }
   claim if succeeds {
     @all == (old @all).map(it => if it.at == at { right } else { it })
@@ -67,6 +90,8 @@ pub fn Readings.remove(edit self, at: Minute) {
   claim if fails { identical(self, old self) }
   claim if succeeds { @position(at) is none and @all.size == old @all.size - 1 }
   claim @start() == old @start()
+  claim succeeds == (at != old @start() and old @all.any(it => it.at == at))
+  claim every other in old @all { other.at == at or @all.has(other) }
 
   position = @position(at) else fail Refusal.no_such_reading
   if position == 0 { fail Refusal.start_is_needed }
