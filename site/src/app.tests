@@ -43,7 +43,7 @@ test "no amount of poking about breaks the page" {
 
 test "two months of readings in cold water still add up" {
   now = 30_064_860  // This is March 1, 2027, at 9:00 AM.
-  var notebook = Notebook {}
+  var notebook = Notebook()
   for i in 0..120 {
     reading = Reading { at: now - (120 - i) * 12 * 60, celsius: 1.5 }
     notebook.enter(if i == 0 { :start(reading) } else { :measure(reading) })

@@ -12,7 +12,7 @@ import ./calendar
 // The area :unsent is the one that survives a browser being killed.
 live saved = storage.slot(
   "rice-notebook",
-  Notebook {},
+  Notebook(),
   area: :unsent,
   on.outside_change: enter_with_undo.stop(),
 )

@@ -134,6 +134,12 @@ pub fn Batch.enter(edit self, entry: Entry) {
   }
 }
 
+// The batch after an entry, or none if that's refused.
+pub fn after(take batch: Batch, entry: Entry) -> Batch? {
+  batch.enter(entry) catch _ { return none }
+  batch
+}
+
 pub fn Batch.warmth(self, now: Minute) -> Int {
   claim result == if @soak is some(soak) { minute_by_minute(soak, soak.start(), now) } else { 0 }
 

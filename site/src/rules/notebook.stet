@@ -1,23 +1,51 @@
 // All that the page saves. Skipping ahead in time works on a practice copy of the batch, so that
 // seed in a real tub is never credited with warmth that it hasn't had.
 import json { Json }
-import ./batch { Batch, Entry }
+import ./batch { Batch, Entry, after }
 import ./units { Minute, last_minute }
 
 pub data Practice is Json { batch: Batch, minutes_ahead: Size }
 
-pub data Notebook is Json { real: Batch = Batch {}, practice: Practice? = none }
+// Other files can't write these fields, so every change to one is covered by a claim below.
+pub type Notebook { pub readonly real: Batch = Batch {}, pub readonly practice: Practice? = none }
+
+pub Notebook is Json
+
+pub fn Notebook.new() -> Notebook { Notebook {} }
 
 // The batch that's on show.
-pub fn Notebook.batch(self) -> Batch { @practice?.batch else @real }
+pub fn Notebook.batch(self) -> Batch {
+  claim result == if @practice is some(practice) { practice.batch } else { @real }
+
+  @practice?.batch else @real
+}
 
 pub fn Notebook.minutes_ahead(self) -> Size { @practice?.minutes_ahead else 0 }
 
 // The time for the batch that's on show, when the device says `clock`.
-pub fn Notebook.now(self, clock: Minute) -> Minute { min(clock + @minutes_ahead(), last_minute) }
+pub fn Notebook.now(self, clock: Minute) -> Minute {
+  claim result
+    == if @practice is some(practice) {
+      min(clock + practice.minutes_ahead, last_minute)
+    } else {
+      clock
+    }
+
+  min(clock + @minutes_ahead(), last_minute)
+}
 
 pub fn Notebook.enter(edit self, entry: Entry) {
   claim if old @practice is not none { identical(@real, old @real) }
+
+  // The batch on show takes the entry by its own rules, and stays on show at the same time of day.
+  claim after(old @batch(), entry) == if succeeds { @batch() } else { none }
+  claim (@practice is none) == (old @practice is none) and @minutes_ahead() == old @minutes_ahead()
+  claim if fails { identical(self, old self) }
+
+  // Changing the water never resets a soak, whether it's the real one or a practice copy.
+  claim if entry is :change_water(_) | :undo_water_change(_) {
+    succeeds and @real.soak == old @real.soak and @batch().soak == old @batch().soak
+  }
 
   if edit @practice is some(practice) { practice.batch.enter(entry) } else { @real.enter(entry) }
 }
@@ -25,6 +53,8 @@ pub fn Notebook.enter(edit self, entry: Entry) {
 // Clears the batch that's on show, but for its targets.
 pub fn Notebook.start_over(edit self) {
   claim if old @practice is not none { identical(@real, old @real) }
+  claim @batch() == Batch { targets: old @batch().targets }
+  claim (@practice is none) == (old @practice is none) and @minutes_ahead() == old @minutes_ahead()
 
   fresh = Batch { targets: @batch().targets }
   if edit @practice is some(practice) { practice.batch = fresh } else { @real = fresh }
@@ -39,12 +69,14 @@ pub fn Notebook.skip_ahead(edit self, minutes: Size) {
 
 pub fn Notebook.practice_on(edit self, example: Batch) {
   claim identical(@real, old @real)
+  claim @practice is not none and @batch() == example and @minutes_ahead() == 0
 
   @practice = Practice { batch: example, minutes_ahead: 0 }
 }
 
 pub fn Notebook.end_practice(edit self) {
   claim @batch() == old @real and @minutes_ahead() == 0
+  claim @practice is none
 
   @practice = none
 }

@@ -1,14 +1,8 @@
 // The promises that compare one history of a batch with another. The page doesn't run this code.
-import ./batch { Batch, Entry }
+import ./batch { Batch, Entry, after }
 import ./readings { Reading }
 import ./soak { drained_seed_gathers_nothing, same_pace_same_warmth }
 import ./units { Minute }
-
-// The batch after an entry, or none if that's refused.
-fn after(take batch: Batch, entry: Entry) -> Batch? {
-  batch.enter(entry) catch _ { return none }
-  batch
-}
 
 spec fn after_all(batch: Batch, entries: [Entry]) -> Batch? {
   first = entries.first() else return batch
