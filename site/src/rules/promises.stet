@@ -1,5 +1,6 @@
 // The promises that compare one history of a batch with another. The page doesn't run this code.
 import ./batch { Batch, Entry, after }
+import ./notebook { Notebook }
 import ./readings { Reading }
 import ./soak { drained_seed_gathers_nothing, same_pace_same_warmth }
 import ./units { Minute }
@@ -76,6 +77,107 @@ proof fn survives_entry(
   claim if after(slipped, entry) is some(mistaken) and after(careful, entry) is some(ideal) {
     after(mistaken, :correct(wrong.at, right)) == ideal
   }
+}
+
+// What she can do on the page while she carries on with the same batch.
+pub type Move = enter(Entry) | skip_ahead(Size)
+
+// As on the page, an entry that's refused is dropped. The result is optional only because a
+// recursive spec needs a none for a call that runs out of memory.
+fn played(take notebook: Notebook, move: Move) -> Notebook? {
+  match move {
+    :enter(entry) => _ = notebook.enter(entry) catch _ {}
+    :skip_ahead(minutes) => notebook.skip_ahead(minutes)
+  }
+
+  notebook
+}
+
+spec fn played_all(notebook: Notebook, moves: [Move]) -> Notebook? {
+  first = moves.first() else return notebook
+  played_all(try played(notebook, first), moves[1..])
+}
+
+fn is_refused(notebook: Notebook, move: Move) -> Bool {
+  move is :enter(entry) and after(notebook.batch(), entry) is none
+}
+
+spec fn refuse_alike(one: Notebook, other: Notebook, moves: [Move]) -> Bool {
+  first = moves.first() else return true
+  (some(one_next), some(other_next)) = (played(one, first), played(other, first)) else return true
+  is_refused(one, first) == is_refused(other, first)
+    and refuse_alike(one_next, other_next, moves[1..])
+}
+
+// The correction is accepted, and then both show the same batch at the same time.
+spec fn is_put_right(mistaken: Notebook, correction: Entry, ideal: Notebook) -> Bool {
+  after(mistaken.batch(), correction) == ideal.batch()
+    and mistaken.minutes_ahead() == ideal.minutes_ahead()
+    and (mistaken.practice is none) == (ideal.practice is none)
+}
+
+// The same promise, of the notebook that the page uses, and with skips and refused entries mixed
+// in. A wrong temperature never changes what's refused. A wrong time can, by taking a minute that
+// another reading needs, and that's left out.
+pub proof fn correcting_on_the_page_is_typing_it_right(
+  notebook: Notebook,
+  wrong: Reading,
+  right: Reading,
+  later: [Move],
+) {
+  require not is_refused(notebook, :enter(typing(notebook.batch(), wrong)))
+  require not is_refused(notebook, :enter(typing(notebook.batch(), right)))
+  require every move in later { not (move is :enter(entry) and is_about(entry, wrong)) }
+  claim if played(notebook, :enter(typing(notebook.batch(), wrong))) is some(slipped)
+      and played_all(slipped, later) is some(mistaken)
+      and played(notebook, :enter(typing(notebook.batch(), right))) is some(careful)
+      and played_all(careful, later) is some(ideal)
+      and (wrong.at == right.at or refuse_alike(slipped, careful, later)) {
+    played(mistaken, :enter(:correct(wrong.at, right))) is some(corrected)
+      and corrected.batch() == ideal.batch()
+      and corrected.practice == ideal.practice
+  }
+
+  if played(notebook, :enter(typing(notebook.batch(), wrong))) is some(slipped)
+      and played(notebook, :enter(typing(notebook.batch(), right))) is some(careful)
+      and (wrong.at == right.at or refuse_alike(slipped, careful, later)) {
+    survives_moves(slipped, careful, wrong, right, later)
+  }
+}
+
+proof fn survives_moves(
+  slipped: Notebook,
+  careful: Notebook,
+  wrong: Reading,
+  right: Reading,
+  later: [Move],
+) {
+  require slipped.batch().soak is not none
+  require is_put_right(slipped, :correct(wrong.at, right), careful)
+  require every move in later { not (move is :enter(entry) and is_about(entry, wrong)) }
+  require wrong.at == right.at or refuse_alike(slipped, careful, later)
+  claim if played_all(slipped, later) is some(mistaken)
+      and played_all(careful, later) is some(ideal) {
+    is_put_right(mistaken, :correct(wrong.at, right), ideal)
+  }
+
+  if later.first() is some(move)
+      and played(slipped, move) is some(mistaken)
+      and played(careful, move) is some(ideal) {
+    if move is :enter(entry) {
+      survives_entry(slipped.batch(), careful.batch(), wrong, right, entry)
+      if wrong.at == right.at {
+        temperature_refuses_nothing(slipped.batch(), careful.batch(), right, entry)
+      }
+    }
+
+    survives_moves(mistaken, ideal, wrong, right, later[1..])
+  }
+}
+
+proof fn temperature_refuses_nothing(slipped: Batch, careful: Batch, right: Reading, entry: Entry) {
+  require after(slipped, :correct(right.at, right)) == careful
+  claim (after(slipped, entry) is none) == (after(careful, entry) is none)
 }
 
 pub proof fn fresh_water_costs_no_warmth(batch: Batch, at: Minute, now: Minute) {

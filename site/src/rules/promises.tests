@@ -1,6 +1,5 @@
 import ./units { Celsius }
 
-// The proof is about entries that are accepted, so this one mixes in those that are refused.
 test "a mistyped temperature makes no difference to what's refused later" (
   typo: Celsius,
   later: List<Entry>,
