@@ -167,18 +167,45 @@ pub fn Batch.is_sprouting_open(self, now: Minute) -> Bool {
   @is_warm_enough(now) and @is_drained()
 }
 
+// The seed gets fresh water when it goes in, at each change, and each time that it's put back.
+spec fn got_fresh_water(batch: Batch, at: Int) -> Bool {
+  batch.soak is some(soak)
+    and (at == soak.start()
+      or batch.water_changes.any(change => change == at)
+      or soak.dry_spells.any(spell => spell.to == at))
+}
+
 // The second timer. It runs by the clock from the last fresh water, while the seed is in the tub.
-pub fn Batch.fresh_water_due(self) -> Int? {
+// A change that's dated after `now` came from a wrong clock, and mustn't silence it.
+pub fn Batch.fresh_water_due(self, now: Minute) -> Int? {
+  spec interval = @targets.water_hours * 60
   claim (result is none) == (@soak is none or @is_drained())
   claim if result is some(due) {
-    every at in @water_changes { due >= at + @targets.water_hours * 60 }
+    got_fresh_water(self, due - interval) and every at in 0..=now {
+      if got_fresh_water(self, at) { due >= at + interval }
+    }
+  }
+
+  // Seed that's in the tub is never more than one interval from a call for fresh water.
+  claim if result is some(due) and @soak is some(soak) and soak.start() <= now {
+    due <= now + interval
   }
 
   soak = try @soak
   if soak.is_drained() { return none }
-  changed = @water_changes.max() else 0
-  put_back = soak.dry_spells.last()?.to else 0
+  changed = @water_changes.filter(at => at <= now).max() else 0
+  put_back = soak.dry_spells.map(spell => spell.to).filter(at => at <= now).max() else 0
   max(soak.start(), max(changed, put_back)) + @targets.water_hours * hour
+}
+
+pub fn Batch.needs_fresh_water(self, now: Minute) -> Bool {
+  claim result
+    == (@soak is some(soak)
+      and soak.start() <= now
+      and not @is_drained()
+      and every ago in 0..@targets.water_hours * 60 { not got_fresh_water(self, now - ago) })
+
+  @fresh_water_due(now) is some(due) and due <= now
 }
 
 // The count that the advice to sow or wait goes by. One from before a second soaking is out of

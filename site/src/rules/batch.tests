@@ -27,20 +27,20 @@ test "a correction or a new target can close sprouting, and open it again" {
 
 test "fresh water restarts its own timer, and not the soak's" {
   var batch = soaking_at_ten_degrees()
-  expect batch.fresh_water_due() == day
+  expect batch.fresh_water_due(3 * day) == day
   batch.enter(:change_water(2 * day))
-  expect batch.fresh_water_due() == 3 * day
+  expect batch.fresh_water_due(3 * day) == 3 * day
   expect batch.warmth(3 * day) == 30 * degree_day
   batch.enter(:undo_water_change(2 * day))
-  expect batch.fresh_water_due() == day
+  expect batch.fresh_water_due(3 * day) == day
 }
 
 test "drained seed needs no water, and goes back into fresh" {
   var batch = soaking_at_ten_degrees()
   batch.enter(:drain(day))
-  expect batch.fresh_water_due() is none
+  expect batch.fresh_water_due(3 * day) is none
   batch.enter(:put_back(3 * day))
-  expect batch.fresh_water_due() == 4 * day
+  expect batch.fresh_water_due(3 * day) == 4 * day
 }
 
 test "starting twice keeps the first soak" {

@@ -5,9 +5,9 @@ import ../rules/units { hour }
 import ../state
 
 // It's negative once the change is overdue, and none while the seed is out of the water.
-live minutes_left = state.batch.fresh_water_due().map(due => due - state.now)
+live minutes_left = state.batch.fresh_water_due(state.now).map(due => due - state.now)
 
-pub live is_due = @minutes_left is some(minutes) and minutes <= 0
+pub live is_due = state.batch.needs_fresh_water(state.now)
 
 // From 0 for water that's just been changed, to 100 when the next change is due.
 pub live staleness = match @minutes_left {

@@ -46,3 +46,18 @@ test "two tabs work on one soak, and neither loses what the other enters" {
     expect shown(tab, ".thermometer") == "14.0 °C"
   }
 }
+
+test "a change that a wrong clock dated next year doesn't silence the timer" {
+  var tab = open_tab("/")
+
+  // The soak starts now, and the change is dated March 1, 2028.
+  tab.store(
+    :unsent,
+    "rice-notebook",
+    `{"real":{"soak":{"readings":{"all":[{"at":30064860,"celsius":12.0}]}},"water_changes":[30591900]}}`,
+  )
+  tab = come_back(tab, 24h)
+  expect shown(tab, "#fresh-water h3") == "Time for fresh water!"
+  tab.click("I changed the water")
+  expect shown(tab, "#fresh-water h3") == "Fresh water in 1 day"
+}
