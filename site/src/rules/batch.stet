@@ -211,9 +211,22 @@ pub fn Batch.needs_fresh_water(self, now: Minute) -> Bool {
 // The count that the advice to sow or wait goes by. One from before a second soaking is out of
 // date.
 pub fn Batch.latest_sample(self) -> Sample? {
+  claim if result is not none { result == @samples.last() }
+  claim (result is not none)
+    == (@samples.last() is some(last) and @soak?.drained_at is some(drained) and drained <= last.at)
+
   sample = try @samples.last()
   drained = try (try @soak).drained_at
   if sample.at >= drained { sample } else { none }
+}
+
+// Whether her latest count says to wait.
+pub fn Batch.is_count_short(self) -> Bool {
+  claim result
+    == (@latest_sample() is some(sample)
+      and sample.sprouted * 100 < @targets.sprouted_percent * sample.grains)
+
+  @latest_sample() is some(sample) and not sample.says_sow(@targets.sprouted_percent)
 }
 
 // The page locks its steps by this.

@@ -10,22 +10,62 @@ pub const typical_water: Degrees = 12.0
 // After a count that falls short, the seed gets this much longer.
 const recount_wait = 12 * hour
 
-pub data Schedule { soaked: Minute, drained: Minute, sprouted: Int }
+// Sprouting is timed up to `count_at`, which is when the next count is due, or when one met the
+// goal. `sprouted` is the same, but none once a count has fallen short and the next is overdue.
+pub data Schedule { soaked: Minute, drained: Minute, count_at: Int, sprouted: Int? }
 
 fn sprouting_time(batch: Batch) -> Int { batch.targets.sprout_hours * hour }
 
 // Sprouting runs from the draining, so seed that's left in the tub falls further behind.
 pub fn expected(batch: Batch, now: Minute) -> Schedule? {
-  claim if result is some(schedule) and not batch.is_drained() { schedule.sprouted > now }
+  claim result?.soaked
+    == if batch.soak is some(soak) {
+      forecast.expected_finish(soak, batch.targets.warmth(), now)
+    } else {
+      none
+    }
+
+  claim if result is some(schedule) and batch.soak is some(soak) {
+    schedule.drained == (soak.drained_at else max(schedule.soaked, now))
+  }
+
+  claim if result is some(schedule) {
+    by_the_clock = schedule.drained + batch.targets.sprout_hours * 60
+    schedule.count_at == match batch.latest_sample() {
+      none => by_the_clock
+      some(sample) if batch.is_count_short() => max(by_the_clock, sample.at + 12 * 60)
+      some(sample) => sample.at
+    }
+  }
+
+  claim if result is some(schedule) {
+    if schedule.sprouted is some(at) {
+      at == schedule.count_at
+    } else {
+      batch.is_count_short() and schedule.count_at <= now
+    }
+  }
+
+  // Seed is never shown as already sprouted while it's in the tub or short of its warmth, or while
+  // her count says to wait.
+  claim if result is some(schedule) and not batch.is_drained() {
+    schedule.sprouted is some(at) and at > now
+  }
+
+  claim if result?.sprouted is some(at) and at <= now {
+    batch.is_sprouting_open(now) and not batch.is_count_short()
+  }
 
   soak = try batch.soak
   soaked = try forecast.expected_finish(soak, batch.targets.warmth(), now)
   drained = soak.drained_at else max(soaked, now)
-  Schedule { soaked, drained, sprouted: sprouted_by(batch, drained) }
+  count_at = counting_time(batch, drained)
+  sprouted: Int? = if batch.is_count_short() and count_at <= now { none } else { count_at }
+  Schedule { soaked, drained, count_at, sprouted }
 }
 
 // What she has counted overrules the clock.
-fn sprouted_by(batch: Batch, drained: Minute) -> Int {
+fn counting_time(batch: Batch, drained: Minute) -> Int {
   by_the_clock = drained + sprouting_time(batch)
   sample = batch.latest_sample() else return by_the_clock
   if sample.says_sow(batch.targets.sprouted_percent) { return sample.at }
@@ -46,8 +86,9 @@ pub fn catch_up_temperature(batch: Batch, now: Minute, sowing: Int) -> Degrees? 
 test "sprouting follows the target, or the draining if that's late" {
   var batch = Batch {}
   batch.enter(:start(Reading { at: 0, celsius: 10.0 }))
+  sprouted = 11 * day + 12 * hour
   expect expected(batch, day)
-    == Schedule { soaked: 10 * day, drained: 10 * day, sprouted: 11 * day + 12 * hour }
+    == Schedule { soaked: 10 * day, drained: 10 * day, count_at: sprouted, sprouted }
   expect expected(batch, 12 * day)?.sprouted == 13 * day + 12 * hour
   expect catch_up_temperature(batch, 4 * day, 9 * day + 12 * hour) == 15.0
   batch.enter(:drain(12 * day))

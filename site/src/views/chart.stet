@@ -37,7 +37,7 @@ live sowing = state.batch.sowing_day.map(date => calendar.noon_on(date))
 live target = state.batch.targets.warmth()
 
 fn frame_for(soak: Soak) -> Frame {
-  var last = max(max(soak.start(), state.now), @expected?.sprouted else 0)
+  var last = max(max(soak.start(), state.now), @expected?.count_at else 0)
 
   // A sowing day that's far off is left out, since it would squash the rest.
   if @sowing is some(noon) and last < noon <= last + 14 * day { last = noon }
@@ -98,5 +98,5 @@ view Outlook(frame: Frame, from: Point, plan: Schedule) {
     />
   }
 
-  <path class="sprouting" d="M{frame.x(plan.drained)} {level}H{frame.x(plan.sprouted)}"/>
+  <path class="sprouting" d="M{frame.x(plan.drained)} {level}H{frame.x(plan.count_at)}"/>
 }

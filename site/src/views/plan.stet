@@ -81,8 +81,18 @@ fn judge() -> (Outlook, Text) {
   sowing_day = state.batch.sowing_day
     else return (:unknown, "Pick your sowing day to see whether the seed will be ready.")
   if state.batch.soak is none { return judge_start(sowing_day) }
-  sprouted =
-    @expected?.sprouted else return (:late, "The seed won't be ready until it gets more warmth.")
+  plan = @expected else return (:late, "The seed won't be ready until it gets more warmth.")
+  sprouted = plan.sprouted else {
+    if sowing_day < calendar.date_of(state.now) {
+      return (
+        :late,
+        "Your sowing day has passed, and your last count fell short. Count again before you sow.",
+      )
+    }
+
+    return (:unknown, "Your last count fell short. Count again to see whether the seed is ready.")
+  }
+
   spare = time.days_between(calendar.date_of(sprouted), sowing_day)
   days = spare.abs().with_noun("day", "days")
   if spare < 0 {

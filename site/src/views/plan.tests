@@ -1,5 +1,5 @@
-import test_tabs { open_blank_tab, open_tab }
-import ../helpers { add_reading, go, shown, start_soak }
+import test_tabs { BrowserTab, open_blank_tab, open_tab }
+import ../helpers { add_reading, drained_batch, go, shown, start_soak }
 
 with test_tabs
 
@@ -63,4 +63,42 @@ test "a half-typed year isn't taken for the sowing day" {
   tab.type("Sowing day", "0002-03-20")
   tab.press("enter")
   expect shown(tab, ".sowing strong") == "Pick a day"
+}
+
+fn count(tab: BrowserTab, sprouted: Str) {
+  go(tab, "Count")
+  tab.type("Sprouted grains", sprouted)
+  tab.click("Check the count")
+  go(tab, "Sprout")
+}
+
+test "the plan doesn't call the seed ready while the count says to wait" {
+  tab = drained_batch()
+  tab.type("Sowing day", "2027-03-14")
+  tab.press("enter")
+  for skip in ["+1 day", "+12 h"] { tab.click(skip) }
+  count(tab, "20")
+  expect shown(tab, ".sprouted") == "Sprouted Sat, Mar 13 9:00 AM"
+  expect shown(tab, ".verdict") == "Ready 1 day before your sowing day."
+
+  // These are when the next count falls due, and the morning and evening of the sowing day.
+  for skip in ["+12 h", "+1 day", "+12 h"] {
+    tab.click(skip)
+    expect shown(tab, ".verdict.unknown")
+      == "Your last count fell short. Count again to see whether the seed is ready."
+    expect shown(tab, ".sprouted") == "Sprouted – not known yet"
+    expect shown(tab, "#sprout-timer") == "Time to count!"
+  }
+
+  for skip in ["+12 h", "+1 day", "+1 day"] {
+    tab.click(skip)
+    expect shown(tab, ".verdict.late")
+      == "Your sowing day has passed, and your last count fell short. Count again before you sow."
+  }
+
+  expect shown(tab, "#now") == "Wed, Mar 17, 9:00 AM"
+  go(tab, "Count")
+  expect shown(tab, "#advice .figure") == "Wait a little"
+  count(tab, "85")
+  expect shown(tab, ".verdict.late") == "Ready 3 days after your sowing day. Plan to sow later."
 }

@@ -9,8 +9,8 @@ import ./plan { Plan }
 import ./trail { Onward, StepTitle }
 
 pub view SproutStep() {
-  sprouted = schedule.expected(state.batch, state.now)?.sprouted else return
-  minutes_left = sprouted - state.now
+  count_at = schedule.expected(state.batch, state.now)?.count_at else return
+  minutes_left = count_at - state.now
   length = state.batch.targets.sprout_hours * hour
   grown = ((length - minutes_left) * 100 / length).clamp(0, 100)
 
