@@ -2,6 +2,10 @@
 import locale
 import time { Date }
 import ./rules/units { Minute, day, hour }
+import ./rules/verdict { Day }
+
+const midnight = time.TimeOfDay { hour: 0, minute: 0, second: 0, ms: 0 }
+const noon = time.TimeOfDay { ..midnight, hour: 12 }
 
 pub fn minute_of(moment: Moment) -> Minute? { Minute.of(moment.seconds().floor_div(60)) }
 
@@ -11,9 +15,17 @@ pub fn date_of(minute: Int) -> Date {
   locale.local_date(moment_of(minute)) else time.date(moment_of(minute))
 }
 
-pub fn noon_on(date: Date) -> Int {
-  noon = time.TimeOfDay { hour: 12, minute: 0, second: 0, ms: 0 }
-  (locale.moment_at(date, noon) else date.at(noon)).seconds().floor_div(60)
+fn minute_at(date: Date, of_day: time.TimeOfDay) -> Int {
+  (locale.moment_at(date, of_day) else date.at(of_day)).seconds().floor_div(60)
+}
+
+pub fn noon_on(date: Date) -> Int { minute_at(date, noon) }
+
+// A day when the clocks change is shorter or longer than 24 hours.
+pub fn day_of(date: Date) -> Day {
+  begins = minute_at(date, midnight)
+  ends = if date.plus_days(1) is some(next) { minute_at(next, midnight) } else { begins + day }
+  Day { begins, noon: noon_on(date), ends }
 }
 
 pub fn date_text(date: Date) -> Text {

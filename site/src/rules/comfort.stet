@@ -9,6 +9,8 @@ pub table Comfort | advice: Str {
 }
 
 pub fn comfort_at(celsius: Degrees) -> Comfort {
+  claim (result == :hot) == (celsius > 35.0)
+
   if celsius < 10.0 { return :cold }
   if celsius <= 15.0 { return :ideal }
   if celsius <= 35.0 { :warm } else { :hot }

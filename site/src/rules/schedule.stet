@@ -74,6 +74,11 @@ fn counting_time(batch: Batch, drained: Minute) -> Int {
 
 // The last minute at which seed could go into typical water, and have sprouted by `sowing`.
 pub fn latest_start(batch: Batch, sowing: Int) -> Int {
+  spec drain_by = sowing - batch.targets.sprout_hours * 60
+  claim (drain_by - result - 1) * typical_water.units
+    < batch.targets.warmth()
+    <= (drain_by - result) * typical_water.units
+
   sowing - sprouting_time(batch) - batch.targets.warmth().ceil_div(typical_water.units)
 }
 

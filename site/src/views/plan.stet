@@ -2,10 +2,11 @@
 import icons { Icon }
 import time { Date }
 import ../calendar
-import ../rules/comfort { comfort_at }
 import ../rules/forecast
 import ../rules/schedule
 import ../rules/soak { Soak }
+import ../rules/units { Degrees }
+import ../rules/verdict { Verdict, judge }
 import ../state
 
 live expected = schedule.expected(state.batch, state.now)
@@ -23,7 +24,7 @@ pub view Plan() {
       <Leaf title="Sprouted" minute={@expected?.sprouted} class="sprouted"/>
       <SowingLeaf/>
     </div>
-    <Verdict/>
+    <Advice/>
   </section>
 }
 
@@ -69,53 +70,49 @@ view SowingLeaf() {
   </p>
 }
 
-view Verdict() {
-  live verdict = judge()
+view Advice() {
+  live advice = advise()
 
-  <p class="verdict {@verdict.0.name}" role="status">{@verdict.1}</p>
+  <p class="verdict {@advice.0.name}" role="status">{@advice.1}</p>
 }
 
 type Outlook = unknown | on_time | late
 
-fn judge() -> (Outlook, Text) {
+fn advise() -> (Outlook, Text) {
   sowing_day = state.batch.sowing_day
     else return (:unknown, "Pick your sowing day to see whether the seed will be ready.")
-  if state.batch.soak is none { return judge_start(sowing_day) }
-  plan = @expected else return (:late, "The seed won't be ready until it gets more warmth.")
-  sprouted = plan.sprouted else {
-    if sowing_day < calendar.date_of(state.now) {
-      return (
-        :late,
-        "Your sowing day has passed, and your last count fell short. Count again before you sow.",
-      )
-    }
-
-    return (:unknown, "Your last count fell short. Count again to see whether the seed is ready.")
-  }
-
-  spare = time.days_between(calendar.date_of(sprouted), sowing_day)
-  days = spare.abs().with_noun("day", "days")
-  if spare < 0 {
-    return (:late, "Ready {days} after your sowing day. {remedy(sowing_day)}")
-  }
-
-  if spare == 0 { return (:on_time, "Ready right on your sowing day.") }
-  (:on_time, "Ready {days} before your sowing day.")
+  verdict = judge(state.batch, state.now, calendar.day_of(sowing_day))
+  (outlook(verdict), words(verdict, sowing_day))
 }
 
-fn judge_start(sowing_day: Date) -> (Outlook, Text) {
-  start = schedule.latest_start(state.batch, calendar.noon_on(sowing_day))
+table outlook(verdict: Verdict) -> Outlook {
+  :start_by(_) or :early(_) or :on_the_day => :on_time
+  :count_again(false)                      => :unknown
+  else                                     => :late
+}
+
+fn words(verdict: Verdict, sowing_day: Date) -> Text {
   water = "In {schedule.typical_water} °C water"
-  if start < state.now {
-    return (:late, "{water}, the seed wouldn't be ready by noon that day.")
+  match verdict {
+    :start_by(minute) => "{water}, start soaking by {calendar.date_and_time(minute)}."
+    :too_late_to_start => "{water}, the seed wouldn't be ready by noon that day."
+    :needs_warmth => "The seed won't be ready until it gets more warmth."
+    :count_again(false) =>
+      "Your last count fell short. Count again to see whether the seed is ready."
+    :count_again(true) =>
+      "Your sowing day has passed, and your last count fell short. Count again before you sow."
+    :early(at) => "Ready {days_apart(at, sowing_day)} before your sowing day."
+    :on_the_day => "Ready right on your sowing day."
+    :late(at, catch_up) =>
+      "Ready {days_apart(at, sowing_day)} after your sowing day. {remedy(catch_up)}"
   }
-
-  (:on_time, "{water}, start soaking by {calendar.date_and_time(start)}.")
 }
 
-fn remedy(sowing_day: Date) -> Text {
-  match schedule.catch_up_temperature(state.batch, state.now, calendar.noon_on(sowing_day)) {
-    some(celsius) if comfort_at(celsius) != :hot => "Water at {celsius} °C would catch up."
-    else => "Plan to sow later."
-  }
+fn days_apart(minute: Int, date: Date) -> Text {
+  time.days_between(calendar.date_of(minute), date).abs().with_noun("day", "days")
+}
+
+fn remedy(catch_up: Degrees?) -> Text {
+  celsius = catch_up else return "Plan to sow later."
+  "Water at {celsius} °C would catch up."
 }

@@ -10,14 +10,14 @@ test "the expected finish shifts beside the sowing day" {
   expect shown(tab, ".sprouted") == "Sprouted Fri, Mar 12 9:00 PM"
   tab.type("Sowing day", "2027-03-12")
   tab.press("enter")
-  expect shown(tab, ".verdict") == "Ready right on your sowing day."
+  expect shown(tab, ".verdict.on_time") == "Ready right on your sowing day."
 
   // A day at 10 and half a day at 20 leave 80 to gather, at 15 a day.
   tab.click("+1 day")
   add_reading(tab, "20")
   expect shown(tab, "#plan header .hint") == "Lately the water averages 15.0 °C"
   expect shown(tab, ".soaked") == "Soaked Mon, Mar 8 5:00 AM"
-  expect shown(tab, ".verdict") == "Ready 3 days before your sowing day."
+  expect shown(tab, ".verdict.on_time") == "Ready 3 days before your sowing day."
 }
 
 test "a late batch is told what would catch up, unless that would harm the seed" {
@@ -26,14 +26,14 @@ test "a late batch is told what would catch up, unless that would harm the seed"
   // To sow at noon, the soak has to end in 7 days and 15 hours.
   tab.type("Sowing day", "2027-03-10")
   tab.press("enter")
-  expect shown(tab, ".verdict")
+  expect shown(tab, ".verdict.late")
     == "Ready 2 days after your sowing day. Water at 13.2 °C would catch up."
   tab.type("Sowing day", "2027-03-05")
   tab.press("enter")
-  expect shown(tab, ".verdict") == "Ready 7 days after your sowing day. Plan to sow later."
+  expect shown(tab, ".verdict.late") == "Ready 7 days after your sowing day. Plan to sow later."
   tab.type("Sowing day", "")
   tab.press("enter")
-  expect shown(tab, ".verdict").starts_with("Pick your sowing day")
+  expect shown(tab, ".verdict.unknown").starts_with("Pick your sowing day")
 }
 
 test "before the soak, the sowing day says when to start, in her own time zone" {
@@ -44,10 +44,12 @@ test "before the soak, the sowing day says when to start, in her own time zone" 
   tab.type("Sowing day", "2027-03-20")
   tab.press("enter")
   expect shown(tab, "#now") == "Mon, Mar 1, 6:00 PM"
-  expect shown(tab, ".verdict") == "In 12.0 °C water, start soaking by Wed, Mar 10, 4:00 PM."
+  expect shown(tab, ".verdict.on_time")
+    == "In 12.0 °C water, start soaking by Wed, Mar 10, 4:00 PM."
   tab.type("Sowing day", "2027-03-11")
   tab.press("enter")
-  expect shown(tab, ".verdict") == "In 12.0 °C water, the seed wouldn't be ready by noon that day."
+  expect shown(tab, ".verdict.late")
+    == "In 12.0 °C water, the seed wouldn't be ready by noon that day."
 }
 
 test "freezing water has no finish, whatever the sowing day" {
@@ -55,7 +57,7 @@ test "freezing water has no finish, whatever the sowing day" {
   tab.type("Sowing day", each("1000-01-01", "9999-12-31"))
   tab.press("enter")
   expect shown(tab, "#plan h3") == "No finish in sight"
-  expect shown(tab, ".verdict") == "The seed won't be ready until it gets more warmth."
+  expect shown(tab, ".verdict.late") == "The seed won't be ready until it gets more warmth."
 }
 
 test "a half-typed year isn't taken for the sowing day" {
@@ -79,7 +81,7 @@ test "the plan doesn't call the seed ready while the count says to wait" {
   for skip in ["+1 day", "+12 h"] { tab.click(skip) }
   count(tab, "20")
   expect shown(tab, ".sprouted") == "Sprouted Sat, Mar 13 9:00 AM"
-  expect shown(tab, ".verdict") == "Ready 1 day before your sowing day."
+  expect shown(tab, ".verdict.on_time") == "Ready 1 day before your sowing day."
 
   // These are when the next count falls due, and the morning and evening of the sowing day.
   for skip in ["+12 h", "+1 day", "+12 h"] {
@@ -101,4 +103,27 @@ test "the plan doesn't call the seed ready while the count says to wait" {
   expect shown(tab, "#advice .figure") == "Wait a little"
   count(tab, "85")
   expect shown(tab, ".verdict.late") == "Ready 3 days after your sowing day. Plan to sow later."
+}
+
+test "the sowing day runs from her own midnight to the next, even when the clocks go forward" {
+  // At 10 °C it takes 11.5 days. New York's March 14 has only 23 hours.
+  (start, sprouted, advice) = each(
+    ("2027-03-02T11:59", "Sat, Mar 13 11:59 PM", "Ready 1 day before your sowing day."),
+    ("2027-03-02T12:00", "Sun, Mar 14 12:00 AM", "Ready right on your sowing day."),
+    ("2027-03-03T10:59", "Sun, Mar 14 11:59 PM", "Ready right on your sowing day."),
+    ("2027-03-03T11:00", "Mon, Mar 15 12:00 AM", "Ready 1 day after your sowing day."),
+  )
+  tab = open_blank_tab()
+  tab.set_time_zone("America/New_York")
+  tab.visit("/")
+  for _ in 0..3 { tab.click("+1 day") }
+  go(tab, "Soak")
+  tab.type("Sowing day", "2027-03-14")
+  tab.press("enter")
+  tab.type("Water temperature in °C", "10")
+  tab.click("Earlier…")
+  tab.type("Date and time", start)
+  tab.click("Start the soak")
+  expect shown(tab, ".sprouted") == "Sprouted {sprouted}"
+  expect shown(tab, ".verdict").starts_with(advice)
 }

@@ -1,0 +1,60 @@
+// The advice about the sowing day.
+import ./batch { Batch }
+import ./comfort { comfort_at }
+import ./schedule
+import ./units { Degrees, Minute }
+
+// A day in her own time zone, in minutes. It `ends` at the first minute of the next.
+pub data Day { begins: Int, noon: Int, ends: Int }
+
+pub type Verdict =
+  | start_by(minute: Int)
+  | too_late_to_start
+  | needs_warmth
+  | count_again(is_day_past: Bool)
+  | early(sprouted: Int)
+  | on_the_day
+  | late(sprouted: Int, catch_up: Degrees?)
+
+pub fn judge(batch: Batch, now: Minute, sowing: Day) -> Verdict {
+  spec last_start = schedule.latest_start(batch, sowing.noon)
+  spec expected = schedule.expected(batch, now)
+  claim match result {
+    :start_by(minute) => batch.soak is none and now <= minute and minute == last_start
+    :too_late_to_start => batch.soak is none and last_start < now
+    :needs_warmth => batch.soak is not none and expected is none and not batch.is_warm_enough(now)
+    :count_again(is_day_past) =>
+      expected is some(plan) and plan.sprouted is none and is_day_past == (sowing.ends <= now)
+    :early(at) => expected?.sprouted == at and at < sowing.begins
+    :on_the_day => expected?.sprouted is some(at) and sowing.begins <= at < sowing.ends
+    :late(at, _) => expected?.sprouted == at and sowing.ends <= at
+  }
+
+  // While her count says to wait or sprouting is closed, she's never told that the seed was ready
+  // on a day that has gone by.
+  claim if batch.is_count_short() or not batch.is_sprouting_open(now) {
+    (result is not :early(_) or now < sowing.begins)
+      and (result is not :on_the_day or now < sowing.ends)
+  }
+
+  // Water that she's told to use is never hot enough to harm the seed, and does make up the missing
+  // warmth in time to sprout by noon.
+  claim if result is :late(_, some(water)) {
+    minutes_left = sowing.noon - batch.targets.sprout_hours * 60 - now
+    0.0 < water <= 35.0 and batch.warmth(now) + water.units * minutes_left >= batch.targets.warmth()
+  }
+
+  if batch.soak is none {
+    start = schedule.latest_start(batch, sowing.noon)
+    return if start < now { :too_late_to_start } else { :start_by(start) }
+  }
+
+  plan = schedule.expected(batch, now) else return :needs_warmth
+  sprouted = plan.sprouted else return :count_again(sowing.ends <= now)
+  if sprouted < sowing.begins { return :early(sprouted) }
+  if sprouted < sowing.ends { return :on_the_day }
+  match schedule.catch_up_temperature(batch, now, sowing.noon) {
+    some(celsius) if comfort_at(celsius) != :hot => :late(sprouted, celsius)
+    else => :late(sprouted, none)
+  }
+}
