@@ -152,6 +152,16 @@ pub fn Batch.is_warm_enough(self, now: Minute) -> Bool {
   @warmth(now) >= @targets.warmth()
 }
 
+// How far the grain has swollen, in percent. At 100 it asks to be drained.
+pub fn Batch.swelling(self, now: Minute) -> Int {
+  claim 0 <= result <= 100 and (result == 100) == @is_warm_enough(now)
+  claim if result < 100 {
+    result * @targets.warmth() <= @warmth(now) * 100 < (result + 1) * @targets.warmth()
+  }
+
+  min(100, @warmth(now) * 100 / @targets.warmth())
+}
+
 pub fn Batch.is_drained(self) -> Bool {
   claim result == (@soak is some(soak) and soak.drained_at is not none)
 
@@ -240,6 +250,14 @@ pub fn Batch.is_open(self, step: Step, now: Minute) -> Bool {
 }
 
 pub fn Batch.is_done(self, step: Step, now: Minute) -> Bool {
+  // No step from the soak on is marked as done before it's earned.
+  claim if step is :soak | :sprout | :count {
+    result
+      == (@is_sprouting_open(now)
+        and (step == :soak or @latest_sample() is not none)
+        and (step != :count or not @is_count_short()))
+  }
+
   if not @is_open(step, now) { return false }
   match step {
     :float | :rinse => step.chores().all(chore => @ticked.has(chore))

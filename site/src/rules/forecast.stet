@@ -6,6 +6,8 @@ import ./units { Degrees, Minute, hour, last_minute }
 const reading_interval = 12 * hour
 
 pub fn next_reading_due(soak: Soak, now: Minute) -> Minute {
+  claim result == min(soak.readings.in_force(now).at + 12 * 60, last_minute)
+
   min(soak.readings.in_force(now).at + reading_interval, last_minute)
 }
 
@@ -38,6 +40,10 @@ pub fn reaches(soak: Soak, target: Int) -> Minute? {
 
 // The average of the last two readings, which are usually a morning's and an evening's.
 pub fn usual_temperature(soak: Soak, now: Minute) -> Degrees {
+  spec last = soak.readings.in_force(now)
+  spec both = last.celsius.units + soak.readings.in_force(last.at - 1).celsius.units
+  claim both <= 2 * result.units <= both + 1
+
   latest = soak.readings.in_force(now)
   previous = soak.readings.in_force(latest.at - 1)
   Degrees.units((latest.celsius.units + previous.celsius.units).ceil_div(2))
@@ -51,6 +57,14 @@ pub fn expected_finish(soak: Soak, target: Int, now: Minute) -> Minute? {
 
   // The forecast never calls the soak over while it's short, or promises more of one that's done.
   claim (result is some(finish) and finish <= now) == (soak.warmth(now) >= target)
+
+  // It's the first minute at which the timer would reach the target, in the water that's expected.
+  spec trusted = max(now, next_reading_due(soak, now))
+  spec usual = if soak.is_drained() { 0 } else { usual_temperature(soak, now).units }
+  claim every minute: Minute {
+    (result is some(finish) and finish <= minute)
+      == (soak.warmth(min(minute, trusted)) + usual * max(0, minute - trusted) >= target)
+  }
 
   horizon = max(now, next_reading_due(soak, now))
   missing = target - soak.warmth(horizon)

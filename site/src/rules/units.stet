@@ -19,6 +19,10 @@ pub const degree_day = 10 * day
 
 // It's rounded down, so that a soak that falls short is never shown as having reached its target.
 pub fn in_degree_days(warmth: Int) -> Degrees {
+  claim if warmth >= 0 {
+    result.units * 24 * 60 <= warmth < (result.units + 1) * 24 * 60
+  }
+
   claim every target in 1..=1000 {
     (result.units >= target * 10) == (warmth >= target * degree_day)
   }

@@ -7,7 +7,7 @@ import ../state
 import ./fresh_water
 
 live warmth = state.batch.warmth(state.now)
-live swollen = min(100, @warmth * 100 / state.batch.targets.warmth())
+live swollen = state.batch.swelling(state.now)
 
 pub view SoakPicture() {
   live gathered = in_degree_days(@warmth)
