@@ -2,6 +2,7 @@ import icons { Icon }
 import widgets/dialog
 import widgets/tabs
 import widgets/toasts
+import ./rules/notebook { Notebook }
 import ./state
 import ./views/counting { CountStep }
 import ./views/draining { ClosedStep }
@@ -14,6 +15,18 @@ import ./views/time_bar { TimeBar }
 import ./views/trail { Trail }
 
 const name = "Rice Seed Soaking Guide"
+
+// No control, on any step, starts a new batch without a yes from her.
+claim before Notebook.start_over(_) { dialog.confirm returned true }
+
+// Nothing is saved except through these, each of which calls one of the notebook's proved methods.
+claim never uses Storage.set except [
+  state.enter,
+  state.skip_ahead,
+  state.open_example,
+  state.end_practice,
+  state.start_over,
+]
 
 view Page() {
   <title>
