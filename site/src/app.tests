@@ -1,6 +1,7 @@
 import json
-import test_tabs { css, open_tab }
-import ./helpers { shown, start_soak }
+import random
+import test_tabs { BrowserTab, css, open_tab }
+import ./helpers { add_reading, come_back, go, shown, start_soak, steps_marked }
 import ./rules/notebook { Notebook }
 import ./rules/readings { Reading }
 
@@ -54,4 +55,109 @@ test "two months of readings in cold water still add up" {
   tab.reload()
   expect shown(tab, "#warmth") == "90.0 of 100 degree-days"
   expect shown(tab, "#plan h3") == "About 6 days 16 h of soaking to go"
+}
+
+type Warmth = Int where 0 <= it <= 45
+type Visit = look | measure(Warmth) | correct(back: u8, right: Warmth) | change_water | toggle_drain
+
+// A plain model of the brief, in half days, which shares no code with the rules.
+data Tub {
+  half_days: Int = 0,
+  readings: List<(Int, Warmth)> = [(0, 40)],
+  // For each half day in the water, the position of the reading that held.
+  soaked: List<Int> = [],
+  last_fresh: Int = 0,
+  is_drained: Bool = false,
+}
+
+fn Tub.wait_half_a_day(edit self) {
+  @half_days += 1
+  if not @is_drained { @soaked.push(@readings.size - 1) }
+}
+
+// Does the same on the page and in the model.
+fn Tub.attend(edit self, tab: BrowserTab, visit: Visit) {
+  match visit {
+    :look => {}
+    :measure(celsius) => if not @is_drained {
+      add_reading(tab, "{celsius}")
+      @readings.push((@half_days, celsius))
+    }
+    :correct(back, right) => {
+      // The log's first page has the last six.
+      edit reading = @readings[@readings.size - 1 - Int(back) % min(6, @readings.size)]
+      half = if reading.0 % 2 == 0 { "AM" } else { "PM" }
+      tab.click(css("#log button[aria-label*='Mar {1 + reading.0 / 2},'][aria-label$={half}]"))
+      tab.type(css("dialog .temperature input"), "{right}")
+      tab.click("Save correction")
+      reading.1 = right
+    }
+    :change_water => if not @is_drained {
+      tab.click("I changed the water")
+      @last_fresh = @half_days
+    }
+    :toggle_drain => {
+      tab.click("I've drained the tub")
+      if @is_drained { tab.click("Yes, it's back in now") }
+      @is_drained = not @is_drained
+      @last_fresh = @half_days
+    }
+  }
+}
+
+fn Tub.compare_with(self, tab: BrowserTab) {
+  tenths = @soaked.sum(position => @readings[position].1 * 5)
+  expect shown(tab, "#warmth") == "{tenths / 10}.{tenths % 10} of 100 degree-days"
+  is_open = tenths >= 1000 and @is_drained
+  expect steps_marked(tab, "Locked") == if is_open { "" } else { "Sprout | Count" }
+  expect tab.is_visible("On to sprouting") == is_open
+  expect tab.is_visible("Time for fresh water!")
+    == (not @is_drained and @half_days - @last_fresh >= 2)
+  for step in ["Sprout", "Count"] {
+    go(tab, step)
+    expect tab.is_visible("The soak comes first") == not is_open
+  }
+}
+
+fn play(visits: [Visit], is_practice: Bool) {
+  var tab = start_soak("40"), tub = Tub {}
+  for visit in visits {
+    if is_practice { tab.click("+12 h") } else { tab = come_back(tab, 12h) }
+    tub.wait_half_a_day()
+    go(tab, "Soak")
+    tub.attend(tab, visit)
+    tub.compare_with(tab)
+  }
+}
+
+// A session takes seconds, so this draws a few from seeds, and not hundreds as parameters.
+test "the page agrees with a plain model" {
+  set_time_limit(3m)
+  seed = each(0..6)
+  var rng = random.new(seed)
+
+  // The first day and a half brings the target within reach of a few visits.
+  var visits: List<Visit> = [:look, :look, :look]
+  for _ in 0..3 {
+    var round: List<Visit> = [
+      :look,
+      :measure(rng.below(46)),
+      :correct(u8(rng.below(6)), rng.below(46)),
+      :change_water,
+      :toggle_drain,
+    ]
+    rng.shuffle(edit round)
+    visits += round
+  }
+
+  play(visits, is_practice: seed % 2 == 1)
+}
+
+test "a soak that's drained early, put back and corrected opens just at its target" {
+  set_time_limit(2m)
+  visits: List<Visit> = [
+    :measure(4), :change_water, :toggle_drain, :look, :toggle_drain, :look, :toggle_drain,
+    :correct(0, 40), :correct(1, 39),
+  ]
+  play(visits, is_practice: each(false, true))
 }
