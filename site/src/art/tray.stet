@@ -45,6 +45,7 @@ pub view Tray(grains: Int, sprouted: Int, is_ready: Bool) {
       <BigGrain swollen={100} mood={if is_ready { :overjoyed } else { :happy }}>
         if is_ready {
           <path
+            class="first-leaves"
             d="M0-104C-8-150-30-170-62-176-56-140-36-120 0-104 6-160 26-190 60-204 62-160 40-124 0-104z"
             fill="#63bd4a"
           />

@@ -70,3 +70,11 @@ test "the tray follows her typing" {
   tab.type("Sprouted grains", "12")
   expect tab.count(css(".small-grain")) == 400 and tab.count(css(".shoot")) == 12
 }
+
+test "only a count that meets the goal turns the advice green, and gives the big grain leaves" {
+  (sprouted, expected) = each(("79", 0), ("80", 1))
+  tab = at_the_count()
+  count(tab, sprouted, "100")
+  expect tab.count(css("#advice.sow")) == expected
+  expect tab.count(css(".first-leaves")) == expected
+}

@@ -64,3 +64,10 @@ test "a correction after draining closes sprouting, and another opens it again" 
     expect steps_marked(tab, "Locked") == locked
   }
 }
+
+test "a tick that's taken back at once costs no warmth, and isn't fresh water" {
+  tab = start_soak("10")
+  for step in ["+12 h", "I've drained the tub", "I've drained the tub", "+12 h"] { tab.click(step) }
+  expect shown(tab, "#warmth") == "10.0 of 100 degree-days"
+  expect shown(tab, "#fresh-water h3") == "Time for fresh water!"
+}

@@ -131,3 +131,14 @@ test "a reading from the hour that the clocks repeat keeps its time when it's co
   tab.click("Save correction")
   expect (tab.stored(:unsent, "rice-notebook") else "").contains(`{"at":29891910,"celsius":2.0}`)
 }
+
+test "a removed reading can't be brought back into a new batch" {
+  tab = soak_with("14")
+  clearer = if each(false, true) { open_tab("/") } else { tab }
+  tab.click("Correct Mon, Mar 1, 9:00 PM")
+  tab.click("Remove")
+  expect tab.is_visible("Undo")
+  clearer.click("New batch")
+  clearer.click("Clear this batch")
+  expect not tab.is_visible("Undo")
+}

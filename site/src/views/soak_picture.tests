@@ -20,3 +20,10 @@ test "the grain swells with the degree-days, and shows how it likes the water" {
   wait(2s)
   expect tab.bounding_box(css(".body")).width > dry_width * 1.7
 }
+
+test "the grain doesn't ask to be drained until the minute of its target" {
+  tab = come_back(start_soak("10"), 240h - 1m)
+  expect shown(tab, ".speech") == "Fresh water, please!"
+  wait(1m)
+  expect shown(tab, ".speech") == "I'm full. Drain me!"
+}

@@ -61,3 +61,13 @@ test "two tabs that change different targets keep both changes" {
   set_target(open_tab("/"), "water_hours", "48")
   expect tab.value(css("#water_hours")) == "48" and tab.value(css("#degree_days")) == "60"
 }
+
+test "targets that were typed for a practice run can't be saved to the real batch" {
+  tab = start_soak("10")
+  tab.click("+1 h")
+  tab.click("Targets")
+  tab.type(css("#degree_days"), "10")
+  expect tab.is_visible("Save targets")
+  open_tab("/").click("Back to real time")
+  expect not tab.is_visible("Save targets")
+}
