@@ -192,7 +192,10 @@ pub proof fn draining_opens_sprouting_if_earned(batch: Batch, now: Minute, later
     and ticked.is_open(:sprout, later) == batch.is_warm_enough(now)
 
   if batch.soak is some(wet) and after(batch, :drain(now))?.soak is some(dry) {
+    // The tick leaves the minutes before it as they were.
     same_pace_same_warmth(wet, dry, now)
+
+    // The minutes after it add nothing.
     drained_seed_gathers_nothing(dry, now, later)
   }
 }
