@@ -64,7 +64,7 @@ pub fn Batch.enter(edit self, entry: Entry) {
     }
   }
 
-  // The log holds what she typed, and only the log can refuse an entry.
+  // The log holds what she typed.
   claim if old @soak is none {
     if entry is :start(first) {
       @soak is some(soak)
@@ -87,7 +87,24 @@ pub fn Batch.enter(edit self, entry: Entry) {
     }
   }
 
+  // Only the log can refuse an entry, and never one that fits it.
   claim succeeds or entry is :measure(_) | :correct(_, _) | :remove_reading(_)
+  claim if fails and old @soak is some(was) {
+    log = was.readings
+    match entry {
+      :measure(reading) => reading.at < log.start() or log.position(reading.at) is not none
+      :remove_reading(at) => at == log.start() or log.position(at) is none
+      :correct(at, right) => log.position(at) is none or any other in log.all {
+        other.at != at
+          and if at == log.start() {
+            other.at <= right.at
+          } else {
+            other.at == right.at or right.at < log.start()
+          }
+      }
+      else => false
+    }
+  }
 
   // Each other part of the batch follows its own entries, and no others.
   claim @targets == if entry is :set_targets(targets) { targets } else { old @targets }
