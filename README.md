@@ -22,15 +22,24 @@ The bar at the bottom **skips ahead in time** on a practice copy, and is purple 
 
 These are proved, of the code in site/src/rules:
 
-- **Correcting a reading is the same as typing it right.** Get its temperature or its time wrong, make any other entries, and correct it: you have the very batch that typing it right would have given. This covers entries that would be accepted either way, and that don't themselves correct or remove that reading.
-- **Sprouting opens exactly when the warmth target is reached and draining is ticked off.**
-- **Changing the water never resets the soak.** It's always accepted, and alters nothing but the list of water changes.
+- **Correcting a reading is the same as typing it right.** Get its temperature or its time wrong, make other entries, skip ahead, and correct it: the batch on show is the very one that typing it right would have given. The proof leaves out entries that themselves correct or remove that reading, starting a new batch, opening the example or leaving practice in between, and a wrong time that changes which entries are refused.
+- **Sprouting opens exactly when the warmth target is reached and draining is ticked off.** That's proved of the locks that the page uses. Once the soak has started, the tick always takes effect. At the target it opens sprouting at once, and short of the target no wait will.
+- **Changing the water never resets the soak,** real or practice. It's always accepted, and alters nothing but the list of water changes.
+- Each entry is recorded in the batch on show, and leaves the rest of it alone. One about the soak does nothing before the soak starts. Only one that doesn't fit the log of readings is refused, and then nothing changes.
 - The timer is the sum, over each minute that the seed was in the water, of the latest reading at that minute. Waiting never loses warmth, and drained seed gains none.
-- The expected end of the soak has arrived exactly when the target has been reached. Rounding never makes a short soak look finished.
-- A sample says to sow exactly when it meets the goal, and never when nothing has sprouted.
+- The water timer calls exactly when seed in the tub has gone a whole interval without fresh water.
+- The expected end of the soak is the first minute at which the forecast water would reach the target, and it has arrived exactly when the target has been reached. Neither rounding nor the grain's swelling makes a short soak look finished.
+- A sample says to sow exactly when it meets the goal, and never when nothing has sprouted. The advice goes by the last count in the list, unless that's from before the draining.
+- The plan is early, on the day or late according to when the seed is expected to have sprouted. While the count says to wait or sprouting is closed, that time is never in the past, and the plan is never in time for a sowing day that has gone by. Water that it suggests is at most 35 °C, and would make up the missing warmth in time.
 - Skipping ahead, and whatever is entered on the practice copy, leaves the real batch as it was.
 
-These are only tested: the dates that are forecast, the advice about the sowing day, the exact times of the water and sprouting timers, recording when the seed left the water and went back, which count the advice goes by, saving, time zones, the use of two tabs, and all that the page draws and its controls do.
+Two claims in app.stet cover every control, and rest on Stet's experimental model of a page: a new batch is started only after a yes, and only five functions in state.stet save anything.
+
+The proofs are about calls that return, so they don't rule out a panic. They stop at the views, and take the time and the sowing day's hours as given.
+
+These are only tested: which entry each control makes, and that state.stet passes it on; all that the page draws and says, including the number of days early or late; that warmer water is suggested whenever it would help; refusing a reading in the future; the log's lines; the marks for floating and rinsing; where Undo puts a count back; saving; time zones; and the use of two tabs. app.tests also plays whole soaks on the page beside a plain model.
+
+Checked at run time: typed numbers are in range, and a saved batch has numbers in range and a valid log of readings. One that doesn't is replaced by a new batch, with a warning.
 
 ## What the brief left open
 
@@ -38,6 +47,8 @@ These are only tested: the dates that are forecast, the advice about the sowing 
 - The forecast trusts the latest reading for 12 hours, and then uses the average of the last two, so a cold morning doesn't swing it by days. **To the target** adds no readings, so it may land earlier or later than the forecast.
 - Draining stops the timer, and can be ticked at any time. Seed that's drained early stays short until it goes back in, a reading is corrected or the target is lowered. Unticking later asks whether it really left the water.
 - A correction or a higher target can close sprouting again. Ticks and counts are kept for when it reopens.
+- Until there's a count, the sprouting date goes by the clock, even once it has passed. A count that falls short puts it at least 12 hours after that count. If that time comes with no new count, the date is unknown and the plan asks for one.
+- Going into the tub, or back into it, counts as fresh water. A change that a wrong clock dated in the future is ignored until its time comes.
 - The chores are a guide, and don't have to be ticked before the soak starts.
 
 ## The code
