@@ -105,6 +105,24 @@ test "the plan doesn't call the seed ready while the count says to wait" {
   expect shown(tab, ".verdict.late") == "Ready 3 days after your sowing day. Plan to sow later."
 }
 
+test "the plan doesn't call the seed ready before she has counted it" {
+  tab = drained_batch()
+  tab.type("Sowing day", "2027-03-14")
+  tab.press("enter")
+  tab.click("+1 day")
+  expect shown(tab, ".sprouted") == "Sprouted Fri, Mar 12 9:00 PM"
+
+  // These are when the count falls due, and the evenings before and of the sowing day.
+  for skip in ["+12 h", "+1 day", "+1 day"] {
+    tab.click(skip)
+    expect shown(tab, ".sprouted") == "Sprouted – not known yet"
+    expect shown(tab, ".verdict.unknown") == "Count a sample to see whether the seed is ready."
+  }
+
+  tab.click("+12 h")
+  expect shown(tab, ".verdict.late") == "Your sowing day has passed. Count a sample before you sow."
+}
+
 test "the sowing day runs from her own midnight to the next, even when the clocks go forward" {
   // At 10 °C it takes 11.5 days. New York's March 14 has only 23 hours.
   (start, sprouted, advice) = each(
