@@ -46,14 +46,16 @@ pub fn expected(batch: Batch, now: Minute) -> Schedule? {
     }
   }
 
-  // Seed is never shown as already sprouted while it's in the tub or short of its warmth, or while
-  // her count says to wait.
+  // Seed is only shown as already sprouted once it has had its warmth, has been drained, and has
+  // met her goal in a count.
   claim if result is some(schedule) and not batch.is_drained() {
     schedule.sprouted is some(at) and at > now
   }
 
   claim if result?.sprouted is some(at) and at <= now {
-    batch.is_sprouting_open(now) and not batch.is_count_short()
+    batch.is_sprouting_open(now)
+      and batch.latest_sample() is not none
+      and not batch.is_count_short()
   }
 
   soak = try batch.soak

@@ -30,9 +30,8 @@ pub fn judge(batch: Batch, now: Minute, sowing: Day) -> Verdict {
     :late(at, _) => expected?.sprouted == at and sowing.ends <= at
   }
 
-  // While her count says to wait or sprouting is closed, she's never told that the seed was ready
-  // on a day that has gone by.
-  claim if batch.is_count_short() or not batch.is_sprouting_open(now) {
+  // Until a count says to sow, she's never told that the seed was ready on a day that has gone by.
+  claim if not batch.is_done(:count, now) {
     (result is not :early(_) or now < sowing.begins)
       and (result is not :on_the_day or now < sowing.ends)
   }
