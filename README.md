@@ -30,7 +30,7 @@ These are proved, of the code in site/src/rules:
 - The water timer calls exactly when seed in the tub has gone a whole interval without fresh water.
 - The expected end of the soak is the first minute at which the forecast water would reach the target, and it has arrived exactly when the target has been reached. Neither rounding nor the grain's swelling makes a short soak look finished.
 - A sample says to sow exactly when it meets the goal, and never when nothing has sprouted. The advice goes by the last count in the list, unless that's from before the draining.
-- The plan is early, on the day or late according to when the seed is expected to have sprouted. While the count says to wait or sprouting is closed, that time is never in the past, and the plan is never in time for a sowing day that has gone by. Water that it suggests is at most 35 °C, and would make up the missing warmth in time.
+- The plan is early, on the day or late according to when the seed is expected to have sprouted. Until sprouting is open and a count says to sow, that time is never in the past, and the plan is never in time for a sowing day that has gone by. Water that it suggests is at most 35 °C, and would make up the missing warmth in time.
 - Skipping ahead, and whatever is entered on the practice copy, leaves the real batch as it was.
 
 Two claims in app.stet cover every control, and rest on Stet's experimental model of a page: a new batch is started only after a yes, and only five functions in state.stet save anything.
@@ -47,7 +47,7 @@ Checked at run time: typed numbers are in range, and a saved batch has numbers i
 - The forecast trusts the latest reading for 12 hours, and then uses the average of the last two, so a cold morning doesn't swing it by days. **To the target** adds no readings, so it may land earlier or later than the forecast.
 - Draining stops the timer, and can be ticked at any time. Seed that's drained early stays short until it goes back in, a reading is corrected or the target is lowered. Unticking later asks whether it really left the water.
 - A correction or a higher target can close sprouting again. Ticks and counts are kept for when it reopens.
-- Until there's a count, the sprouting date goes by the clock, even once it has passed. A count that falls short puts it at least 12 hours after that count. If that time comes with no new count, the date is unknown and the plan asks for one.
+- The sprouting date goes by the clock, and a count that falls short puts it at least 12 hours after that count. If the date comes with no new count, it's shown as unknown and the plan asks for one.
 - Going into the tub, or back into it, counts as fresh water. A change that a wrong clock dated in the future is ignored until its time comes.
 - The chores are a guide, and don't have to be ticked before the soak starts.
 

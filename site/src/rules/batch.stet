@@ -256,6 +256,13 @@ pub fn Batch.is_count_short(self) -> Bool {
   @latest_sample() is some(sample) and not sample.says_sow(@targets.sprouted_percent)
 }
 
+// Whether her latest count says to sow.
+pub fn Batch.is_count_good(self) -> Bool {
+  claim result == (@latest_sample() is not none and not @is_count_short())
+
+  @latest_sample() is some(sample) and sample.says_sow(@targets.sprouted_percent)
+}
+
 // The page locks its steps by this.
 pub fn Batch.is_open(self, step: Step, now: Minute) -> Bool {
   claim result == match step {
@@ -280,7 +287,7 @@ pub fn Batch.is_done(self, step: Step, now: Minute) -> Bool {
     :float | :rinse => step.chores().all(chore => @ticked.has(chore))
     :soak => @is_sprouting_open(now)
     :sprout => @latest_sample() is not none
-    :count => @latest_sample() is some(sample) and sample.says_sow(@targets.sprouted_percent)
+    :count => @is_count_good()
   }
 }
 

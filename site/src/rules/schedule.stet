@@ -11,7 +11,7 @@ pub const typical_water: Degrees = 12.0
 const recount_wait = 12 * hour
 
 // Sprouting is timed up to `count_at`, which is when the next count is due, or when one met the
-// goal. `sprouted` is the same, but none once a count has fallen short and the next is overdue.
+// goal. `sprouted` is the same, but none from when a count falls due until she makes it.
 pub data Schedule { soaked: Minute, drained: Minute, count_at: Int, sprouted: Int? }
 
 fn sprouting_time(batch: Batch) -> Int { batch.targets.sprout_hours * hour }
@@ -42,7 +42,7 @@ pub fn expected(batch: Batch, now: Minute) -> Schedule? {
     if schedule.sprouted is some(at) {
       at == schedule.count_at
     } else {
-      batch.is_count_short() and schedule.count_at <= now
+      not batch.is_count_good() and schedule.count_at <= now
     }
   }
 
@@ -53,16 +53,14 @@ pub fn expected(batch: Batch, now: Minute) -> Schedule? {
   }
 
   claim if result?.sprouted is some(at) and at <= now {
-    batch.is_sprouting_open(now)
-      and batch.latest_sample() is not none
-      and not batch.is_count_short()
+    batch.is_sprouting_open(now) and batch.is_count_good()
   }
 
   soak = try batch.soak
   soaked = try forecast.expected_finish(soak, batch.targets.warmth(), now)
   drained = soak.drained_at else max(soaked, now)
   count_at = counting_time(batch, drained)
-  sprouted: Int? = if batch.is_count_short() and count_at <= now { none } else { count_at }
+  sprouted: Int? = if now < count_at or batch.is_count_good() { count_at } else { none }
   Schedule { soaked, drained, count_at, sprouted }
 }
 
@@ -99,5 +97,8 @@ test "sprouting follows the target, or the draining if that's late" {
   expect expected(batch, 12 * day)?.sprouted == 13 * day + 12 * hour
   expect catch_up_temperature(batch, 4 * day, 9 * day + 12 * hour) == 15.0
   batch.enter(:drain(12 * day))
-  expect expected(batch, 20 * day)?.sprouted == 13 * day + 12 * hour
+  count_at = 13 * day + 12 * hour
+  expect expected(batch, count_at - 1)?.sprouted == count_at
+  expect expected(batch, 20 * day)
+    == Schedule { soaked: 10 * day, drained: 12 * day, count_at, sprouted: none }
 }

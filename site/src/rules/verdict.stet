@@ -11,7 +11,7 @@ pub type Verdict =
   | start_by(minute: Int)
   | too_late_to_start
   | needs_warmth
-  | count_again(is_day_past: Bool)
+  | needs_count(is_day_past: Bool)
   | early(sprouted: Int)
   | on_the_day
   | late(sprouted: Int, catch_up: Degrees?)
@@ -23,7 +23,7 @@ pub fn judge(batch: Batch, now: Minute, sowing: Day) -> Verdict {
     :start_by(minute) => batch.soak is none and now <= minute and minute == last_start
     :too_late_to_start => batch.soak is none and last_start < now
     :needs_warmth => batch.soak is not none and expected is none and not batch.is_warm_enough(now)
-    :count_again(is_day_past) =>
+    :needs_count(is_day_past) =>
       expected is some(plan) and plan.sprouted is none and is_day_past == (sowing.ends <= now)
     :early(at) => expected?.sprouted == at and at < sowing.begins
     :on_the_day => expected?.sprouted is some(at) and sowing.begins <= at < sowing.ends
@@ -49,7 +49,7 @@ pub fn judge(batch: Batch, now: Minute, sowing: Day) -> Verdict {
   }
 
   plan = schedule.expected(batch, now) else return :needs_warmth
-  sprouted = plan.sprouted else return :count_again(sowing.ends <= now)
+  sprouted = plan.sprouted else return :needs_count(sowing.ends <= now)
   if sprouted < sowing.begins { return :early(sprouted) }
   if sprouted < sowing.ends { return :on_the_day }
   match schedule.catch_up_temperature(batch, now, sowing.noon) {

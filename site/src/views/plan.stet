@@ -87,7 +87,7 @@ fn advise() -> (Outlook, Text) {
 
 table outlook(verdict: Verdict) -> Outlook {
   :start_by(_) or :early(_) or :on_the_day => :on_time
-  :count_again(false)                      => :unknown
+  :needs_count(false)                      => :unknown
   else                                     => :late
 }
 
@@ -97,15 +97,19 @@ fn words(verdict: Verdict, sowing_day: Date) -> Text {
     :start_by(minute) => "{water}, start soaking by {calendar.date_and_time(minute)}."
     :too_late_to_start => "{water}, the seed wouldn't be ready by noon that day."
     :needs_warmth => "The seed won't be ready until it gets more warmth."
-    :count_again(false) =>
-      "Your last count fell short. Count again to see whether the seed is ready."
-    :count_again(true) =>
-      "Your sowing day has passed, and your last count fell short. Count again before you sow."
+    :needs_count(is_day_past) => call_to_count(is_day_past, state.batch.is_count_short())
     :early(at) => "Ready {days_apart(at, sowing_day)} before your sowing day."
     :on_the_day => "Ready right on your sowing day."
     :late(at, catch_up) =>
       "Ready {days_apart(at, sowing_day)} after your sowing day. {remedy(catch_up)}"
   }
+}
+
+table call_to_count(is_day_past: Bool, is_count_short: Bool) -> Str {
+  false | false => "Count a sample to see whether the seed is ready."
+  false | true  => "Your last count fell short. Count again to see whether the seed is ready."
+  true  | false => "Your sowing day has passed. Count a sample before you sow."
+  true  | true  => "Your sowing day has passed, and your last count fell short. Count again before you sow."
 }
 
 fn days_apart(minute: Int, date: Date) -> Text {

@@ -11,9 +11,10 @@ test "the sprout grows from the draining until it's time to count" {
   tab.reload()
   expect shown(tab, "#sprout-timer") == "12 h until you count"
   expect tab.name_of(css(".scene")).ends_with("66% grown")
+  expect shown(tab, ".sprouted") == "Sprouted Fri, Mar 12 9:00 PM"
   tab.click("+12 h")
   expect shown(tab, "#sprout-timer") == "Time to count!"
-  expect shown(tab, ".sprouted") == "Sprouted Fri, Mar 12 9:00 PM"
+  expect shown(tab, ".sprouted") == "Sprouted – not known yet"
 }
 
 test "a count that falls short puts the finish back, and a good one settles it" {
