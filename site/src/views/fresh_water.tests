@@ -1,5 +1,5 @@
 import test_tabs { css, open_tab, wait }
-import ../helpers { add_reading, come_back, shown, start_soak }
+import ../helpers { add_reading, come_back, drained_batch, shown, start_soak }
 
 with test_tabs
 
@@ -60,4 +60,14 @@ test "a change that a wrong clock dated next year doesn't silence the timer" {
   expect shown(tab, "#fresh-water h3") == "Time for fresh water!"
   tab.click("I changed the water")
   expect shown(tab, "#fresh-water h3") == "Fresh water in 1 day"
+}
+
+test "a practice run that's left open doesn't silence the real tub" {
+  tab = come_back(drained_batch(), 24h - 1m)
+  expect tab.title() == "Rice Seed Soaking Guide" and shown(tab, ".alert") == ""
+  wait(1m)
+  expect tab.title() == "Fresh water, please! · Rice Seed Soaking Guide"
+  expect shown(tab, ".alert").starts_with("Your real seed needs fresh water.")
+  for step in ["Back to real time", "Leave practice"] { tab.click(step) }
+  expect shown(tab, "#fresh-water h3") == "Time for fresh water!" and shown(tab, ".alert") == ""
 }
