@@ -6,7 +6,6 @@ import ./rules/notebook { Notebook }
 import ./state
 import ./views/counting { CountStep }
 import ./views/draining { ClosedStep }
-import ./views/fresh_water
 import ./views/preparing { FloatStep, RinseStep }
 import ./views/soaking { SoakStep }
 import ./views/sprouting { SproutStep }
@@ -30,7 +29,7 @@ claim never uses Storage.set except [
 
 view Page() {
   <title>
-    {if fresh_water.is_due { "Fresh water, please! · {name}" } else { name }}
+    {if state.calling_for_water is not none { "Fresh water, please! · {name}" } else { name }}
   </title>
   <div id="top" class="page light">
     <header>

@@ -22,6 +22,7 @@ var clock = read_clock()
 pub live batch = @saved.value.batch()
 pub live now = @saved.value.now(@clock)
 pub live is_warm_enough = @batch.is_warm_enough(@now)
+pub live calling_for_water = @saved.value.calling_for_water(@clock)
 pub live is_practice = @saved.value.practice is not none
 pub live is_unreadable = @saved.is_unreadable
 pub live minutes_ahead = @saved.value.minutes_ahead()

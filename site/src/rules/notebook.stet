@@ -34,6 +34,20 @@ pub fn Notebook.now(self, clock: Minute) -> Minute {
   min(clock + @minutes_ahead(), last_minute)
 }
 
+pub type Tub = real | practice
+
+// Whose seed is calling for fresh water.
+pub fn Notebook.calling_for_water(self, clock: Minute) -> Tub? {
+  // Her real seed is heard on time, whatever is on show.
+  claim (result == :real) == @real.needs_fresh_water(clock)
+  claim if result != :real {
+    (result == :practice) == @batch().needs_fresh_water(@now(clock))
+  }
+
+  if not @batch().needs_fresh_water(@now(clock)) { return none }
+  if @practice is none { :real } else { :practice }
+}
+
 pub fn Notebook.enter(edit self, entry: Entry) {
   claim if old @practice is not none { identical(@real, old @real) }
 
