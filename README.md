@@ -11,7 +11,7 @@ A web page that takes rice seed through floating, rinsing, soaking, sprouting an
 
 1. Tick off the floating and the rinsing, start the soak, and pick your sowing day.
 2. Enter the water's temperature morning and evening. **Earlier…** is for a reading that you forgot to enter, and the pencil in the log corrects one.
-3. Change the water when the second timer calls. It calls on the page and in the tab's title, so it can't reach you while the page is closed.
+3. Change the water when the second timer calls. It calls on the page and in the tab's title, so it can't reach you while the page is closed. Your real seed calls during a practice run too.
 4. At the target, drain the tub and tick that off. Sprout the seed, and count a sample to see whether to sow or wait.
 
 The **targets** start at 100 degree-days, fresh water every 24 hours, 36 hours of sprouting and 80% sprouted. These and the page's tips are common rules of thumb, so adjust them to your variety.
@@ -27,7 +27,7 @@ These are proved, of the code in site/src/rules:
 - **Changing the water never resets the soak,** real or practice. It's always accepted, and alters nothing but the list of water changes.
 - Each entry is recorded in the batch on show, and leaves the rest of it alone. One about the soak does nothing before the soak starts. Only one that doesn't fit the log of readings is refused, and then nothing changes.
 - The timer is the sum, over each minute that the seed was in the water, of the latest reading at that minute. Waiting never loses warmth, and drained seed gains none.
-- The water timer calls exactly when seed in the tub has gone a whole interval without fresh water.
+- The water timer calls exactly when seed in the tub has gone a whole interval without fresh water. A practice run doesn't silence the real seed's call.
 - The expected end of the soak is the first minute at which the forecast water would reach the target, and it has arrived exactly when the target has been reached. Neither rounding nor the grain's swelling makes a short soak look finished.
 - A sample says to sow exactly when it meets the goal, and never when nothing has sprouted. The advice goes by the last count in the list, unless that's from before the draining.
 - The plan is early, on the day or late according to when the seed is expected to have sprouted. Until sprouting is open and a count says to sow, that time is never in the past, and the plan is never in time for a sowing day that has gone by. Water that it suggests is at most 35 °C, and would make up the missing warmth in time.

@@ -44,6 +44,11 @@ view Page() {
       if state.is_unreadable {
         <p class="alert warning">"Your saved batch couldn't be read, so this is a new one."</p>
       }
+      if state.is_practice and state.calling_for_water == :real {
+        <p class="alert warning" role="alert">
+          "Your real seed needs fresh water. This is the practice copy, so go back to real time to record the change."
+        </p>
+      }
       <Trail/>
       // The key drops a form that was begun on the practice batch, before it can reach the real
       // one.

@@ -44,8 +44,8 @@ pub fn Notebook.calling_for_water(self, clock: Minute) -> Tub? {
     (result == :practice) == @batch().needs_fresh_water(@now(clock))
   }
 
-  if not @batch().needs_fresh_water(@now(clock)) { return none }
-  if @practice is none { :real } else { :practice }
+  if @real.needs_fresh_water(clock) { return :real }
+  if @batch().needs_fresh_water(@now(clock)) { :practice } else { none }
 }
 
 pub fn Notebook.enter(edit self, entry: Entry) {

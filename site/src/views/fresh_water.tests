@@ -71,3 +71,10 @@ test "a practice run that's left open doesn't silence the real tub" {
   for step in ["Back to real time", "Leave practice"] { tab.click(step) }
   expect shown(tab, "#fresh-water h3") == "Time for fresh water!" and shown(tab, ".alert") == ""
 }
+
+test "the practice copy's call isn't taken for the real tub's" {
+  tab = start_soak("12")
+  tab.click("+1 day")
+  expect tab.title() == "Fresh water, please! · Rice Seed Soaking Guide"
+  expect shown(tab, ".alert") == ""
+}
