@@ -1,5 +1,5 @@
 import test_tabs { BrowserTab, css, open_blank_tab, open_tab }
-import ../helpers { add_reading, go, shown }
+import ../helpers { add_reading, go, shown, start_soak }
 
 with test_tabs
 
@@ -141,4 +141,26 @@ test "a removed reading can't be brought back into a new batch" {
   clearer.click("New batch")
   clearer.click("Clear this batch")
   expect not tab.is_visible("Undo")
+}
+
+test "a dialog that was left open can't bring back a typo that another tab has corrected" {
+  tab = soak_with("41")
+  other = open_tab("/")
+  for it in [tab, other] { it.click("Correct Mon, Mar 1, 9:00 PM") }
+  retype(other, "14")
+  other.click("Save correction")
+  tab.click(each("Save correction", "Remove"))
+  expect shown(tab, "#log tbody strong") == "11.0 | 14.0 | 10.0"
+  expect tab.is_visible("That reading has been changed in another tab. Check it in the log.")
+  expect not tab.is_visible("Undo")
+}
+
+test "a yes to replacing one reading can't replace another" {
+  tab = start_soak("41")
+  other = open_tab("/")
+  add_reading(tab, "30")
+  add_reading(other, "14")
+  for it in [other, tab] { it.click("Replace it") }
+  expect shown(tab, ".thermometer") == "14.0 °C"
+  expect tab.value("Water temperature in °C").starts_with("30")
 }
