@@ -18,7 +18,8 @@ pub data Batch is Json {
   samples: List<Sample> = [],
 }
 
-// Everything that she can tell the page about a batch.
+// Everything that she can tell the page about a batch. An entry about an old reading holds all of
+// it, as she saw it, since another tab may have changed it since.
 pub type Entry =
   | set_targets(Targets)
   | plan_sowing(Date?)
@@ -26,8 +27,8 @@ pub type Entry =
   | untick(Chore)
   | start(Reading)
   | measure(Reading)
-  | correct(at: Minute, right: Reading)
-  | remove_reading(at: Minute)
+  | correct(wrong: Reading, right: Reading)
+  | remove_reading(Reading)
   | change_water(at: Minute)
   | undo_water_change(at: Minute)
   | drain(at: Minute)
@@ -64,7 +65,7 @@ pub fn Batch.enter(edit self, entry: Entry) {
     }
   }
 
-  // The log holds what she typed.
+  // The log holds what she typed, and loses only the very reading that she meant it to.
   claim if old @soak is none {
     if entry is :start(first) {
       @soak is some(soak)
@@ -79,10 +80,10 @@ pub fn Batch.enter(edit self, entry: Entry) {
   claim if succeeds and old @soak is some(was) and @soak is some(soak) {
     match entry {
       :measure(reading) => soak.readings.all == was.readings.all + [reading]
-      :correct(at, right) =>
-        soak.readings.all == was.readings.all.map(it => if it.at == at { right } else { it })
-      :remove_reading(at) => soak.readings.all.size == was.readings.all.size - 1
-        and every other in was.readings.all { soak.readings.all.has(other) == (other.at != at) }
+      :correct(wrong, right) =>
+        soak.readings.all == was.readings.all.map(it => if it == wrong { right } else { it })
+      :remove_reading(reading) => soak.readings.all.size == was.readings.all.size - 1
+        and every other in was.readings.all { soak.readings.all.has(other) == (other != reading) }
       else => true
     }
   }
@@ -93,10 +94,10 @@ pub fn Batch.enter(edit self, entry: Entry) {
     log = was.readings
     match entry {
       :measure(reading) => reading.at < log.start() or log.position(reading.at) is not none
-      :remove_reading(at) => at == log.start() or log.position(at) is none
-      :correct(at, right) => log.position(at) is none or any other in log.all {
-        other.at != at
-          and if at == log.start() {
+      :remove_reading(reading) => reading.at == log.start() or not log.all.has(reading)
+      :correct(wrong, right) => not log.all.has(wrong) or any other in log.all {
+        other.at != wrong.at
+          and if wrong.at == log.start() {
             other.at <= right.at
           } else {
             other.at == right.at or right.at < log.start()
@@ -136,8 +137,8 @@ pub fn Batch.enter(edit self, entry: Entry) {
     :untick(chore) => @ticked.retain(other => other != chore)
     :start(first) => if @soak is none { @soak = Soak(first) }
     :measure(reading) => if edit @soak is some(soak) { soak.readings.add(reading) }
-    :correct(at, right) => if edit @soak is some(soak) { soak.readings.correct(at, right) }
-    :remove_reading(at) => if edit @soak is some(soak) { soak.readings.remove(at) }
+    :correct(wrong, right) => if edit @soak is some(soak) { soak.readings.correct(wrong.at, right) }
+    :remove_reading(reading) => if edit @soak is some(soak) { soak.readings.remove(reading.at) }
     :change_water(at) => @water_changes.push(at)
     :undo_water_change(at) => if @water_changes.find(at) is some(i) { _ = @water_changes.remove(i) }
     :drain(at) => if edit @soak is some(soak) { soak.drain(at) }

@@ -19,7 +19,7 @@ test "sprouting needs both the warmth and the draining, to the minute" {
 test "a correction or a new target can close sprouting, and open it again" {
   var batch = soaking_at_ten_degrees()
   batch.enter(:drain(10 * day))
-  batch.enter(:correct(0, Reading { at: 0, celsius: 9.0 }))
+  batch.enter(:correct(Reading { at: 0, celsius: 10.0 }, Reading { at: 0, celsius: 9.0 }))
   expect not batch.is_sprouting_open(11 * day)
   batch.enter(:set_targets(Targets { degree_days: 90 }))
   expect batch.is_sprouting_open(11 * day)

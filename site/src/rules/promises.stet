@@ -16,7 +16,7 @@ fn typing(batch: Batch, reading: Reading) -> Entry {
 }
 
 fn is_about(entry: Entry, reading: Reading) -> Bool {
-  entry is :correct(at, _) | :remove_reading(at) and at == reading.at
+  entry is :correct(seen, _) | :remove_reading(seen) and seen.at == reading.at
 }
 
 // She types a reading with the wrong temperature, time or both, makes any other entries, and then
@@ -33,7 +33,7 @@ pub proof fn correcting_is_typing_it_right(
       and after_all(slipped, later) is some(mistaken)
       and after(batch, typing(batch, right)) is some(careful)
       and after_all(careful, later) is some(ideal) {
-    after(mistaken, :correct(wrong.at, right)) == ideal
+    after(mistaken, :correct(wrong, right)) == ideal
   }
 
   if after(batch, typing(batch, wrong)) is some(slipped)
@@ -50,11 +50,11 @@ proof fn stays_correctable(
   later: [Entry],
 ) {
   require slipped.soak is not none
-  require after(slipped, :correct(wrong.at, right)) == careful
+  require after(slipped, :correct(wrong, right)) == careful
   require every entry in later { not is_about(entry, wrong) }
   claim if after_all(slipped, later) is some(mistaken)
       and after_all(careful, later) is some(ideal) {
-    after(mistaken, :correct(wrong.at, right)) == ideal
+    after(mistaken, :correct(wrong, right)) == ideal
   }
 
   if later.first() is some(entry)
@@ -73,9 +73,9 @@ proof fn survives_entry(
   entry: Entry,
 ) {
   require slipped.soak is not none
-  require after(slipped, :correct(wrong.at, right)) == careful and not is_about(entry, wrong)
+  require after(slipped, :correct(wrong, right)) == careful and not is_about(entry, wrong)
   claim if after(slipped, entry) is some(mistaken) and after(careful, entry) is some(ideal) {
-    after(mistaken, :correct(wrong.at, right)) == ideal
+    after(mistaken, :correct(wrong, right)) == ideal
   }
 }
 
@@ -133,7 +133,7 @@ pub proof fn correcting_on_the_page_is_typing_it_right(
       and played(notebook, :enter(typing(notebook.batch(), right))) is some(careful)
       and played_all(careful, later) is some(ideal)
       and (wrong.at == right.at or refuse_alike(slipped, careful, later)) {
-    played(mistaken, :enter(:correct(wrong.at, right))) is some(corrected)
+    played(mistaken, :enter(:correct(wrong, right))) is some(corrected)
       and corrected.batch() == ideal.batch()
       and corrected.practice == ideal.practice
   }
@@ -153,12 +153,12 @@ proof fn survives_moves(
   later: [Move],
 ) {
   require slipped.batch().soak is not none
-  require is_put_right(slipped, :correct(wrong.at, right), careful)
+  require is_put_right(slipped, :correct(wrong, right), careful)
   require every move in later { not (move is :enter(entry) and is_about(entry, wrong)) }
   require wrong.at == right.at or refuse_alike(slipped, careful, later)
   claim if played_all(slipped, later) is some(mistaken)
       and played_all(careful, later) is some(ideal) {
-    is_put_right(mistaken, :correct(wrong.at, right), ideal)
+    is_put_right(mistaken, :correct(wrong, right), ideal)
   }
 
   if later.first() is some(move)
@@ -167,7 +167,7 @@ proof fn survives_moves(
     if move is :enter(entry) {
       survives_entry(slipped.batch(), careful.batch(), wrong, right, entry)
       if wrong.at == right.at {
-        temperature_refuses_nothing(slipped.batch(), careful.batch(), right, entry)
+        temperature_refuses_nothing(slipped.batch(), careful.batch(), wrong, right, entry)
       }
     }
 
@@ -175,8 +175,15 @@ proof fn survives_moves(
   }
 }
 
-proof fn temperature_refuses_nothing(slipped: Batch, careful: Batch, right: Reading, entry: Entry) {
-  require after(slipped, :correct(right.at, right)) == careful
+proof fn temperature_refuses_nothing(
+  slipped: Batch,
+  careful: Batch,
+  wrong: Reading,
+  right: Reading,
+  entry: Entry,
+) {
+  require wrong.at == right.at and not is_about(entry, wrong)
+  require after(slipped, :correct(wrong, right)) == careful
   claim (after(slipped, entry) is none) == (after(careful, entry) is none)
 }
 

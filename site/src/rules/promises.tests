@@ -5,10 +5,11 @@ test "a mistyped temperature makes no difference to what's refused later" (
   later: List<Entry>,
 ) {
   right = Reading { at: 2, celsius: 12.0 }
+  wrong = Reading { ..right, celsius: typo }
   var mistaken = Batch {}
   mistaken.enter(:start(Reading { at: 1, celsius: 10.0 }))
   var ideal = copy mistaken
-  mistaken.enter(:measure(Reading { ..right, celsius: typo }))
+  mistaken.enter(:measure(wrong))
   ideal.enter(:measure(right))
   for entry in later {
     if is_about(entry, right) { continue }
@@ -17,6 +18,6 @@ test "a mistyped temperature makes no difference to what's refused later" (
     ideal.enter(entry)
   }
 
-  mistaken.enter(:correct(right.at, right))
+  mistaken.enter(:correct(wrong, right))
   expect mistaken == ideal
 }

@@ -85,7 +85,7 @@ pub view ReadingsLog(soak: Soak) {
 // `position` is 0 for the reading that starts the soak, and none if another tab has removed it.
 view Correction(reading: Reading, position: Size?, on.close) {
   fn remove() {
-    state.enter_with_undo(:remove_reading(reading.at), "Reading removed.", :measure(reading))
+    state.enter_with_undo(:remove_reading(reading), "Reading removed.", :measure(reading))
     on.close()
   }
 

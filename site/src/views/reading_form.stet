@@ -26,7 +26,7 @@ fn entry_for(purpose: Purpose, reading: Reading) -> Entry {
   match purpose {
     :start => :start(reading)
     :measure => :measure(reading)
-    :correct(wrong) => :correct(wrong.at, reading)
+    :correct(wrong) => :correct(wrong, reading)
   }
 }
 
@@ -57,7 +57,7 @@ pub view ReadingForm(purpose: Purpose, on.saved, children: view()) {
     var entry = entry_for(purpose, reading)
     if purpose is :measure and logged_at(reading.at) is some(logged) {
       if not await asks_to_replace(logged) { return }
-      entry = :correct(logged.at, reading)
+      entry = :correct(logged, reading)
     }
 
     state.enter(entry) catch refusal {
