@@ -25,7 +25,7 @@ These are proved, of the code in site/src/rules:
 - **Correcting a reading is the same as typing it right.** Get its temperature or its time wrong, make other entries, skip ahead, and correct it: the batch on show is the very one that typing it right would have given. The proof leaves out entries that themselves correct or remove that reading, starting a new batch, opening the example or leaving practice in between, and a wrong time that changes which entries are refused.
 - **Sprouting opens exactly when the warmth target is reached and draining is ticked off.** That's proved of the locks that the page uses. Once the soak has started, the tick always takes effect. At the target it opens sprouting at once, and short of the target no wait will.
 - **Changing the water never resets the soak,** real or practice. It's always accepted, and alters nothing but the list of water changes.
-- Each entry is recorded in the batch on show, and leaves the rest of it alone. One about the soak does nothing before the soak starts. Only one that doesn't fit the log of readings is refused, and then nothing changes.
+- Each entry is recorded in the batch on show, and leaves the rest of it alone. One about the soak does nothing before the soak starts. Only one that doesn't fit the log of readings is refused, and then nothing changes. A correction or a removal is refused if its reading has changed since she saw it.
 - The timer is the sum, over each minute that the seed was in the water, of the latest reading at that minute. Waiting never loses warmth, and drained seed gains none.
 - The water timer calls exactly when seed in the tub has gone a whole interval without fresh water. A practice run doesn't silence the real seed's call.
 - The expected end of the soak is the first minute at which the forecast water would reach the target, and it has arrived exactly when the target has been reached. Neither rounding nor the grain's swelling makes a short soak look finished.

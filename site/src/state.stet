@@ -47,7 +47,11 @@ pub fn enter(entry: Entry) { @saved.change(it => it.enter(entry)) }
 pub action enter_with_undo(entry: Entry, message: Text, undo: Entry) {
   restart if running
 
-  enter(entry)
+  enter(entry) catch refusal {
+    toasts.show(refusal.reason, kind: :warning)
+    return
+  }
+
   if not await toasts.show_with_button(message, "Undo") { return }
   enter(undo) catch _ {
     toasts.show("That can't be undone, as the log has changed since.")

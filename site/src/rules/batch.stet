@@ -19,7 +19,7 @@ pub data Batch is Json {
 }
 
 // Everything that she can tell the page about a batch. An entry about an old reading holds all of
-// it, as she saw it, since another tab may have changed it since.
+// it, as she saw it, because another tab may have changed it since.
 pub type Entry =
   | set_targets(Targets)
   | plan_sowing(Date?)
@@ -137,8 +137,8 @@ pub fn Batch.enter(edit self, entry: Entry) {
     :untick(chore) => @ticked.retain(other => other != chore)
     :start(first) => if @soak is none { @soak = Soak(first) }
     :measure(reading) => if edit @soak is some(soak) { soak.readings.add(reading) }
-    :correct(wrong, right) => if edit @soak is some(soak) { soak.readings.correct(wrong.at, right) }
-    :remove_reading(reading) => if edit @soak is some(soak) { soak.readings.remove(reading.at) }
+    :correct(wrong, right) => if edit @soak is some(soak) { soak.readings.correct(wrong, right) }
+    :remove_reading(reading) => if edit @soak is some(soak) { soak.readings.remove(reading) }
     :change_water(at) => @water_changes.push(at)
     :undo_water_change(at) => if @water_changes.find(at) is some(i) { _ = @water_changes.remove(i) }
     :drain(at) => if edit @soak is some(soak) { soak.drain(at) }

@@ -5,7 +5,14 @@ import ./units { Celsius, Minute }
 
 pub data Reading is Json { at: Minute, celsius: Celsius }
 
-pub type Refusal = time_taken | before_start | start_too_late | no_such_reading | start_is_needed
+pub table Refusal | reason: Str {
+  time_taken      | "There's already a reading for that minute."
+  before_start    | "That's before the seed went in the water."
+  start_too_late  | "The soak has to start before its other readings."
+  no_such_reading | "That reading is no longer in the log."
+  changed_since   | "That reading has been changed in another tab. Check it in the log."
+  start_is_needed | "The first reading starts the soak, so it has to stay."
+}
 
 // The readings are in the order that they were typed. The first is from when the seed went in.
 pub type Readings { pub readonly all: List<Reading> } where all.size >= 1
@@ -58,13 +65,20 @@ pub fn Readings.add(edit self, reading: Reading) {
   @all.push(reading)
 }
 
-// Replaces the reading that's logged for `at`. Changing the first one's time moves the start.
-pub fn Readings.correct(edit self, at: Minute, right: Reading) {
+// Where a reading is, if it's still as she saw it.
+fn Readings.locate(self, seen: Reading) -> Size {
+  position = @position(seen.at) else fail Refusal.no_such_reading
+  if @all[position] != seen { fail Refusal.changed_since }
+  position
+}
+
+// Changing the first reading's time moves the start.
+pub fn Readings.correct(edit self, wrong: Reading, right: Reading) {
   // It's refused only if that reading is gone, or its new time would clash with another's.
   claim succeeds
-    == (old @all.any(it => it.at == at) and every other in old @all {
-      other.at == at
-        or if at == old @start() {
+    == (old @all.has(wrong) and every other in old @all {
+      other.at == wrong.at
+        or if wrong.at == old @start() {
           right.at < other.at
         } else {
           right.at != other.at and right.at > old @start()
@@ -73,27 +87,30 @@ pub fn Readings.correct(edit self, at: Minute, right: Reading) {
 
   claim if fails { identical(self, old self) }
   claim if succeeds {
-    @all == (old @all).map(it => if it.at == at { right } else { it })
+    @all == (old @all).map(it => if it == wrong { right } else { it })
   }
 
-  position = @position(at) else fail Refusal.no_such_reading
-  if right.at != at and @position(right.at) is not none { fail Refusal.time_taken }
+  position = @locate(wrong)
+  if right.at != wrong.at and @position(right.at) is not none { fail Refusal.time_taken }
   if position > 0 and right.at < @start() { fail Refusal.before_start }
-  if position == 0 and @all.any(it => it.at != at and it.at < right.at) {
+  if position == 0 and @all.any(it => it.at != wrong.at and it.at < right.at) {
     fail Refusal.start_too_late
   }
 
   @all[position] = right
 }
 
-pub fn Readings.remove(edit self, at: Minute) {
+pub fn Readings.remove(edit self, reading: Reading) {
   claim if fails { identical(self, old self) }
-  claim if succeeds { @position(at) is none and @all.size == old @all.size - 1 }
-  claim @start() == old @start()
-  claim succeeds == (at != old @start() and old @all.any(it => it.at == at))
-  claim every other in old @all { other.at == at or @all.has(other) }
+  claim if succeeds {
+    @position(reading.at) is none and @all.size == old @all.size - 1
+  }
 
-  position = @position(at) else fail Refusal.no_such_reading
+  claim @start() == old @start()
+  claim succeeds == (reading.at != old @start() and old @all.has(reading))
+  claim every other in old @all { other == reading or @all.has(other) }
+
+  position = @locate(reading)
   if position == 0 { fail Refusal.start_is_needed }
   _ = @all.remove(position)
 }

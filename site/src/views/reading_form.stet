@@ -2,7 +2,7 @@
 import widgets/dialog
 import ../calendar
 import ../rules/batch { Entry }
-import ../rules/readings { Reading, Refusal }
+import ../rules/readings { Reading }
 import ../rules/units { Celsius, Minute }
 import ../state
 
@@ -12,14 +12,6 @@ table button_label(purpose: Purpose) -> Str {
   :start      => "Start the soak"
   :measure    => "Add reading"
   :correct(_) => "Save correction"
-}
-
-table explain(refusal: Refusal) -> Str {
-  :time_taken      => "There's already a reading for that minute."
-  :before_start    => "That's before the seed went in the water."
-  :start_too_late  => "The soak has to start before its other readings."
-  :no_such_reading => "That reading is no longer in the log."
-  :start_is_needed => "The first reading starts the soak, so it has to stay."
 }
 
 fn entry_for(purpose: Purpose, reading: Reading) -> Entry {
@@ -61,7 +53,7 @@ pub view ReadingForm(purpose: Purpose, on.saved, children: view()) {
     }
 
     state.enter(entry) catch refusal {
-      @problem = explain(refusal)
+      @problem = refusal.reason
       return
     }
 
