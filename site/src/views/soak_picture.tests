@@ -1,4 +1,4 @@
-import test_tabs { css, wait }
+import test_tabs { css, open_tab, wait }
 import ../helpers { add_reading, come_back, shown, start_soak }
 
 with test_tabs
@@ -26,4 +26,19 @@ test "the grain doesn't ask to be drained until the minute of its target" {
   expect shown(tab, ".speech") == "Fresh water, please!"
   wait(1m)
   expect shown(tab, ".speech") == "I'm full. Drain me!"
+}
+
+test "she's told when a wrong clock has dated part of the soak in the future" {
+  // 30064860 is now, and 30591900 is March 1, 2028.
+  (started, rest) = each(
+    (30_591_900, ""),
+    (30_064_860, `,"drained_at":30591900`),
+    (30_064_860, `,"dry_spells":[{"from":30064860,"to":30591900}]`),
+  )
+  var tab = open_tab("/")
+  log = `"readings":{"all":[{"celsius":12.0,"at":` + "{started}" + `}]}`
+  tab.store(:unsent, "rice-notebook", `{"real":{"soak":{` + log + rest + `}}}`)
+  tab = come_back(tab, 24h)
+  expect shown(tab, "#pace").starts_with("Part of this soak is dated 365 days from now")
+  expect tab.count(css("#pace.problem")) == 1
 }
