@@ -1,7 +1,7 @@
 // The soak timer. Each minute that the seed is in the water adds that minute's temperature.
 import json { Json }
 import ./readings { Reading, Readings }
-import ./units { Minute }
+import ./units { Celsius, Minute }
 
 // A time when the seed was drained too soon, and then put back.
 pub data DrySpell is Json { from: Minute, to: Minute }
@@ -47,6 +47,21 @@ pub fn Soak.pace(self, minute: Int) -> Int {
   if @drained_at is some(drained) and drained <= minute { return 0 }
   if @dry_spells.any(spell => spell.from <= minute < spell.to) { return 0 }
   @readings.in_force(minute).celsius.units
+}
+
+pub type Timer = running(Celsius) | stopped
+
+// What she's told that the timer is doing.
+pub fn Soak.timer(self, now: Minute) -> Timer {
+  // It does just that, until she enters something else.
+  claim every later: Minute {
+    if later >= now {
+      (if result is :running(celsius) { @pace(later) == celsius.units })
+        and (if result is :stopped { @pace(later) == 0 })
+    }
+  }
+
+  if @is_drained() { :stopped } else { :running(@readings.in_force(now).celsius) }
 }
 
 // What the timer has to come to, added up a minute at a time. No minute adds over 45.0 °C.

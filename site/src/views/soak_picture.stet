@@ -8,6 +8,7 @@ import ./fresh_water
 
 live warmth = state.batch.warmth(state.now)
 live swollen = state.batch.swelling(state.now)
+live timer = state.batch.soak?.timer(state.now)
 
 pub view SoakPicture() {
   live gathered = in_degree_days(@warmth)
@@ -55,8 +56,10 @@ fn plea() -> Text? {
 }
 
 fn pace_text() -> Text {
-  if state.batch.soak is none { return "The timer starts when the seed goes in." }
-  celsius =
-    water_temperature() else return "The timer is stopped while the seed is out of the water."
-  "At {celsius} °C, each day adds {celsius} degree-days. {comfort_at(celsius).advice}"
+  match @timer {
+    none => "The timer starts when the seed goes in."
+    some(:stopped) => "The timer is stopped while the seed is out of the water."
+    some(:running(celsius)) =>
+      "At {celsius} °C, each day adds {celsius} degree-days. {comfort_at(celsius).advice}"
+  }
 }
