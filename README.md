@@ -26,7 +26,7 @@ These are proved, of the code in site/src/rules:
 - **Sprouting opens exactly when the warmth target is reached and draining is ticked off.** That's proved of the locks that the page uses. Once the soak has started, the tick always takes effect. At the target it opens sprouting at once, and short of the target no wait will.
 - **Changing the water never resets the soak,** real or practice. It's always accepted, and alters nothing but the list of water changes.
 - Each entry is recorded in the batch on show, and leaves the rest of it alone. One about the soak does nothing before the soak starts. Only one that doesn't fit the log of readings is refused, and then nothing changes. A correction or a removal is refused if its reading has changed since she saw it.
-- The timer is the sum, over each minute that the seed was in the water, of the latest reading at that minute. Waiting never loses warmth, and drained seed gains none.
+- The timer is the sum, over each minute that the seed was in the water, of the latest reading at that minute. Waiting never loses warmth, and seed gains none after the minute of its draining. When the timer is said to be running or stopped, it does just that until the next entry. If a wrong clock has dated part of the soak in the future, there's a warning instead.
 - The water timer calls exactly when seed in the tub has gone a whole interval without fresh water. A practice run doesn't silence the real seed's call.
 - The expected end of the soak is the first minute at which the forecast water would reach the target, and it has arrived exactly when the target has been reached. Neither rounding nor the grain's swelling makes a short soak look finished.
 - A sample says to sow exactly when it meets the goal, and never when nothing has sprouted. The advice goes by the last count in the list, unless that's from before the draining.

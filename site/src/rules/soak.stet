@@ -1,7 +1,7 @@
 // The soak timer. Each minute that the seed is in the water adds that minute's temperature.
 import json { Json }
 import ./readings { Reading, Readings }
-import ./units { Celsius, Minute }
+import ./units { Celsius, Minute, last_minute }
 
 // A time when the seed was drained too soon, and then put back.
 pub data DrySpell is Json { from: Minute, to: Minute }
@@ -49,7 +49,9 @@ pub fn Soak.pace(self, minute: Int) -> Int {
   @readings.in_force(minute).celsius.units
 }
 
-pub type Timer = running(Celsius) | stopped
+// If part of a soak is dated ahead, the clock was wrong then or is wrong now. There's no telling
+// which, so her entries are left alone.
+pub type Timer = running(Celsius) | stopped | dated_ahead(until: Minute)
 
 // What she's told that the timer is doing.
 pub fn Soak.timer(self, now: Minute) -> Timer {
@@ -61,6 +63,18 @@ pub fn Soak.timer(self, now: Minute) -> Timer {
     }
   }
 
+  // There's no false alarm.
+  claim if result is :dated_ahead(until) {
+    until > now
+      and (@drained_at == until
+        or @readings.all.any(reading => reading.at == until)
+        or @dry_spells.any(spell => spell.to == until))
+  }
+
+  last_reading = @readings.in_force(last_minute).at
+  last_put_back = @dry_spells.map(spell => spell.to).max() else 0
+  latest = max(last_reading, max(last_put_back, @drained_at else 0))
+  if latest > now { return :dated_ahead(latest) }
   if @is_drained() { :stopped } else { :running(@readings.in_force(now).celsius) }
 }
 

@@ -1,6 +1,7 @@
 // The swelling grain, with the soak timer under it.
 import ../art/grains { Mood }
 import ../art/tub { Tub }
+import ../calendar
 import ../rules/comfort { comfort_at }
 import ../rules/units { Celsius, in_degree_days }
 import ../state
@@ -13,6 +14,7 @@ live timer = state.batch.soak?.timer(state.now)
 pub view SoakPicture() {
   live gathered = in_degree_days(@warmth)
   live target = state.batch.targets.degree_days
+  live has_problem = mood() == :flustered or @timer is some(:dated_ahead(_))
 
   <figure class="picture">
     <Tub
@@ -27,7 +29,7 @@ pub view SoakPicture() {
     <figcaption>
       <p id="warmth"><strong class="figure">"{@gathered}"</strong>" of {@target} degree-days"</p>
       <progress aria-label="Warmth gathered" max={@target * 10} value={@gathered.units}></progress>
-      <p id="pace" class="hint" class.problem={mood() == :flustered}>{pace_text()}</p>
+      <p id="pace" class="hint" class.problem={@has_problem}>{pace_text()}</p>
     </figcaption>
   </figure>
 }
@@ -61,5 +63,7 @@ fn pace_text() -> Text {
     some(:stopped) => "The timer is stopped while the seed is out of the water."
     some(:running(celsius)) =>
       "At {celsius} °C, each day adds {celsius} degree-days. {comfort_at(celsius).advice}"
+    some(:dated_ahead(until)) => "Part of this soak is dated {calendar.span_text(until - state.now)} from now, so the timer can't be trusted. "
+      + "Check this device's clock, and then your readings and the draining."
   }
 }
