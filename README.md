@@ -22,7 +22,7 @@ The bar at the bottom **skips ahead in time** on a practice copy, and is purple 
 
 These are proved, of the code in site/src/rules:
 
-- **Correcting a reading is the same as typing it right.** Get its temperature or its time wrong, make other entries, skip ahead, and correct it: the batch on show is the very one that typing it right would have given. The proof leaves out entries that themselves correct or remove that reading, starting a new batch, opening the example or leaving practice in between, and a wrong time that changes which entries are refused.
+- **Correcting a reading is the same as typing it right.** Get its temperature or its time wrong, make other entries, skip ahead, and correct it: the batch on show is the very one that typing it right would have given. The same is proved of a batch in which a correction was mistyped. The proofs leave out entries that themselves correct or remove that reading, starting a new batch, opening the example or leaving practice in between, and a wrong time that changes which entries are refused.
 - **Sprouting opens exactly when the warmth target is reached and draining is ticked off.** That's proved of the locks that the page uses. Once the soak has started, the tick always takes effect. At the target it opens sprouting at once, and short of the target no wait will.
 - **Changing the water never resets the soak,** real or practice. It's always accepted, and alters nothing but the list of water changes.
 - Each entry is recorded in the batch on show, and leaves the rest of it alone. One about the soak does nothing before the soak starts. Only one that doesn't fit the log of readings is refused, and then nothing changes. A correction or a removal is refused if its reading has changed since she saw it.
@@ -30,14 +30,14 @@ These are proved, of the code in site/src/rules:
 - The water timer calls exactly when seed in the tub has gone a whole interval without fresh water. A practice run doesn't silence the real seed's call.
 - The expected end of the soak is the first minute at which the forecast water would reach the target, and it has arrived exactly when the target has been reached. Neither rounding nor the grain's swelling makes a short soak look finished.
 - A sample says to sow exactly when it meets the goal, and never when nothing has sprouted. The advice goes by the last count in the list, unless that's from before the draining.
-- The plan is early, on the day or late according to when the seed is expected to have sprouted. Until sprouting is open and a count says to sow, that time is never in the past, and the plan is never in time for a sowing day that has gone by. Water that it suggests is at most 35 °C, and would make up the missing warmth in time.
+- The plan is early, on the day or late according to when the seed is expected to have sprouted. Until sprouting is open and a count says to sow, that time is never in the past, and the plan is never in time for a sowing day that has gone by. A late soak is given a water temperature exactly when one of at most 35 °C would have it sprouted by noon on the sowing day.
 - Skipping ahead, and whatever is entered on the practice copy, leaves the real batch as it was.
 
 Two claims in app.stet cover every control, and rest on Stet's experimental model of a page: a new batch is started only after a yes, and only five functions in state.stet save anything.
 
 The proofs are about calls that return, so they don't rule out a panic. They stop at the views, and take the time and the sowing day's hours as given.
 
-These are only tested: which entry each control makes, and that state.stet passes it on; all that the page draws and says, including the number of days early or late; that warmer water is suggested whenever it would help; refusing a reading in the future; the log's lines; the marks for floating and rinsing; where Undo puts a count back; saving; time zones; and the use of two tabs. app.tests also plays whole soaks on the page beside a plain model.
+These are only tested: which entry each control makes, and that state.stet passes it on; all that the page draws and says, including the number of days early or late; refusing a reading in the future; the log's lines; the marks for floating and rinsing; saving; time zones; and the use of two tabs. app.tests also plays whole soaks on the page beside a plain model.
 
 Checked at run time: typed numbers are in range, and a saved batch has numbers in range and a valid log of readings. One that doesn't is replaced by a new batch, with a warning.
 

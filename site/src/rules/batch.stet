@@ -125,8 +125,10 @@ pub fn Batch.enter(edit self, entry: Entry) {
   claim match entry {
     :count(sample) => @samples == (old @samples).filter(other => other != sample) + [sample]
     :remove_count(sample) => @samples == (old @samples).filter(other => other != sample)
-    :restore_count(sample, _) if not old @samples.has(sample) =>
-      is_permutation(@samples, old @samples + [sample])
+    :restore_count(sample, position) if not old @samples.has(sample) => {
+      place = min(position, old @samples.size)
+      @samples == (old @samples)[..place] + [sample] + (old @samples)[place..]
+    }
     else => @samples == old @samples
   }
 
@@ -295,6 +297,9 @@ pub fn Batch.is_done(self, step: Step, now: Minute) -> Bool {
 // The step to show her when she comes back.
 pub fn Batch.current_step(self, now: Minute) -> Step {
   claim @is_open(result, now)
+
+  // While her seed is soaking, she comes back to its timers.
+  claim if @soak is not none and not @is_sprouting_open(now) { result == :soak }
 
   if @is_sprouting_open(now) {
     return if @latest_sample() is none { :sprout } else { :count }

@@ -42,6 +42,28 @@ pub proof fn correcting_is_typing_it_right(
   }
 }
 
+// A correction can be mistyped too. Correcting that is the same as getting it right at once.
+pub proof fn correcting_again_is_correcting_it_right(
+  batch: Batch,
+  typed: Reading,
+  wrong: Reading,
+  right: Reading,
+  later: [Entry],
+) {
+  require batch.soak is not none and every entry in later { not is_about(entry, wrong) }
+  claim if after(batch, :correct(typed, wrong)) is some(slipped)
+      and after_all(slipped, later) is some(mistaken)
+      and after(batch, :correct(typed, right)) is some(careful)
+      and after_all(careful, later) is some(ideal) {
+    after(mistaken, :correct(wrong, right)) == ideal
+  }
+
+  if after(batch, :correct(typed, wrong)) is some(slipped)
+      and after(batch, :correct(typed, right)) is some(careful) {
+    stays_correctable(slipped, careful, wrong, right, later)
+  }
+}
+
 proof fn stays_correctable(
   slipped: Batch,
   careful: Batch,

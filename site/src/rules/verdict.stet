@@ -38,9 +38,14 @@ pub fn judge(batch: Batch, now: Minute, sowing: Day) -> Verdict {
 
   // Water that she's told to use is never hot enough to harm the seed, and does make up the missing
   // warmth in time to sprout by noon.
+  spec minutes_left = sowing.noon - batch.targets.sprout_hours * 60 - now
   claim if result is :late(_, some(water)) {
-    minutes_left = sowing.noon - batch.targets.sprout_hours * 60 - now
     0.0 < water <= 35.0 and batch.warmth(now) + water.units * minutes_left >= batch.targets.warmth()
+  }
+
+  // She's only told to sow later if no such water would do.
+  claim if result is :late(_, none) and not batch.is_warm_enough(now) {
+    batch.warmth(now) + 350 * minutes_left < batch.targets.warmth()
   }
 
   if batch.soak is none {
