@@ -7,6 +7,16 @@ A web page that takes rice seed through floating, rinsing, soaking, sprouting an
     stet prove          # proves the claims
     stet release        # writes the site to site/dist
 
+## Questions for the owner
+
+The brief is silent on these, and each can cost her something. Please settle them before a release.
+
+1. **Should she be able to correct when the seed was drained or put back?** Now it's the minute of the tick. A late tick credits dry seed with warmth and delays the count, and a time out of the water can't be removed, even one that a wrong clock has dated ahead. These could be lines in the log, each with its pencil.
+2. **Should a forgotten reading be accepted after draining?** Now the form goes with the tick, and unticking to reach it restarts the sprouting timer. It could stay, for earlier times only.
+3. **Should a practice run last after the page is closed?** Now it does, so real readings that she types there by mistake go when she leaves it, after a warning. The page could always open in real time.
+4. **Does the seed have to be ready by noon on the sowing day?** Any hour counts as on the day, but warmer water is only suggested if it would do by noon. So she can be told to sow later when it would do by evening. Both could use one deadline.
+5. **Is one Undo enough?** It lasts ten seconds, and the next removal or water change takes its place. Each could keep its own.
+
 ## Using it
 
 1. Tick off the floating and the rinsing, start the soak, and pick your sowing day.
@@ -33,9 +43,9 @@ These are proved, of the code in site/src/rules:
 - The plan is early, on the day or late according to when the seed is expected to have sprouted. Until sprouting is open and a count says to sow, that time is never in the past, and the plan is never in time for a sowing day that has gone by. A late soak is given a water temperature exactly when one of at most 35 °C would have it sprouted by noon on the sowing day.
 - Skipping ahead, and whatever is entered on the practice copy, leaves the real batch as it was.
 
-Two claims in app.stet cover every control, and rest on Stet's experimental model of a page: a new batch is started only after a yes, and only five functions in state.stet save anything.
+Two claims in app.stet cover every control, and rest on Stet's experimental model of a page: a new batch is started only after a yes, and only five functions in state.stet save anything. What those five save is only tested, and so is the question before leaving practice.
 
-The proofs are about calls that return, so they don't rule out a panic. They stop at the views, and take the time and the sowing day's hours as given.
+The proofs are about calls that return, so they don't rule out a panic. They stop at the views, and take the time, each entry's time and the sowing day's hours as given.
 
 These are only tested: which entry each control makes, and that state.stet passes it on; all that the page draws and says, including the number of days early or late; refusing a reading in the future; the log's lines; the marks for floating and rinsing; saving; time zones; and the use of two tabs. app.tests also plays whole soaks on the page beside a plain model.
 
