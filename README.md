@@ -40,7 +40,7 @@ These are proved, of the code in site/src/rules:
 - The water timer calls exactly when seed in the tub has gone a whole interval without fresh water. A practice run doesn't silence the real seed's call.
 - The expected end of the soak is the first minute at which the forecast water would reach the target, and it has arrived exactly when the target has been reached. Neither rounding nor the grain's swelling makes a short soak look finished.
 - A sample says to sow exactly when it meets the goal, and never when nothing has sprouted. The advice goes by the last count in the list, unless that's from before the draining.
-- The plan is early, on the day or late according to when the seed is expected to have sprouted. Until sprouting is open and a count says to sow, that time is never in the past, and the plan is never in time for a sowing day that has gone by. A late soak is given a water temperature exactly when one of at most 35 °C would have it sprouted by noon on the sowing day.
+- The plan is early, on the day or late according to when the seed is expected to have sprouted. Until sprouting is open and a count says to sow, that time is never in the past, and the plan is never in time for a sowing day that has gone by. A soak that's late and short of its target is given a water temperature exactly when one of at most 35 °C would have it sprouted by noon on the sowing day.
 - Skipping ahead, and whatever is entered on the practice copy, leaves the real batch as it was.
 
 Two claims in app.stet cover every control, and rest on Stet's experimental model of a page: a new batch is started only after a yes, and only five functions in state.stet save anything. What those five save is only tested, and so is the question before leaving practice.

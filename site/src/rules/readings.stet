@@ -74,7 +74,7 @@ fn Readings.locate(self, seen: Reading) -> Size {
 
 // Changing the first reading's time moves the start.
 pub fn Readings.correct(edit self, wrong: Reading, right: Reading) {
-  // It's refused only if that reading is gone, or its new time would clash with another's.
+  // It's refused only if that reading has gone or changed, or its new time clashes with another's.
   claim succeeds
     == (old @all.has(wrong) and every other in old @all {
       other.at == wrong.at
