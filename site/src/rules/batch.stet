@@ -34,6 +34,8 @@ pub type Entry =
   | drain(at: Minute)
   | undo_drain
   | put_back(at: Minute)
+  | correct_drain(wrong: Minute, right: Minute, now: Minute)
+  | correct_spell(wrong: DrySpell, right: DrySpell, now: Minute)
   | count(Sample)
   | remove_count(Sample)
   | restore_count(sample: Sample, position: Size)
@@ -146,6 +148,7 @@ pub fn Batch.enter(edit self, entry: Entry) {
     :drain(at) => if edit @soak is some(soak) { soak.drain(at) }
     :undo_drain => if edit @soak is some(soak) { soak.drained_at = none }
     :put_back(at) => if edit @soak is some(soak) { soak.put_back(at) }
+    :correct_drain(_, _, _) | :correct_spell(_, _, _) => {}
     :count(sample) => @samples = @samples.filter(other => other != sample) + [sample]
     :remove_count(sample) => @samples.retain(other => other != sample)
     :restore_count(sample, position) => if not @samples.has(sample) {

@@ -5,7 +5,7 @@ import ./readings { Reading }
 import ./soak { drained_seed_gathers_nothing, same_pace_same_warmth }
 import ./units { Minute }
 
-spec fn after_all(batch: Batch, entries: [Entry]) -> Batch? {
+pub spec fn after_all(batch: Batch, entries: [Entry]) -> Batch? {
   first = entries.first() else return batch
   after_all(try after(batch, first), entries[1..])
 }
