@@ -11,7 +11,6 @@ A web page that takes rice seed through floating, rinsing, soaking, sprouting an
 
 The brief is silent on these, and each can cost her something. Please settle them before a release.
 
-1. **Should she be able to correct when the seed was drained or put back?** Now it's the minute of the tick. A late tick credits dry seed with warmth and delays the count, and a time out of the water can't be removed, even one that a wrong clock has dated ahead. These could be lines in the log, each with its pencil.
 2. **Should a forgotten reading be accepted after draining?** Now the form goes with the tick, and unticking to reach it restarts the sprouting timer. It could stay, for earlier times only.
 3. **Should a practice run last after the page is closed?** Now it does, so real readings that she types there by mistake go when she leaves it, after a warning. The page could always open in real time.
 4. **Does the seed have to be ready by noon on the sowing day?** Any hour counts as on the day, but warmer water is only suggested if it would do by noon. So she can be told to sow later when it would do by evening. Both could use one deadline.
@@ -50,6 +49,14 @@ The proofs are about calls that return, so they don't rule out a panic. They sto
 These are only tested: which entry each control makes, and that state.stet passes it on; all that the page draws and says, including the number of days early or late; refusing a reading in the future; the log's lines; the marks for floating and rinsing; saving; time zones; and the use of two tabs. app.tests also plays whole soaks on the page beside a plain model.
 
 Checked at run time: typed numbers are in range, and a saved batch has numbers in range and a valid log of readings. One that doesn't is replaced by a new batch, with a warning.
+
+## Mending the record
+
+- The tick for draining is one press, dated now. Its time is shown under it, with a pencil to correct it.
+- Everything is then worked out afresh, including the water timer and which count applies. Readings, water changes and counts are all kept.
+- A time in the future or before the soak's start is refused. So is an overlap with another spell out of the water, though one may begin at the very minute that another ends.
+- A correction is also refused if its entry has changed since she saw it. Every refusal says why, and changes nothing.
+- Entries that a wrong clock dated ahead are mended in the same way.
 
 ## What the brief left open
 

@@ -4,7 +4,7 @@ import json { Json }
 import time { Date }
 import ./readings { Reading }
 import ./sample { Sample }
-import ./soak { DrySpell, Soak, minute_by_minute }
+import ./soak { DrySpell, Soak, is_possible_draining, minute_by_minute }
 import ./steps { Chore, Step }
 import ./targets { Targets }
 import ./units { Minute, hour }
@@ -18,8 +18,8 @@ pub data Batch is Json {
   samples: List<Sample> = [],
 }
 
-// Everything that she can tell the page about a batch. An entry about an old reading holds all of
-// it, as she saw it, because another tab may have changed it since.
+// Everything that she can tell the page about a batch. An entry that mends an old one holds all of
+// that, as she saw it, because another tab may have changed it since.
 pub type Entry =
   | set_targets(Targets)
   | plan_sowing(Date?)
@@ -40,7 +40,16 @@ pub type Entry =
   | remove_count(Sample)
   | restore_count(sample: Sample, position: Size)
 
-// This fails if the log of readings refuses the entry.
+// What she's mending is still as she saw it, and the new time is possible.
+spec fn fits_dry_spells(soak: Soak, entry: Entry) -> Bool {
+  match entry {
+    :correct_drain(wrong, right, now) =>
+      soak.drained_at == wrong and is_possible_draining(soak, right, now)
+    else => true
+  }
+}
+
+// This fails if the soak or its log of readings refuses the entry.
 pub fn Batch.enter(edit self, entry: Entry) {
   claim if fails { identical(self, old self) }
 
@@ -49,9 +58,9 @@ pub fn Batch.enter(edit self, entry: Entry) {
     succeeds and identical(self, Batch { ..old self, water_changes: @water_changes })
   }
 
-  // Ticking off draining takes effect, and so does either way of unticking it. Nothing else moves
-  // the tick, or the times that the seed was out of the water.
-  claim if old @soak is some(was) {
+  // Ticking off draining takes effect, and so do either way of unticking it and her corrections.
+  // Nothing else moves the tick, or the times that the seed was out of the water.
+  claim if succeeds and old @soak is some(was) {
     @soak is some(soak) and match entry {
       :drain(at) => soak == Soak { ..was, drained_at: was.drained_at else at }
       :undo_drain => soak == Soak { ..was, drained_at: none }
@@ -61,6 +70,7 @@ pub fn Batch.enter(edit self, entry: Entry) {
         } else {
           soak.dry_spells == was.dry_spells
         }
+      :correct_drain(_, right, _) => soak == Soak { ..was, drained_at: right }
       :measure(_) | :correct(_, _) | :remove_reading(_) => soak
         == Soak { ..was, readings: soak.readings }
       else => soak == was
@@ -90,8 +100,8 @@ pub fn Batch.enter(edit self, entry: Entry) {
     }
   }
 
-  // Only the log can refuse an entry, and never one that fits it.
-  claim succeeds or entry is :measure(_) | :correct(_, _) | :remove_reading(_)
+  // Only a soak can refuse an entry, and never one that fits it.
+  claim succeeds or old @soak is not none
   claim if fails and old @soak is some(was) {
     log = was.readings
     match entry {
@@ -105,9 +115,11 @@ pub fn Batch.enter(edit self, entry: Entry) {
             other.at == right.at or right.at < log.start()
           }
       }
-      else => false
+      else => not fits_dry_spells(was, entry)
     }
   }
+
+  claim if succeeds and old @soak is some(was) { fits_dry_spells(was, entry) }
 
   // Each other part of the batch follows its own entries, and no others.
   claim @targets == if entry is :set_targets(targets) { targets } else { old @targets }
@@ -148,7 +160,10 @@ pub fn Batch.enter(edit self, entry: Entry) {
     :drain(at) => if edit @soak is some(soak) { soak.drain(at) }
     :undo_drain => if edit @soak is some(soak) { soak.drained_at = none }
     :put_back(at) => if edit @soak is some(soak) { soak.put_back(at) }
-    :correct_drain(_, _, _) | :correct_spell(_, _, _) => {}
+    :correct_drain(wrong, right, now) => if edit @soak is some(soak) {
+      soak.correct_drain(wrong, right, now)
+    }
+    :correct_spell(_, _, _) => {}
     :count(sample) => @samples = @samples.filter(other => other != sample) + [sample]
     :remove_count(sample) => @samples.retain(other => other != sample)
     :restore_count(sample, position) => if not @samples.has(sample) {

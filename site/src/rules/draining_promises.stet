@@ -2,23 +2,8 @@
 // code.
 import ./batch { Batch, Entry, after }
 import ./promises { after_all }
-import ./soak { DrySpell, Soak }
+import ./soak { DrySpell, is_possible_draining, is_possible_spell }
 import ./units { Minute }
-
-// A draining at this minute is within the soak so far, and after each earlier spell.
-pub spec fn is_possible_draining(soak: Soak, at: Minute, now: Minute) -> Bool {
-  soak.start() <= at <= now and every spell in soak.dry_spells { spell.to <= at }
-}
-
-// `right` is within the soak so far, and clear of each time out of the water but `wrong`.
-pub spec fn is_possible_spell(soak: Soak, wrong: DrySpell, right: DrySpell, now: Minute) -> Bool {
-  soak.start() <= right.from < right.to <= now
-    and right.to <= (soak.drained_at else now)
-    and every i in 0..soak.dry_spells.size {
-      other = soak.dry_spells[i]
-      soak.dry_spells.find(wrong) == i or other.to <= right.from or right.to <= other.from
-    }
-}
 
 fn moves_the_tick(entry: Entry) -> Bool {
   entry is :undo_drain | :put_back(_) | :correct_drain(_, _, _)

@@ -1,18 +1,10 @@
 // The log of water temperatures. It holds only what was typed, with no running total, so a
 // correction leaves no trace of the mistake.
 import json { Json }
+import ./refusal { Refusal }
 import ./units { Celsius, Minute }
 
 pub data Reading is Json { at: Minute, celsius: Celsius }
-
-pub table Refusal | reason: Str {
-  time_taken      | "There's already a reading for that minute."
-  before_start    | "That's before the seed went in the water."
-  start_too_late  | "The soak has to start before its other readings."
-  no_such_reading | "That reading is no longer in the log."
-  changed_since   | "That reading has been changed in another tab. Check it in the log."
-  start_is_needed | "The first reading starts the soak, so it has to stay."
-}
 
 // The readings are in the order that they were typed. The first is from when the seed went in.
 pub type Readings { pub readonly all: List<Reading> } where all.size >= 1

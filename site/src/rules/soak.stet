@@ -1,6 +1,7 @@
 // The soak timer. Each minute that the seed is in the water adds that minute's temperature.
 import json { Json }
 import ./readings { Reading, Readings }
+import ./refusal { Refusal }
 import ./units { Celsius, Minute, last_minute }
 
 // A time when the seed was drained too soon, and then put back.
@@ -34,6 +35,33 @@ pub fn Soak.put_back(edit self, at: Minute) {
   from = @drained_at else return
   if from < at { @dry_spells.push(DrySpell { from, to: at }) }
   @drained_at = none
+}
+
+// A draining at this minute is within the soak so far, and after each earlier spell.
+pub spec fn is_possible_draining(soak: Soak, at: Minute, now: Minute) -> Bool {
+  soak.start() <= at <= now and every spell in soak.dry_spells { spell.to <= at }
+}
+
+// `right` is within the soak so far, and clear of each time out of the water but `wrong`.
+pub spec fn is_possible_spell(soak: Soak, wrong: DrySpell, right: DrySpell, now: Minute) -> Bool {
+  soak.start() <= right.from < right.to <= now
+    and right.to <= (soak.drained_at else now)
+    and every i in 0..soak.dry_spells.size {
+      other = soak.dry_spells[i]
+      soak.dry_spells.find(wrong) == i or other.to <= right.from or right.to <= other.from
+    }
+}
+
+pub fn Soak.correct_drain(edit self, wrong: Minute, right: Minute, now: Minute) {
+  if @drained_at != wrong { fail Refusal.draining_changed }
+  @check_time(right, now)
+  if @dry_spells.any(spell => right < spell.to) { fail Refusal.overlap }
+  @drained_at = right
+}
+
+fn Soak.check_time(self, at: Minute, now: Minute) {
+  if at > now { fail Refusal.in_future }
+  if at < @start() { fail Refusal.before_start }
 }
 
 // The warmth that one minute adds.

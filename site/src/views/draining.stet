@@ -3,8 +3,10 @@ import icons { Icon }
 import widgets/dialog
 import ../calendar
 import ../rules/batch { Entry }
+import ../rules/soak { Soak }
 import ../rules/units { Minute, in_degree_days }
 import ../state
+import ./dry_spells { DrySpells }
 import ./soak_picture { SoakPicture }
 import ./trail { Onward, StepTitle }
 
@@ -17,11 +19,11 @@ table advice(is_reached: Bool, is_ticked: Bool) -> Str {
   true  | true  => "The seed is plump and drained, so sprouting is open."
 }
 
-pub view Draining(drained_at: Minute?) {
+pub view Draining(soak: Soak) {
   var asking_about: Minute? = none
 
   fn untick() {
-    if drained_at is some(at) and at < state.now {
+    if soak.drained_at is some(at) and at < state.now {
       @asking_about = at
     } else {
       state.enter(:undo_drain)
@@ -45,7 +47,8 @@ pub view Draining(drained_at: Minute?) {
         <Onward to={:sprout}>"On to sprouting"</Onward>
       }
     </header>
-    if drained_at is some(at) and @asking_about == at {
+    <DrySpells soak={soak}/>
+    if soak.drained_at is some(at) and @asking_about == at {
       <Undraining drained_at={at} on.close={@asking_about = none}/>
     }
   </section>

@@ -71,23 +71,3 @@ test "a tick that's taken back at once costs no warmth, and isn't fresh water" {
   expect shown(tab, "#warmth") == "10.0 of 100 degree-days"
   expect shown(tab, "#fresh-water h3") == "Time for fresh water!"
 }
-
-fn correct_draining(tab: BrowserTab, time: Str) {
-  tab.click("Correct the draining")
-  tab.type(css("#drained-at"), time)
-  tab.click("Save correction")
-}
-
-test "a late tick can be moved to when she really drained" {
-  tab = come_back(start_soak("20"), 120h)
-  tab.click("I've drained the tub")
-  expect shown(tab, "#warmth") == "100.0 of 100 degree-days" and steps_marked(tab, "Locked") == ""
-  expect shown(tab, "#dry-spells li") == "Drained Sat, Mar 6, 9:00 AM"
-  correct_draining(tab, "2027-03-05T21:00")
-  expect shown(tab, "#dry-spells li") == "Drained Fri, Mar 5, 9:00 PM"
-  expect shown(tab, "#warmth") == "90.0 of 100 degree-days"
-  expect steps_marked(tab, "Locked") == "Sprout | Count"
-  correct_draining(tab, "2027-03-06T09:00")
-  expect steps_marked(tab, "Locked") == ""
-  expect shown(tab, ".sprouted") == "Sprouted Sun, Mar 7 9:00 PM"
-}

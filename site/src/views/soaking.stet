@@ -22,7 +22,7 @@ pub view SoakStep() {
         <Plan/>
         if not soak.is_drained() { <TakeReading soak={soak}/> }
         <FreshWater/>
-        <Draining drained_at={soak.drained_at}/>
+        <Draining soak={soak}/>
       } else {
         <StartSoak/>
         <Plan/>
