@@ -52,9 +52,9 @@ Checked at run time: typed numbers are in range, and a saved batch has numbers i
 
 ## Mending the record
 
-- The tick for draining is one press, dated now. Its time is shown under it, with a pencil to correct it.
+- The tick for draining is one press, dated now. Its time is shown under it, with a pencil to correct it. So is each earlier spell out of the water, and she can correct either of its ends.
 - Everything is then worked out afresh, including the water timer and which count applies. Readings, water changes and counts are all kept.
-- A time in the future or before the soak's start is refused. So is an overlap with another spell out of the water, though one may begin at the very minute that another ends.
+- A time in the future or before the soak's start is refused. So are a putting back that isn't after its draining, and an overlap with another spell out of the water, including the present one, which has no end yet. One may begin at the very minute that another ends.
 - A correction is also refused if its entry has changed since she saw it. Every refusal says why, and changes nothing.
 - Entries that a wrong clock dated ahead are mended in the same way.
 

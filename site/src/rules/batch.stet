@@ -4,7 +4,7 @@ import json { Json }
 import time { Date }
 import ./readings { Reading }
 import ./sample { Sample }
-import ./soak { DrySpell, Soak, is_possible_draining, minute_by_minute }
+import ./soak { DrySpell, Soak, is_possible_draining, is_possible_spell, minute_by_minute }
 import ./steps { Chore, Step }
 import ./targets { Targets }
 import ./units { Minute, hour }
@@ -45,6 +45,7 @@ spec fn fits_dry_spells(soak: Soak, entry: Entry) -> Bool {
   match entry {
     :correct_drain(wrong, right, now) =>
       soak.drained_at == wrong and is_possible_draining(soak, right, now)
+    :correct_spell(wrong, right, now) => soak.dry_spells.has(wrong) and is_possible_spell(soak, wrong, right, now)
     else => true
   }
 }
@@ -71,6 +72,9 @@ pub fn Batch.enter(edit self, entry: Entry) {
           soak.dry_spells == was.dry_spells
         }
       :correct_drain(_, right, _) => soak == Soak { ..was, drained_at: right }
+      :correct_spell(wrong, right, _) => soak == Soak { ..was, dry_spells: soak.dry_spells }
+        and was.dry_spells.find(wrong) is some(i)
+        and soak.dry_spells == was.dry_spells[..i] + [right] + was.dry_spells[i + 1..]
       :measure(_) | :correct(_, _) | :remove_reading(_) => soak
         == Soak { ..was, readings: soak.readings }
       else => soak == was
@@ -163,7 +167,9 @@ pub fn Batch.enter(edit self, entry: Entry) {
     :correct_drain(wrong, right, now) => if edit @soak is some(soak) {
       soak.correct_drain(wrong, right, now)
     }
-    :correct_spell(_, _, _) => {}
+    :correct_spell(wrong, right, now) => if edit @soak is some(soak) {
+      soak.correct_spell(wrong, right, now)
+    }
     :count(sample) => @samples = @samples.filter(other => other != sample) + [sample]
     :remove_count(sample) => @samples.retain(other => other != sample)
     :restore_count(sample, position) => if not @samples.has(sample) {

@@ -8,6 +8,8 @@ pub table Refusal | reason: Str {
   changed_since   | "That reading has been changed in another tab. Check it in the log."
   start_is_needed | "The first reading starts the soak, so it has to stay."
   in_future | "That time is in the future."
+  put_back_too_soon | "The seed has to go back in after it was drained."
   overlap | "That would overlap another spell out of the water."
   draining_changed | "The draining has been changed or unticked in another tab. Check it again."
+  spell_changed | "That spell has been changed or removed in another tab. Check it again."
 }

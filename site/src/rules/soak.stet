@@ -7,6 +7,8 @@ import ./units { Celsius, Minute, last_minute }
 // A time when the seed was drained too soon, and then put back.
 pub data DrySpell is Json { from: Minute, to: Minute }
 
+fn DrySpell.overlaps(self, other: DrySpell) -> Bool { @from < other.to and other.from < @to }
+
 pub data Soak is Json {
   readings: Readings,
   dry_spells: List<DrySpell> = [],
@@ -58,6 +60,21 @@ pub fn Soak.correct_drain(edit self, wrong: Minute, right: Minute, now: Minute) 
   if @dry_spells.any(spell => right < spell.to) { fail Refusal.overlap }
   @drained_at = right
 }
+
+pub fn Soak.correct_spell(edit self, wrong: DrySpell, right: DrySpell, now: Minute) {
+  position = @dry_spells.find(wrong) else fail Refusal.spell_changed
+  @check_time(right.from, now)
+  @check_time(right.to, now)
+  if right.to <= right.from { fail Refusal.put_back_too_soon }
+  if @is_drained_before(right.to) { fail Refusal.overlap }
+  for i, other in @dry_spells {
+    if i != position and other.overlaps(right) { fail Refusal.overlap }
+  }
+
+  @dry_spells[position] = right
+}
+
+fn Soak.is_drained_before(self, minute: Minute) -> Bool { @drained_at is some(at) and at < minute }
 
 fn Soak.check_time(self, at: Minute, now: Minute) {
   if at > now { fail Refusal.in_future }

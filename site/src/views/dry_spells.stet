@@ -3,24 +3,41 @@ import icons { Icon }
 import widgets/dialog
 import ../calendar
 import ../rules/batch { Entry }
-import ../rules/soak { Soak }
+import ../rules/soak { DrySpell, Soak }
 import ../rules/units { Minute }
 import ../state
 
 pub view DrySpells(soak: Soak) {
   var correcting_drain: Minute? = none
+  var correcting_spell: DrySpell? = none
 
-  if soak.drained_at is some(at) {
+  if soak.is_drained() or not soak.dry_spells.is_empty() {
     <ul id="dry-spells" class="list">
-      <Line title="Drained" pencil="Correct the draining" on.correct={@correcting_drain = at}>
-        {calendar.date_and_time(at)}
-      </Line>
+      if soak.drained_at is some(at) {
+        <Line title="Drained" pencil="Correct the draining" on.correct={@correcting_drain = at}>
+          {calendar.date_and_time(at)}
+        </Line>
+      }
+      for i, spell in soak.dry_spells.sorted_by(it => -it.from) key i {
+        times = "{calendar.date_and_time(spell.from)} to {calendar.date_and_time(spell.to)}"
+        <Line
+          title="Out of the water"
+          pencil="Correct the spell from {times}"
+          on.correct={@correcting_spell = spell}
+        >
+          {times}
+        </Line>
+      }
     </ul>
   }
 
   // A dialog outlasts its line, so that she's told if another tab has changed that.
   if @correcting_drain is some(wrong) {
     <DrainCorrection wrong={wrong} on.close={@correcting_drain = none}/>
+  }
+
+  if @correcting_spell is some(wrong) {
+    <SpellCorrection wrong={wrong} on.close={@correcting_spell = none}/>
   }
 }
 
@@ -42,6 +59,22 @@ view DrainCorrection(wrong: Minute, on.close) {
 
   <Correction title="Correct the draining" entry={entry()} on.close={on.close()}>
     <TimeField label="Drained" id="drained-at" time={edit @drained}/>
+  </Correction>
+}
+
+view SpellCorrection(wrong: DrySpell, on.close) {
+  var drained: Moment? = calendar.moment_of(wrong.from)
+  var put_back: Moment? = calendar.moment_of(wrong.to)
+
+  fn entry() -> Entry? {
+    from = try calendar.minute_of(try @drained)
+    to = try calendar.minute_of(try @put_back)
+    :correct_spell(wrong, DrySpell { from, to }, state.now)
+  }
+
+  <Correction title="Correct a spell out of the water" entry={entry()} on.close={on.close()}>
+    <TimeField label="Drained" id="drained-at" time={edit @drained}/>
+    <TimeField label="Put back" id="put-back-at" time={edit @put_back}/>
   </Correction>
 }
 

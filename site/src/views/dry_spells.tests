@@ -99,3 +99,90 @@ test "a draining isn't corrected once another tab has moved or unticked it" {
   expect shown(tab, "#warmth .figure") == if is_moved { "90.0" } else { "100.0" }
   expect tab.is_checked("I've drained the tub") == is_moved
 }
+
+// A soak at 10 °C that was out of the water from March 2 until now, March 4, at 9:00 AM.
+fn put_back() -> BrowserTab {
+  var tab = come_back(start_soak("10"), 24h)
+  tab.click("I've drained the tub")
+  tab = come_back(tab, 48h)
+  for step in ["I've drained the tub", "Yes, it's back in now"] { tab.click(step) }
+  tab
+}
+
+fn open_spell(tab: BrowserTab, begun: Str = "") {
+  tab.click(css("[aria-label^='Correct the spell from {begun}']"))
+}
+
+fn save_spell(tab: BrowserTab, from: Str, to: Str) {
+  tab.type(css("#drained-at"), from)
+  tab.type(css("#put-back-at"), to)
+  tab.click("Save correction")
+}
+
+test "a late untick can be moved to when the seed really went back in" {
+  tab = put_back()
+  expect shown(tab, "#warmth .figure") == "10.0"
+  open_spell(tab)
+  tab.type("Put back", "2027-03-03T21:00")
+  tab.click("Save correction")
+  expect shown(tab, "#dry-spells li")
+    == "Out of the water Tue, Mar 2, 9:00 AM to Wed, Mar 3, 9:00 PM"
+  expect shown(tab, "#warmth .figure") == "15.0"
+  expect shown(tab, "#fresh-water h3") == "Fresh water in 12 h"
+}
+
+test "a spell has to end after it begins, and be between the soak's start and now" {
+  tab = put_back()
+  for (from, to, reason) in [
+    ("02T09:00", "02T09:00", "The seed has to go back in after it was drained."),
+    ("03T09:00", "02T09:00", "The seed has to go back in after it was drained."),
+    ("01T08:59", "04T09:00", "That's before the seed went in the water."),
+    ("02T09:00", "04T09:01", "That time is in the future."),
+  ] {
+    open_spell(tab)
+    save_spell(tab, "2027-03-{from}", "2027-03-{to}")
+    expect refusal(tab) == reason and shown(tab, "#warmth .figure") == "10.0"
+  }
+}
+
+test "the draining may meet an earlier spell, but neither may overlap the other" {
+  tab = come_back(put_back(), 24h)
+  tab.click("I've drained the tub")
+  overlap = "That would overlap another spell out of the water."
+  for time in ["2027-03-03T09:00", "2027-03-01T21:00"] {
+    correct_draining(tab, time)
+    expect refusal(tab) == overlap
+  }
+
+  expect shown(tab, "#warmth .figure") == "20.0"
+  correct_draining(tab, "2027-03-04T09:00")
+  expect shown(tab, "#warmth .figure") == "10.0"
+  open_spell(tab)
+  save_spell(tab, "2027-03-02T09:00", "2027-03-04T09:01")
+  expect refusal(tab) == overlap
+}
+
+test "spells that a wrong clock dated ahead can be mended, one at a time" {
+  // They're from March 12 to 13, and from March 14 to 15.
+  tab = misdated(`"dry_spells":[{"from":30080700,"to":30082140},{"from":30083580,"to":30085020}]`)
+  open_spell(tab, "Fri, Mar 12")
+  save_spell(tab, "2027-03-02T09:00", "2027-03-03T09:00")
+  expect shown(tab, "#warmth .figure") == "24.0" and tab.count(css("#pace.problem")) == 1
+  open_spell(tab, "Sun, Mar 14")
+  save_spell(tab, "2027-03-01T21:00", "2027-03-02T09:01")
+  expect shown(tab, "dialog .problem") == "That would overlap another spell out of the water."
+  save_spell(tab, "2027-03-01T21:00", "2027-03-02T09:00")
+  expect shown(tab, "#warmth .figure") == "18.0" and tab.count(css("#pace.problem")) == 0
+  expect shown(tab, "#dry-spells small")
+    == "Tue, Mar 2, 9:00 AM to Wed, Mar 3, 9:00 AM | Mon, Mar 1, 9:00 PM to Tue, Mar 2, 9:00 AM"
+}
+
+test "a spell that another tab has changed is left as it is" {
+  tab = put_back()
+  other = open_tab("/")
+  for it in [tab, other] { open_spell(it) }
+  save_spell(other, "2027-03-02T21:00", "2027-03-04T09:00")
+  tab.click("Save correction")
+  expect tab.is_visible("That spell has been changed or removed in another tab. Check it again.")
+  expect shown(tab, "#warmth .figure") == "15.0"
+}
