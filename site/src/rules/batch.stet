@@ -36,6 +36,8 @@ pub type Entry =
   | put_back(at: Minute)
   | correct_drain(wrong: Minute, right: Minute, now: Minute)
   | correct_spell(wrong: DrySpell, right: DrySpell, now: Minute)
+  | remove_spell(DrySpell)
+  | restore_spell(spell: DrySpell, before: Soak)
   | count(Sample)
   | remove_count(Sample)
   | restore_count(sample: Sample, position: Size)
@@ -46,6 +48,12 @@ spec fn fits_dry_spells(soak: Soak, entry: Entry) -> Bool {
     :correct_drain(wrong, right, now) =>
       soak.drained_at == wrong and is_possible_draining(soak, right, now)
     :correct_spell(wrong, right, now) => soak.dry_spells.has(wrong) and is_possible_spell(soak, wrong, right, now)
+    :remove_spell(spell) => soak.dry_spells.has(spell)
+    :restore_spell(spell, before) =>
+      (soak.drained_at == before.drained_at or spell.to <= (soak.drained_at else spell.to))
+        and every other in soak.dry_spells {
+          before.dry_spells.has(other) or other.to <= spell.from or spell.to <= other.from
+        }
     else => true
   }
 }
@@ -75,6 +83,10 @@ pub fn Batch.enter(edit self, entry: Entry) {
       :correct_spell(wrong, right, _) => soak == Soak { ..was, dry_spells: soak.dry_spells }
         and was.dry_spells.find(wrong) is some(i)
         and soak.dry_spells == was.dry_spells[..i] + [right] + was.dry_spells[i + 1..]
+      :remove_spell(spell) => soak == Soak { ..was, dry_spells: soak.dry_spells }
+        and is_permutation(soak.dry_spells + [spell], was.dry_spells)
+      :restore_spell(spell, _) => soak == Soak { ..was, dry_spells: soak.dry_spells }
+        and soak.dry_spells == was.dry_spells + [spell]
       :measure(_) | :correct(_, _) | :remove_reading(_) => soak
         == Soak { ..was, readings: soak.readings }
       else => soak == was
@@ -170,6 +182,8 @@ pub fn Batch.enter(edit self, entry: Entry) {
     :correct_spell(wrong, right, now) => if edit @soak is some(soak) {
       soak.correct_spell(wrong, right, now)
     }
+    :remove_spell(spell) => if edit @soak is some(soak) { soak.remove_spell(spell) }
+    :restore_spell(spell, before) => if edit @soak is some(soak) { soak.restore_spell(spell, before) }
     :count(sample) => @samples = @samples.filter(other => other != sample) + [sample]
     :remove_count(sample) => @samples.retain(other => other != sample)
     :restore_count(sample, position) => if not @samples.has(sample) {

@@ -10,7 +10,7 @@ fn moves_the_tick(entry: Entry) -> Bool {
 }
 
 fn is_about(entry: Entry, spell: DrySpell) -> Bool {
-  entry is :correct_spell(seen, _, _) and seen == spell
+  entry is :correct_spell(seen, _, _) | :remove_spell(seen) and seen == spell
 }
 
 // The batch after she ticks off draining at this minute, and makes the `later` entries.

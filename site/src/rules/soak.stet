@@ -74,6 +74,22 @@ pub fn Soak.correct_spell(edit self, wrong: DrySpell, right: DrySpell, now: Minu
   @dry_spells[position] = right
 }
 
+pub fn Soak.remove_spell(edit self, spell: DrySpell) {
+  position = @dry_spells.find(spell) else fail Refusal.spell_changed
+  _ = @dry_spells.remove(position)
+}
+
+// Undoes a spell's removal from the soak `before`. A wrong clock can leave spells that overlap, or
+// are in the future, so it's only refused for an overlap that's new.
+pub fn Soak.restore_spell(edit self, spell: DrySpell, before: Soak) {
+  if @is_drained_before(spell.to) and @drained_at != before.drained_at { fail Refusal.overlap }
+  if @dry_spells.any(other => other.overlaps(spell) and not before.dry_spells.has(other)) {
+    fail Refusal.overlap
+  }
+
+  @dry_spells.push(spell)
+}
+
 fn Soak.is_drained_before(self, minute: Minute) -> Bool { @drained_at is some(at) and at < minute }
 
 fn Soak.check_time(self, at: Minute, now: Minute) {

@@ -37,7 +37,7 @@ pub view DrySpells(soak: Soak) {
   }
 
   if @correcting_spell is some(wrong) {
-    <SpellCorrection wrong={wrong} on.close={@correcting_spell = none}/>
+    <SpellCorrection soak={soak} wrong={wrong} on.close={@correcting_spell = none}/>
   }
 }
 
@@ -62,7 +62,7 @@ view DrainCorrection(wrong: Minute, on.close) {
   </Correction>
 }
 
-view SpellCorrection(wrong: DrySpell, on.close) {
+view SpellCorrection(soak: Soak, wrong: DrySpell, on.close) {
   var drained: Moment? = calendar.moment_of(wrong.from)
   var put_back: Moment? = calendar.moment_of(wrong.to)
 
@@ -72,9 +72,17 @@ view SpellCorrection(wrong: DrySpell, on.close) {
     :correct_spell(wrong, DrySpell { from, to }, state.now)
   }
 
+  fn remove() {
+    state.enter_with_undo(:remove_spell(wrong), "Spell removed.", :restore_spell(wrong, soak))
+    on.close()
+  }
+
   <Correction title="Correct a spell out of the water" entry={entry()} on.close={on.close()}>
     <TimeField label="Drained" id="drained-at" time={edit @drained}/>
     <TimeField label="Put back" id="put-back-at" time={edit @put_back}/>
+    view more_buttons() {
+      <button type="button" class="ghost danger" on.click={remove()}>"Remove"</button>
+    }
   </Correction>
 }
 
@@ -83,7 +91,7 @@ view TimeField(label: Str, edit time: Moment?, ...input) {
 }
 
 // `entry` is what the fields would enter, or none while one of them has no time that can be kept.
-view Correction(title: Str, entry: Entry?, on.close, children: view()) {
+view Correction(title: Str, entry: Entry?, on.close, children: view(), more_buttons: view()) {
   var problem = ""
 
   fn save() {
@@ -108,6 +116,7 @@ view Correction(title: Str, entry: Entry?, on.close, children: view()) {
       <div class="buttons">
         <button class="primary">"Save correction"</button>
         <button type="button" on.click={on.close()}>"Cancel"</button>
+        more_buttons()
       </div>
     </form>
   </dialog.Dialog>

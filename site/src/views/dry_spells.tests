@@ -182,7 +182,41 @@ test "a spell that another tab has changed is left as it is" {
   other = open_tab("/")
   for it in [tab, other] { open_spell(it) }
   save_spell(other, "2027-03-02T21:00", "2027-03-04T09:00")
-  tab.click("Save correction")
+  tab.click(each("Save correction", "Remove"))
   expect tab.is_visible("That spell has been changed or removed in another tab. Check it again.")
+  expect shown(tab, "#warmth .figure") == "15.0" and not tab.is_visible("Undo")
+}
+
+test "a spell can be removed, and brought back" {
+  tab = put_back()
+  open_spell(tab)
+  save_spell(tab, "2027-03-02T09:00", "2027-03-03T21:00")
+  open_spell(tab)
+  tab.click("Remove")
+  expect shown(tab, "#warmth .figure") == "30.0" and shown(tab, "#dry-spells") == ""
+  expect shown(tab, "#fresh-water h3") == "Time for fresh water!"
+  tab.click("Undo")
   expect shown(tab, "#warmth .figure") == "15.0"
+  expect shown(tab, "#fresh-water h3") == "Fresh water in 12 h"
+}
+
+test "a removal can't be undone over a draining that has taken its place" {
+  tab = put_back()
+  tab.click("I've drained the tub")
+  open_spell(tab)
+  tab.click("Remove")
+  correct_draining(tab, "2027-03-03T09:00")
+  tab.click("Undo")
+  expect tab.is_visible("That can't be undone, as the log has changed since.")
+  expect shown(tab, "#warmth .figure") == "20.0"
+}
+
+test "Undo brings back even a spell that a wrong clock ran on past the draining" {
+  // The spell is from March 2 to 13, and the draining is on March 3.
+  tab = misdated(`"dry_spells":[{"from":30066300,"to":30082140}],"drained_at":30067740`)
+  open_spell(tab)
+  tab.click("Remove")
+  expect shown(tab, "#warmth .figure") == "24.0" and tab.count(css("#pace.problem")) == 0
+  tab.click("Undo")
+  expect shown(tab, "#warmth .figure") == "12.0" and tab.count(css("#pace.problem")) == 1
 }
