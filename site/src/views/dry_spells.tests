@@ -220,3 +220,11 @@ test "Undo brings back even a spell that a wrong clock ran on past the draining"
   tab.click("Undo")
   expect shown(tab, "#warmth .figure") == "12.0" and tab.count(css("#pace.problem")) == 1
 }
+
+test "both ends of a spell show on a phone" {
+  set_time_limit(2m)
+  tab = put_back()
+  tab.resize(360, 760)
+  open_spell(tab)
+  expect not tab.overflows_horizontally(css("html, #dry-spells small, dialog"))
+}
