@@ -58,21 +58,41 @@ test "two months of readings in cold water still add up" {
 }
 
 type Warmth = Int where 0 <= it <= 45
-type Visit = look | measure(Warmth) | correct(back: u8, right: Warmth) | change_water | toggle_drain
+
+type Visit =
+  | look
+  | measure(Warmth)
+  | correct(back: u8, right: Warmth)
+  | change_water
+  | toggle_drain
+  | toggle_drain_late
 
 // A plain model of the brief, in half days, which shares no code with the rules.
 data Tub {
   half_days: Int = 0,
   readings: List<(Int, Warmth)> = [(0, 40)],
-  // For each half day in the water, the position of the reading that held.
+  // The half days that the seed spent in the water.
   soaked: List<Int> = [],
   last_fresh: Int = 0,
+  last_toggled: Int = 0,
   is_drained: Bool = false,
 }
 
 fn Tub.wait_half_a_day(edit self) {
+  if not @is_drained { @soaked.push(@half_days) }
   @half_days += 1
-  if not @is_drained { @soaked.push(@readings.size - 1) }
+}
+
+fn Tub.last_visit(self) -> Text {
+  then = @half_days - 1
+  "2027-03-{(1 + then / 2).zero_pad(2)}T{if then % 2 == 0 { "09" } else { "21" }}:00"
+}
+
+fn Tub.toggle(edit self, tab: BrowserTab, as_of: Int) {
+  tab.click("I've drained the tub")
+  if @is_drained { tab.click("Yes, it's back in now") }
+  @is_drained = not @is_drained
+  (@last_fresh, @last_toggled) = (as_of, as_of)
 }
 
 // Does the same on the page and in the model.
@@ -96,17 +116,24 @@ fn Tub.attend(edit self, tab: BrowserTab, visit: Visit) {
       tab.click("I changed the water")
       @last_fresh = @half_days
     }
-    :toggle_drain => {
-      tab.click("I've drained the tub")
-      if @is_drained { tab.click("Yes, it's back in now") }
-      @is_drained = not @is_drained
-      @last_fresh = @half_days
+    :toggle_drain => @toggle(tab, as_of: @half_days)
+    // She really did it at her last visit, and corrects the time to say so.
+    :toggle_drain_late => if not @is_drained or @last_toggled < @half_days - 1 {
+      @toggle(tab, as_of: @half_days - 1)
+      tab.click(css("#dry-spells li:first-child button"))
+      tab.type(css(if @is_drained { "#drained-at" } else { "#put-back-at" }), @last_visit())
+      tab.click("Save correction")
+      if @is_drained { _ = @soaked.pop() } else { @soaked.push(@half_days - 1) }
     }
   }
 }
 
+fn Tub.temperature(self, half_day: Int) -> Int {
+  @readings.last_where(reading => reading.0 <= half_day)?.1 else panic("before the first reading")
+}
+
 fn Tub.compare_with(self, tab: BrowserTab) {
-  tenths = @soaked.sum(position => @readings[position].1 * 5)
+  tenths = @soaked.sum(half_day => @temperature(half_day) * 5)
   expect shown(tab, "#warmth") == "{tenths / 10}.{tenths % 10} of 100 degree-days"
   is_open = tenths >= 1000 and @is_drained
   expect steps_marked(tab, "Locked") == if is_open { "" } else { "Sprout | Count" }
@@ -145,6 +172,7 @@ test "the page agrees with a plain model" {
       :correct(u8(rng.below(6)), rng.below(46)),
       :change_water,
       :toggle_drain,
+      :toggle_drain_late,
     ]
     rng.shuffle(edit round)
     visits += round
