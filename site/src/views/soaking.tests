@@ -1,5 +1,5 @@
 import test_tabs { css, open_tab, wait }
-import ../helpers { add_reading, come_back, go, shown, start_soak }
+import ../helpers { add_reading, come_back, go, shown, start_soak, steps_marked }
 
 with test_tabs
 
@@ -46,6 +46,35 @@ test "a forgotten reading counts from when it was taken" {
   expect shown(tab, "#warmth") == "12.0 of 100 degree-days"
   expect tab.value("Water temperature in °C") == "" and tab.is_visible("Earlier…")
   expect tab.count(css(".problem")) == 0
+}
+
+test "a forgotten reading can be added after draining, which keeps its time" {
+  var tab = come_back(start_soak("20"), 120h)
+  tab.click("I've drained the tub")
+  tab = come_back(tab, 1h)
+  go(tab, "Soak")
+  for (celsius, taken, warmth, sprouted, locked) in [
+    ("22", "2027-03-05T09:00", "102.0", "Sun, Mar 7 9:00 PM", ""),
+    ("10", "2027-03-05T21:00", "96.0", "– not known yet", "Sprout | Count"),
+    ("30", "2027-03-06T09:30", "96.0", "– not known yet", "Sprout | Count"),
+  ] {
+    tab.click("Earlier…")
+    tab.type("Date and time", taken)
+    add_reading(tab, celsius)
+    expect shown(tab, "#warmth .figure") == warmth and steps_marked(tab, "Locked") == locked
+    expect shown(tab, ".sprouted") == "Sprouted {sprouted}"
+    expect tab.is_checked("I've drained the tub")
+    expect shown(tab, "#dry-spells li") == "Drained Sat, Mar 6, 9:00 AM"
+  }
+
+  expect shown(tab, "#log tbody strong") == "30.0 | 10.0 | 22.0 | 20.0"
+}
+
+test "the page doesn't call for readings while the seed is drained" {
+  tab = come_back(start_soak("10"), 24h)
+  expect shown(tab, "#take-reading.calling h3") == "Time for a reading"
+  tab.click("I've drained the tub")
+  expect shown(tab, "#take-reading:not(.calling) h3") == "Forgot a reading?"
 }
 
 test "a second reading in the same minute replaces the first only if she agrees" {
