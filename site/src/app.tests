@@ -62,6 +62,7 @@ type Warmth = Int where 0 <= it <= 45
 type Visit =
   | look
   | measure(Warmth)
+  | remember(Warmth)
   | correct(back: u8, right: Warmth)
   | change_water
   | toggle_drain
@@ -99,9 +100,15 @@ fn Tub.toggle(edit self, tab: BrowserTab, as_of: Int) {
 fn Tub.attend(edit self, tab: BrowserTab, visit: Visit) {
   match visit {
     :look => {}
-    :measure(celsius) => if not @is_drained {
+    :measure(celsius) => {
       add_reading(tab, "{celsius}")
       @readings.push((@half_days, celsius))
+    }
+    :remember(celsius) => if @readings.all(reading => reading.0 < @half_days - 1) {
+      tab.click("Earlier…")
+      tab.type("Date and time", @last_visit())
+      add_reading(tab, "{celsius}")
+      @readings.push((@half_days - 1, celsius))
     }
     :correct(back, right) => {
       // The log's first page has the last six.
@@ -140,6 +147,8 @@ fn Tub.compare_with(self, tab: BrowserTab) {
   expect tab.is_visible("On to sprouting") == is_open
   expect tab.is_visible("Time for fresh water!")
     == (not @is_drained and @half_days - @last_fresh >= 2)
+  expect tab.is_visible("Time for a reading")
+    == (not @is_drained and @readings.all(reading => reading.0 < @half_days))
   for step in ["Sprout", "Count"] {
     go(tab, step)
     expect tab.is_visible("The soak comes first") == not is_open
@@ -169,6 +178,7 @@ test "the page agrees with a plain model" {
     var round: List<Visit> = [
       :look,
       :measure(rng.below(46)),
+      :remember(rng.below(46)),
       :correct(u8(rng.below(6)), rng.below(46)),
       :change_water,
       :toggle_drain,
