@@ -11,7 +11,6 @@ A web page that takes rice seed through floating, rinsing, soaking, sprouting an
 
 The brief is silent on these, and each can cost her something. Please settle them before a release.
 
-2. **Should a forgotten reading be accepted after draining?** Now the form goes with the tick, and unticking to reach it restarts the sprouting timer. It could stay, for earlier times only.
 3. **Should a practice run last after the page is closed?** Now it does, so real readings that she types there by mistake go when she leaves it, after a warning. The page could always open in real time.
 4. **Does the seed have to be ready by noon on the sowing day?** Any hour counts as on the day, but warmer water is only suggested if it would do by noon. So she can be told to sow later when it would do by evening. Both could use one deadline.
 
@@ -56,6 +55,7 @@ Checked at run time: typed numbers are in range, and a saved batch has numbers i
 - A time in the future or before the soak's start is refused. So are a putting back that isn't after its draining, and an overlap with another spell out of the water, including the present one, which has no end yet. One may begin at the very minute that another ends.
 - A correction or a removal is also refused if its entry has changed since she saw it. Every refusal says why, and changes nothing.
 - Entries that a wrong clock dated ahead are mended in the same way.
+- A forgotten reading can be added while the seed is drained, by the usual rules for readings. The tick and its time stay. The page doesn't call for readings while the seed is out, and one adds nothing then, though the latest still holds once the seed is back in.
 - There's one Undo. It lasts ten seconds, and the next removal or water change takes its place. It won't bring a spell back over one that she has entered or corrected since.
 
 ## What the brief left open

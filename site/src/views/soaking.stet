@@ -20,7 +20,7 @@ pub view SoakStep() {
       if state.batch.soak is some(soak) {
         <h2 id="step-title" class="sr-only" tabindex="-1">"Soak the seed"</h2>
         <Plan/>
-        if not soak.is_drained() { <TakeReading soak={soak}/> }
+        <TakeReading soak={soak}/>
         <FreshWater/>
         <Draining soak={soak}/>
       } else {
@@ -55,12 +55,15 @@ view StartSoak() {
 view TakeReading(soak: Soak) {
   live latest = soak.readings.in_force(state.now)
   live wait = forecast.next_reading_due(soak, state.now) - state.now
+  live is_due = @wait <= 0 and not soak.is_drained()
 
-  <section id="take-reading" class="panel" class.calling={@wait <= 0 and not state.is_warm_enough}>
+  <section id="take-reading" class="panel" class.calling={@is_due and not state.is_warm_enough}>
     <header>
       <h3>
         <Icon name={icons.thermometer}/>
-        if @wait <= 0 {
+        if soak.is_drained() {
+          "Forgot a reading?"
+        } else if @is_due {
           "Time for a reading"
         } else {
           "Next reading in {calendar.span_text(@wait)}"
