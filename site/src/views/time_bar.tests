@@ -1,5 +1,5 @@
-import test_tabs { open_tab, wait }
-import ../helpers { add_reading, shown, start_soak }
+import test_tabs { css, open_tab, wait }
+import ../helpers { add_reading, come_back, shown, start_soak }
 
 with test_tabs
 
@@ -44,4 +44,48 @@ test "the example is a practice run, which leaves her own ticks alone" {
   tab.click("Back to real time")
   tab.click("Leave practice")
   expect tab.is_checked("Mix salt water") and not tab.is_checked("Stir in the seed")
+}
+
+test "a practice run that she closed doesn't swallow the next day's reading" {
+  var tab = start_soak("10")
+  tab.click("+1 h")
+  tab = come_back(tab, 24h)
+  add_reading(tab, "20")
+  tab = come_back(tab, 24h)
+  expect shown(tab, ".clock small") == "Real time" and shown(tab, "#warmth .figure") == "30.0"
+}
+
+test "a practice run belongs to its tab, and doesn't undo what another enters" {
+  first = start_soak("10")
+  first.click("+1 day")
+  expect shown(first, "#warmth .figure") == "10.0"
+  second = open_tab("/")
+  expect shown(second, ".clock small") == "Real time" and shown(second, "#warmth .figure") == "0.0"
+  expect shown(first, ".clock small") == "Practice, 1 day ahead"
+  second.click("Correct Mon, Mar 1, 9:00 AM")
+  second.type(css("dialog .temperature input"), "12")
+  second.click("Save correction")
+  add_reading(first, "30")
+  expect shown(first, "#log tbody strong") == "30.0 | 10.0"
+  if each(false, true) {
+    for step in ["Back to real time", "Leave practice"] { first.click(step) }
+    expect shown(first, "#log tbody strong") == "12.0"
+  }
+
+  second.close()
+  tab = come_back(first, 48h)
+  expect shown(tab, ".clock small") == "Real time" and shown(tab, "#log tbody strong") == "12.0"
+  expect shown(tab, "#warmth .figure") == "24.0"
+}
+
+test "the page opens on the real batch, even if an older version saved a practice run" {
+  var tab = open_tab("/")
+  tab.store(
+    :unsent,
+    "rice-notebook",
+    `{"real":{"soak":{"readings":{"all":[{"at":30064860,"celsius":12.0}]}}},"practice":{"batch":{},"minutes_ahead":60}}`,
+  )
+  tab = come_back(tab, 12h)
+  expect shown(tab, ".clock p") == "Real time Mon, Mar 1, 9:00 PM"
+  expect shown(tab, "#warmth .figure") == "6.0" and shown(tab, ".alert") == ""
 }
