@@ -18,14 +18,8 @@ const name = "Rice Seed Soaking Guide"
 // No control, on any step, starts a new batch without a yes from her.
 claim before Notebook.start_over(_) { dialog.confirm returned true }
 
-// Nothing is saved except through these, each of which calls one of the notebook's proved methods.
-claim never uses Storage.set except [
-  state.enter,
-  state.skip_ahead,
-  state.open_example,
-  state.end_practice,
-  state.start_over,
-]
+// Going into practice, or out of it, saves nothing. So it can't reach another tab or her next visit.
+claim never uses Storage.set except [state.enter, state.start_over]
 
 view Page() {
   <title>
