@@ -11,7 +11,6 @@ A web page that takes rice seed through floating, rinsing, soaking, sprouting an
 
 The brief is silent on these, and each can cost her something. Please settle them before a release.
 
-3. **Should a practice run last after the page is closed?** Now it does, so real readings that she types there by mistake go when she leaves it, after a warning. The page could always open in real time.
 4. **Does the seed have to be ready by noon on the sowing day?** Any hour counts as on the day, but warmer water is only suggested if it would do by noon. So she can be told to sow later when it would do by evening. Both could use one deadline.
 
 ## Using it
@@ -23,7 +22,7 @@ The brief is silent on these, and each can cost her something. Please settle the
 
 The **targets** start at 100 degree-days, fresh water every 24 hours, 36 hours of sprouting and 80% sprouted. These and the page's tips are common rules of thumb, so adjust them to your variety.
 
-The bar at the bottom **skips ahead in time** on a practice copy, and is purple until you go back to real time. **Peek at an example soak** opens one that's half done.
+The bar at the bottom **skips ahead in time** on a practice copy, and is purple until you go back to real time. **Peek at an example soak** opens one that's half done. A practice run belongs to the tab that began it, and ends when that's closed or reloaded, so the page always opens on your real batch in real time. It never undoes real entries that you make in another tab, and its copy doesn't follow them.
 
 ## The rules
 

@@ -18,8 +18,12 @@ const name = "Rice Seed Soaking Guide"
 // No control, on any step, starts a new batch without a yes from her.
 claim before Notebook.start_over(_) { dialog.confirm returned true }
 
-// Going into practice, or out of it, saves nothing. So it can't reach another tab or her next visit.
+// Going into practice, or out of it, saves nothing. So it can't reach another tab or her next
+// visit.
 claim never uses Storage.set except [state.enter, state.start_over]
+
+// Every save goes through this, which can't be called during practice.
+claim never uses Storage.set except [state.change_real]
 
 view Page() {
   <title>

@@ -1,8 +1,8 @@
 import json
 import random
 import test_tabs { BrowserTab, css, open_tab }
-import ./helpers { add_reading, come_back, go, shown, start_soak, steps_marked }
-import ./rules/notebook { Notebook }
+import ./helpers { add_reading, come_back, go, practice_and_leave, shown, start_soak, steps_marked }
+import ./rules/notebook { Saved }
 import ./rules/readings { Reading }
 
 with test_tabs
@@ -11,9 +11,9 @@ test "a question about the practice batch can't clear the real one" {
   tab = start_soak("10")
   tab.click("+1 h")
   tab.click("New batch")
-  expect tab.is_visible("Clear this batch")
-  open_tab("/").click("Back to real time")
-  expect not tab.is_visible("Clear this batch") and tab.is_visible("Add reading")
+  other = practice_and_leave()
+  tab.click("Clear this batch")
+  expect shown(tab, "h2") == "Float off the empty grains" and other.is_visible("Add reading")
 }
 
 test "she's told if her saved batch can't be read" {
@@ -44,14 +44,14 @@ test "no amount of poking about breaks the page" {
 
 test "two months of readings in cold water still add up" {
   now = 30_064_860  // This is March 1, 2027, at 9:00 AM.
-  var notebook = Notebook()
+  var saved = Saved {}
   for i in 0..120 {
     reading = Reading { at: now - (120 - i) * 12 * 60, celsius: 1.5 }
-    notebook.enter(if i == 0 { :start(reading) } else { :measure(reading) })
+    saved.real.enter(if i == 0 { :start(reading) } else { :measure(reading) })
   }
 
   tab = open_tab("/")
-  tab.store(:unsent, "rice-notebook", json.encode(notebook))
+  tab.store(:unsent, "rice-notebook", json.encode(saved))
   tab.reload()
   expect shown(tab, "#warmth") == "90.0 of 100 degree-days"
   expect shown(tab, "#plan h3") == "About 6 days 16 h of soaking to go"

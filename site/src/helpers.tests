@@ -32,10 +32,24 @@ pub fn come_back(tab: BrowserTab, later: Duration) -> BrowserTab {
   open_tab("/")
 }
 
-// A batch that reached its target and was drained, on March 11 at 9:00 AM.
+// Opens another tab, which goes into practice and back to real time.
+pub fn practice_and_leave() -> BrowserTab {
+  tab = open_tab("/")
+  for step in ["+1 h", "Back to real time"] { tab.click(step) }
+  tab
+}
+
+// A practice batch that reached its target and was drained, on March 11 at 9:00 AM.
 pub fn drained_batch() -> BrowserTab {
   tab = start_soak("10")
   tab.click("To the target")
+  tab.click("I've drained the tub")
+  tab
+}
+
+// The same, in real time.
+pub fn really_drained_batch() -> BrowserTab {
+  tab = come_back(start_soak("10"), 240h)
   tab.click("I've drained the tub")
   tab
 }

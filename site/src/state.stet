@@ -1,10 +1,10 @@
-// What the page knows: the saved notebook, the time, and which step is on show.
+// What the page knows: the real batch, any practice run, the time, and which step is on show.
 import storage
 import widgets/dialog
 import widgets/toasts
 import ./rules/batch { Entry }
 import ./rules/example { example_batch }
-import ./rules/notebook { Notebook }
+import ./rules/notebook { Notebook, Practice, Saved }
 import ./rules/steps { Step }
 import ./rules/units { Minute }
 import ./calendar
@@ -12,20 +12,25 @@ import ./calendar
 // The area :unsent is the one that survives a browser being killed.
 live saved = storage.slot(
   "rice-notebook",
-  Notebook(),
+  Saved {},
   area: :unsent,
-  on.outside_change: enter_with_undo.stop(),
+  on.outside_change: if not @is_practice { enter_with_undo.stop() },
 )
+
+// It isn't saved, so it belongs to this tab, and ends when that's closed or reloaded.
+var practice: Practice? = none
 
 var clock = read_clock()
 
-pub live batch = @saved.value.batch()
-pub live now = @saved.value.now(@clock)
+live open_notebook = Notebook(@saved.value, @practice)
+
+pub live batch = @open_notebook.batch()
+pub live now = @open_notebook.now(@clock)
 pub live is_warm_enough = @batch.is_warm_enough(@now)
-pub live calling_for_water = @saved.value.calling_for_water(@clock)
-pub live is_practice = @saved.value.practice is not none
+pub live calling_for_water = @open_notebook.calling_for_water(@clock)
+pub live is_practice = @practice is not none
 pub live is_unreadable = @saved.is_unreadable
-pub live minutes_ahead = @saved.value.minutes_ahead()
+pub live minutes_ahead = @open_notebook.minutes_ahead()
 
 pub var step = @batch.current_step(@now)
 
@@ -42,7 +47,29 @@ task tick {
   }
 }
 
-pub fn enter(entry: Entry) { @saved.change(it => it.enter(entry)) }
+fn change_practice<E: Copy>(change: fn(edit Notebook) fails E) fails E {
+  var changed = copy @open_notebook
+  change(edit changed)
+  @practice = changed.practice
+}
+
+// It starts from the newest batch, which another tab may just have saved.
+fn change_real<E: Copy>(change: pure fn(edit Notebook) fails E) fails E {
+  proved require @practice is none
+
+  @saved.change(newest => {
+    var changed = Notebook(newest, none)
+    change(edit changed)
+    newest.real = changed.real
+  })
+}
+
+// Changes the batch that's on show.
+fn change_batch<E: Copy>(change: pure fn(edit Notebook) fails E) fails E {
+  if @practice is none { change_real(change) } else { change_practice(change) }
+}
+
+pub fn enter(entry: Entry) { change_batch(it => it.enter(entry)) }
 
 pub action enter_with_undo(entry: Entry, message: Text, undo: Entry) {
   restart if running
@@ -68,12 +95,12 @@ task withdraw_offers {
 
 pub fn show(chosen: Step) { @step = chosen }
 
-pub fn skip_ahead(minutes: Size) { @saved.change(it => it.skip_ahead(minutes)) }
+pub fn skip_ahead(minutes: Size) { change_practice(it => it.skip_ahead(minutes)) }
 
 pub fn open_example() {
   today = calendar.date_of(@clock)
   underway = example_batch(today, calendar.noon_on(today), @clock)
-  @saved.change(it => it.practice_on(underway))
+  change_practice(it => it.practice_on(underway))
 }
 
 pub action end_practice() {
@@ -88,7 +115,7 @@ pub action end_practice() {
     if not is_sure { return }
   }
 
-  @saved.change(it => it.end_practice())
+  change_practice(it => it.end_practice())
   @step = @batch.current_step(@now)
 }
 
@@ -103,6 +130,6 @@ pub action start_over() {
   )
   if not is_sure { return }
   enter_with_undo.stop()
-  @saved.change(it => it.start_over())
+  change_batch(it => it.start_over())
   @step = :float
 }

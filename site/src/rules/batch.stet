@@ -47,13 +47,14 @@ spec fn fits_dry_spells(soak: Soak, entry: Entry) -> Bool {
   match entry {
     :correct_drain(wrong, right, now) =>
       soak.drained_at == wrong and is_possible_draining(soak, right, now)
-    :correct_spell(wrong, right, now) => soak.dry_spells.has(wrong) and is_possible_spell(soak, wrong, right, now)
+    :correct_spell(wrong, right, now) =>
+      soak.dry_spells.has(wrong) and is_possible_spell(soak, wrong, right, now)
     :remove_spell(spell) => soak.dry_spells.has(spell)
-    :restore_spell(spell, before) =>
-      (soak.drained_at == before.drained_at or spell.to <= (soak.drained_at else spell.to))
-        and every other in soak.dry_spells {
-          before.dry_spells.has(other) or other.to <= spell.from or spell.to <= other.from
-        }
+    :restore_spell(spell, before) => (soak.drained_at == before.drained_at
+        or spell.to <= (soak.drained_at else spell.to))
+      and every other in soak.dry_spells {
+        before.dry_spells.has(other) or other.to <= spell.from or spell.to <= other.from
+      }
     else => true
   }
 }
@@ -183,7 +184,9 @@ pub fn Batch.enter(edit self, entry: Entry) {
       soak.correct_spell(wrong, right, now)
     }
     :remove_spell(spell) => if edit @soak is some(soak) { soak.remove_spell(spell) }
-    :restore_spell(spell, before) => if edit @soak is some(soak) { soak.restore_spell(spell, before) }
+    :restore_spell(spell, before) => if edit @soak is some(soak) {
+      soak.restore_spell(spell, before)
+    }
     :count(sample) => @samples = @samples.filter(other => other != sample) + [sample]
     :remove_count(sample) => @samples.retain(other => other != sample)
     :restore_count(sample, position) => if not @samples.has(sample) {

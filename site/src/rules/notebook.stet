@@ -1,17 +1,21 @@
-// All that the page saves. Skipping ahead in time works on a practice copy of the batch, so that
-// seed in a real tub is never credited with warmth that it hasn't had.
+// What one tab has open. Skipping ahead in time works on a practice copy of the batch, so that seed
+// in a real tub is never credited with warmth that it hasn't had.
 import json { Json }
 import ./batch { Batch, Entry, after }
 import ./units { Minute, last_minute }
 
-pub data Practice is Json { batch: Batch, minutes_ahead: Size }
+// All that the page saves, and its tabs share. It has no room for a practice run.
+pub data Saved { real: Batch = Batch {} }
+pub Saved is Json { removed = ["practice"] }
+
+pub data Practice { batch: Batch, minutes_ahead: Size }
 
 // Other files can't write these fields, so every change to one is covered by a claim below.
 pub type Notebook { pub readonly real: Batch = Batch {}, pub readonly practice: Practice? = none }
 
-pub Notebook is Json
-
-pub fn Notebook.new() -> Notebook { Notebook {} }
+pub fn Notebook.new(saved: Saved, practice: Practice?) -> Notebook {
+  Notebook { real: saved.real, practice }
+}
 
 // The batch that's on show.
 pub fn Notebook.batch(self) -> Batch {

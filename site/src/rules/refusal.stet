@@ -1,15 +1,15 @@
 // Why an entry is refused.
 
-pub table Refusal | reason: Str {
-  time_taken      | "There's already a reading for that minute."
-  before_start    | "That's before the seed went in the water."
-  start_too_late  | "The soak has to start before its other readings."
-  no_such_reading | "That reading is no longer in the log."
-  changed_since   | "That reading has been changed in another tab. Check it in the log."
-  start_is_needed | "The first reading starts the soak, so it has to stay."
-  in_future | "That time is in the future."
+pub table Refusal   | reason: Str {
+  time_taken        | "There's already a reading for that minute."
+  before_start      | "That's before the seed went in the water."
+  start_too_late    | "The soak has to start before its other readings."
+  no_such_reading   | "That reading is no longer in the log."
+  changed_since     | "That reading has been changed in another tab. Check it in the log."
+  start_is_needed   | "The first reading starts the soak, so it has to stay."
+  in_future         | "That time is in the future."
   put_back_too_soon | "The seed has to go back in after it was drained."
-  overlap | "That would overlap another spell out of the water."
-  draining_changed | "The draining has been changed or unticked in another tab. Check it again."
-  spell_changed | "That spell has been changed or removed in another tab. Check it again."
+  overlap           | "That would overlap another spell out of the water."
+  draining_changed  | "The draining has been changed or unticked in another tab. Check it again."
+  spell_changed     | "That spell has been changed or removed in another tab. Check it again."
 }

@@ -1,5 +1,5 @@
 import test_tabs { BrowserTab, css }
-import ../helpers { drained_batch, go, shown, steps_marked }
+import ../helpers { come_back, drained_batch, go, really_drained_batch, shown, steps_marked }
 
 with test_tabs
 
@@ -16,12 +16,13 @@ fn count(tab: BrowserTab, sprouted: Str, grains: Str) {
 }
 
 test "she waits until a sample meets the goal, and then sows" {
-  tab = at_the_count()
+  var tab = really_drained_batch()
+  go(tab, "Count")
   count(tab, "37", "50")
   expect shown(tab, "#advice")
     .starts_with("Wait a little 74% have sprouted, which is 3 grains short.")
   expect tab.count(css(".small-grain")) == 50 and tab.count(css(".shoot")) == 37
-  tab.click("+12 h")
+  tab = come_back(tab, 12h)
   count(tab, "40", "50")
   tab.reload()
   expect shown(tab, "#advice").starts_with("Time to sow! 80% have sprouted.")

@@ -1,5 +1,5 @@
 import test_tabs { css, open_tab, wait }
-import ../helpers { add_reading, come_back, drained_batch, shown, start_soak }
+import ../helpers { add_reading, come_back, shown, start_soak }
 
 with test_tabs
 
@@ -63,12 +63,23 @@ test "a change that a wrong clock dated next year doesn't silence the timer" {
 }
 
 test "a practice run that's left open doesn't silence the real tub" {
-  tab = come_back(drained_batch(), 24h - 1m)
+  tab = come_back(start_soak("10"), 24h - 1m)
+  for step in ["To the target", "I've drained the tub"] { tab.click(step) }
   expect tab.title() == "Rice Seed Soaking Guide" and shown(tab, ".alert") == ""
   wait(1m)
   expect tab.title() == "Fresh water, please! · Rice Seed Soaking Guide"
   expect shown(tab, ".alert").starts_with("Your real seed needs fresh water.")
   for step in ["Back to real time", "Leave practice"] { tab.click(step) }
+  expect shown(tab, "#fresh-water h3") == "Time for fresh water!" and shown(tab, ".alert") == ""
+}
+
+test "a real change in another tab quiets the practicing one, and leaves its Undo" {
+  tab = come_back(start_soak("10"), 24h)
+  for step in ["+1 h", "I changed the water"] { tab.click(step) }
+  expect shown(tab, ".alert").starts_with("Your real seed needs fresh water.")
+  open_tab("/").click("I changed the water")
+  expect tab.title() == "Rice Seed Soaking Guide" and shown(tab, ".alert") == ""
+  tab.click("Undo")
   expect shown(tab, "#fresh-water h3") == "Time for fresh water!" and shown(tab, ".alert") == ""
 }
 

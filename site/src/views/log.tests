@@ -1,20 +1,34 @@
 import test_tabs { BrowserTab, css, open_blank_tab, open_tab }
-import ../helpers { add_reading, go, shown, start_soak }
+import ../helpers { add_reading, come_back, go, practice_and_leave, shown, start_soak }
 
 with test_tabs
 
 // Three readings, 12 hours apart, and then a day's wait.
-fn soak_with(second_reading: Str, browser: Str = "tab") -> BrowserTab {
-  tab = open_tab("/", browser: browser)
-  go(tab, "Soak")
-  tab.type("Water temperature in °C", "10")
-  tab.click("Start the soak")
+fn soak_with(second_reading: Str) -> BrowserTab {
+  var tab = start_soak("10")
   for celsius in [second_reading, "11"] {
-    tab.click("+12 h")
+    tab = come_back(tab, 12h)
     add_reading(tab, celsius)
   }
 
-  tab.click("+1 day")
+  come_back(tab, 24h)
+}
+
+// The same readings, typed afterward in another browser.
+fn written_up(second_reading: Str) -> BrowserTab {
+  tab = open_tab("/", browser: "other")
+  go(tab, "Soak")
+  for (taken, celsius, button) in [
+    ("2027-03-01T09:00", "10", "Start the soak"),
+    ("2027-03-01T21:00", second_reading, "Add reading"),
+    ("2027-03-02T09:00", "11", "Add reading"),
+  ] {
+    tab.click("Earlier…")
+    tab.type("Date and time", taken)
+    tab.type("Water temperature in °C", celsius)
+    tab.click(button)
+  }
+
   tab
 }
 
@@ -30,8 +44,8 @@ test "the log lists each reading and what it added, newest first" {
 }
 
 test "after a correction, the whole page is as if she'd typed it right" {
-  careful = soak_with("14", browser: "careful")
-  hasty = soak_with("41", browser: "hasty")
+  hasty = soak_with("41")
+  careful = written_up("14")
   expect shown(hasty, "#warmth") == "36.5 of 100 degree-days"
   hasty.click("Correct Mon, Mar 1, 9:00 PM")
   retype(hasty, "14")
@@ -97,11 +111,12 @@ test "a correction isn't saved if another tab has removed its reading" {
 
 test "a practice correction can't land on the real batch" {
   tab = soak_with("14")
-  other = open_tab("/")
-  tab.click("Correct Mon, Mar 1, 9:00 AM")
-  other.click("Back to real time")
-  other.click("Leave practice")
-  expect not tab.is_visible("Save correction")
+  for step in ["+1 h", "Correct Mon, Mar 1, 9:00 AM"] { tab.click(step) }
+  retype(tab, "30")
+  other = practice_and_leave()
+  tab.click("Save correction")
+  expect shown(tab, "#log tbody strong") == "11.0 | 14.0 | 30.0"
+  expect shown(other, "#log tbody strong") == "11.0 | 14.0 | 10.0"
 }
 
 test "an old reading can be reached on the log's second page" {

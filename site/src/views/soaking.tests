@@ -1,5 +1,7 @@
 import test_tabs { css, open_tab, wait }
-import ../helpers { add_reading, come_back, go, shown, start_soak, steps_marked }
+import ../helpers {
+  add_reading, come_back, go, practice_and_leave, shown, start_soak, steps_marked,
+}
 
 with test_tabs
 
@@ -100,7 +102,7 @@ test "a question about a practice reading can't replace a real one" {
   tab.click("Earlier…")
   tab.type("Date and time", "2027-03-01T09:00")
   add_reading(tab, "30")
-  open_tab("/").click("Back to real time")
-  if tab.is_visible("Replace it") { tab.click("Replace it") }
-  expect shown(tab, ".thermometer") == "10.0 °C"
+  other = practice_and_leave()
+  tab.click("Replace it")
+  expect shown(tab, ".thermometer") == "30.0 °C" and shown(other, ".thermometer") == "10.0 °C"
 }

@@ -1,14 +1,13 @@
 import test_tabs { css }
-import ../helpers { drained_batch, go, shown }
+import ../helpers { come_back, drained_batch, go, really_drained_batch, shown }
 
 with test_tabs
 
 test "the sprout grows from the draining until it's time to count" {
-  tab = drained_batch()
+  var tab = really_drained_batch()
   tab.click("On to sprouting")
   expect shown(tab, "#sprout-timer") == "1 day 12 h until you count"
-  tab.click("+1 day")
-  tab.reload()
+  tab = come_back(tab, 24h)
   expect shown(tab, "#sprout-timer") == "12 h until you count"
   expect tab.name_of(css(".scene")).ends_with("66% grown")
   expect shown(tab, ".sprouted") == "Sprouted Fri, Mar 12 9:00 PM"

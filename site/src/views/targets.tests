@@ -1,5 +1,5 @@
 import test_tabs { BrowserTab, css, open_tab }
-import ../helpers { drained_batch, go, shown, start_soak }
+import ../helpers { drained_batch, go, practice_and_leave, shown, start_soak }
 
 with test_tabs
 
@@ -67,7 +67,8 @@ test "targets that were typed for a practice run can't be saved to the real batc
   tab.click("+1 h")
   tab.click("Targets")
   tab.type(css("#degree_days"), "10")
-  expect tab.is_visible("Save targets")
-  open_tab("/").click("Back to real time")
-  expect not tab.is_visible("Save targets")
+  other = practice_and_leave()
+  tab.click("Save targets")
+  expect shown(tab, "#warmth") == "0.4 of 10 degree-days"
+  expect shown(other, "#warmth") == "0.0 of 100 degree-days"
 }

@@ -3,16 +3,18 @@ import ../helpers { add_reading, come_back, shown, start_soak }
 
 with test_tabs
 
-test "skipping ahead moves the clock and the timer, and lasts through a reload" {
+test "skipping ahead moves the clock and the timer, until the page is reloaded" {
   tab = start_soak("12")
   for skip in ["+1 h", "+12 h", "+1 day"] { tab.click(skip) }
-  tab.reload()
   expect shown(tab, ".clock small") == "Practice, 1 day 13 h ahead"
   expect shown(tab, "#now") == "Tue, Mar 2, 10:00 PM"
   expect shown(tab, "#warmth") == "18.5 of 100 degree-days"
   tab.click("To the target")
   expect shown(tab, "#now") == "Tue, Mar 9, 5:00 PM"
   expect shown(tab, "#warmth") == "100.0 of 100 degree-days" and tab.is_disabled("To the target")
+  tab.reload()
+  expect shown(tab, ".clock p") == "Real time Mon, Mar 1, 9:00 AM"
+  expect shown(tab, "#warmth") == "0.0 of 100 degree-days"
 }
 
 test "the real soak goes on untouched behind a practice run" {
