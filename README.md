@@ -22,7 +22,7 @@ The brief is silent on these, and each can cost her something. Please settle the
 
 The **targets** start at 100 degree-days, fresh water every 24 hours, 36 hours of sprouting and 80% sprouted. These and the page's tips are common rules of thumb, so adjust them to your variety.
 
-The bar at the bottom **skips ahead in time** on a practice copy, and is purple until you go back to real time. **Peek at an example soak** opens one that's half done. A practice run belongs to the tab that began it, and ends when that's closed or reloaded, so the page always opens on your real batch in real time. It never undoes real entries that you make in another tab, and its copy doesn't follow them.
+The bar at the bottom **skips ahead in time** on a practice copy, and is purple until you go back to real time. **Peek at an example soak** opens one that's half done. A practice run belongs to the tab that began it, and ends when that's closed or reloaded, so the page always opens on your real batch in real time. It never undoes real entries that you make in another tab, and its copy doesn't follow them. A note beside the reading form says that entries won't be kept.
 
 ## The rules
 

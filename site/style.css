@@ -22,6 +22,9 @@
   --water-pale: #dff3fa;
   --clay: #b3441b;
   --clay-pale: #ffe6d6;
+
+  /* It's used for nothing else, so that practice can't be taken for the real thing. */
+  --practice: #55409c;
 }
 
 /* This keeps a focused control clear of the time bar. */

@@ -3,4 +3,5 @@ label { margin: 0; font-size: .9rem }
 .temperature { width: 8.5rem }
 .temperature input { min-width: 0; font-size: 1.15rem; font-weight: 700 }
 .buttons { display: flex; flex-wrap: wrap; gap: .3rem }
-.problem { flex-basis: 100% }
+.problem, .practice-note { flex-basis: 100% }
+.practice-note { padding: .45rem .8rem; border-radius: 12px; background: var(--practice); color: white; font-weight: 600 }

@@ -62,6 +62,9 @@ pub view ReadingForm(purpose: Purpose, on.saved, children: view()) {
   }
 
   <form on.submit={await submit()} on.input={@problem = ""}>
+    if state.is_practice {
+      <p class="practice-note">"This is a practice run, so entries won't be kept."</p>
+    }
     <label class="temperature">
       "Water temperature"
       <span class="input">

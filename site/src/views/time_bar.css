@@ -1,7 +1,6 @@
 .time-bar { position: sticky; bottom: 0; z-index: 5; display: flex; flex-wrap: wrap; align-items: center; justify-content: space-between; gap: .35rem 1rem; padding: .5rem max(.75rem, (100% - 72rem) / 2); border-top: 2px solid var(--straw); background: var(--paper) }
 
-/* It's a color that's used nowhere else, so that practice can't be taken for the real thing. */
-.practice { border-color: #3f2d7a; background: #55409c; color: white }
+.practice { border-color: #3f2d7a; background: var(--practice); color: white }
 .practice button:focus-visible { outline-color: white }
 
 .clock, .skips, .caption { display: flex; align-items: center; gap: .4rem }

@@ -1,5 +1,5 @@
 import test_tabs { css, open_tab, wait }
-import ../helpers { add_reading, come_back, shown, start_soak }
+import ../helpers { add_reading, come_back, go, shown, start_soak }
 
 with test_tabs
 
@@ -90,4 +90,19 @@ test "the page opens on the real batch, even if an older version saved a practic
   tab = come_back(tab, 12h)
   expect shown(tab, ".clock p") == "Real time Mon, Mar 1, 9:00 PM"
   expect shown(tab, "#warmth .figure") == "6.0" and shown(tab, ".alert") == ""
+}
+
+test "in practice, each reading form says that entries won't be kept, on a phone too" {
+  set_time_limit(2m)
+  note = "This is a practice run, so entries won't be kept."
+  tab = start_soak("10")
+  tab.resize(each(360, 1280), 760)
+  expect not tab.is_visible(note)
+  tab.click("+1 day")
+  expect shown(tab, "#take-reading .practice-note") == note
+  tab.click("Correct Mon, Mar 1, 9:00 AM")
+  expect shown(tab, "dialog .practice-note") == note
+  for step in ["Cancel", "New batch", "Clear this batch"] { tab.click(step) }
+  go(tab, "Soak")
+  expect tab.is_visible("Start the soak") and tab.is_visible(note)
 }
