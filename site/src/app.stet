@@ -33,7 +33,7 @@ view Page() {
     <header>
       <img src="/grain.svg" alt="" width="44" height="44"/>
       <h1>{name}</h1>
-      <TargetsButton key={state.is_practice}/>
+      <TargetsButton/>
       <button class="ghost" aria-label="New batch" on.click={state.start_over()}>
         <Icon name={icons.rotate_ccw}/><span class="wide-only">"New batch"</span>
       </button>

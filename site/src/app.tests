@@ -11,6 +11,7 @@ test "a question about the practice batch can't clear the real one" {
   tab = start_soak("10")
   tab.click("+1 h")
   tab.click("New batch")
+  expect tab.screen().contains("[Back to real time, disabled]")
   other = practice_and_leave()
   tab.click("Clear this batch")
   expect shown(tab, "h2") == "Float off the empty grains" and other.is_visible("Add reading")

@@ -85,12 +85,11 @@ pub action enter_with_undo(entry: Entry, message: Text, undo: Entry) {
   }
 }
 
-// An Undo, or a question about clearing, belongs to the batch that it was offered for.
-task withdraw_offers {
+// An Undo belongs to the batch that it was offered for.
+task withdraw_undo {
   restart on @is_practice
 
   enter_with_undo.stop()
-  start_over.stop()
 }
 
 pub fn show(chosen: Step) { @step = chosen }

@@ -103,13 +103,9 @@ fn logged_at(at: Minute) -> Reading? {
 }
 
 fn asks_to_replace(logged: Reading) -> Bool {
-  was_practice = state.is_practice
-  is_sure = await dialog.confirm(
+  await dialog.confirm(
     "Replace the reading of {logged.celsius} °C?",
     detail: "It's logged for the same minute, {calendar.date_and_time(logged.at)}.",
     accept: "Replace it",
   )
-
-  // Another tab may have switched batches meanwhile, and her answer wasn't about this one.
-  is_sure and state.is_practice == was_practice
 }

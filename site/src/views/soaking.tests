@@ -102,6 +102,7 @@ test "a question about a practice reading can't replace a real one" {
   tab.click("Earlier…")
   tab.type("Date and time", "2027-03-01T09:00")
   add_reading(tab, "30")
+  expect tab.screen().contains("[Back to real time, disabled]")
   other = practice_and_leave()
   tab.click("Replace it")
   expect shown(tab, ".thermometer") == "30.0 °C" and shown(other, ".thermometer") == "10.0 °C"

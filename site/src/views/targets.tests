@@ -67,6 +67,7 @@ test "targets that were typed for a practice run can't be saved to the real batc
   tab.click("+1 h")
   tab.click("Targets")
   tab.type(css("#degree_days"), "10")
+  expect tab.screen().contains("[Back to real time, disabled]")
   other = practice_and_leave()
   tab.click("Save targets")
   expect shown(tab, "#warmth") == "0.4 of 10 degree-days"
