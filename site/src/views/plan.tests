@@ -1,5 +1,5 @@
-import test_tabs { BrowserTab, open_blank_tab, open_tab }
-import ../helpers { add_reading, drained_batch, go, shown, start_soak }
+import test_tabs { BrowserTab, css, open_blank_tab, open_tab }
+import ../helpers { add_reading, come_back, drained_batch, go, shown, start_soak }
 
 with test_tabs
 
@@ -144,4 +144,30 @@ test "the sowing day runs from her own midnight to the next, even when the clock
   tab.click("Start the soak")
   expect shown(tab, ".sprouted") == "Sprouted {sprouted}"
   expect shown(tab, ".verdict").starts_with(advice)
+}
+
+fn set_sprouting_hours(tab: BrowserTab, hours: Str) {
+  tab.click("Targets")
+  tab.type(css("#sprout_hours"), hours)
+  tab.click("Save targets")
+}
+
+test "seed has to be expected by noon on the sowing day, but a good count can come at any hour" {
+  var tab = start_soak("10")
+  tab.type("Sowing day", "2027-03-12")
+  tab.press("enter")
+  expect shown(tab, ".sprouted") == "Sprouted Fri, Mar 12 9:00 PM"
+  expect shown(tab, ".verdict.late")
+    == "Ready after noon on your sowing day. Water at 10.4 °C would catch up."
+  set_sprouting_hours(tab, "27")
+  expect shown(tab, ".sprouted") == "Sprouted Fri, Mar 12 12:00 PM"
+  expect shown(tab, ".verdict.on_time") == "Ready right on your sowing day."
+  set_sprouting_hours(tab, "36")
+  tab = come_back(tab, 240h)
+  tab.click("I've drained the tub")
+  expect shown(tab, ".verdict.late") == "Ready after noon on your sowing day. Plan to sow later."
+  tab = come_back(tab, 30h)
+  count(tab, "85")
+  expect shown(tab, ".sprouted") == "Sprouted Fri, Mar 12 3:00 PM"
+  expect shown(tab, ".verdict.on_time") == "Ready right on your sowing day."
 }
