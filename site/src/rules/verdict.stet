@@ -36,6 +36,14 @@ pub fn judge(batch: Batch, now: Minute, sowing: Day) -> Verdict {
       and (result is not :on_the_day or now < sowing.ends)
   }
 
+  // Noon is the one deadline. Seed that she's still waiting for is in time exactly when it's
+  // expected by then.
+  claim if sowing.begins <= sowing.noon < sowing.ends
+      and expected?.sprouted is some(at)
+      and not batch.is_count_good() {
+    (result is :early(_) | :on_the_day) == (at <= sowing.noon)
+  }
+
   // Water that she's told to use is never hot enough to harm the seed, and does make up the missing
   // warmth in time to sprout by noon.
   spec minutes_left = sowing.noon - batch.targets.sprout_hours * 60 - now
