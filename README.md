@@ -7,12 +7,6 @@ A web page that takes rice seed through floating, rinsing, soaking, sprouting an
     stet prove          # proves the claims
     stet release        # writes the site to site/dist
 
-## Questions for the owner
-
-The brief is silent on these, and each can cost her something. Please settle them before a release.
-
-4. **Does the seed have to be ready by noon on the sowing day?** Any hour counts as on the day, but warmer water is only suggested if it would do by noon. So she can be told to sow later when it would do by evening. Both could use one deadline.
-
 ## Using it
 
 1. Tick off the floating and the rinsing, start the soak, and pick your sowing day.
@@ -21,6 +15,8 @@ The brief is silent on these, and each can cost her something. Please settle the
 4. At the target, drain the tub and tick that off. Sprout the seed, and count a sample to see whether to sow or wait.
 
 The **targets** start at 100 degree-days, fresh water every 24 hours, 36 hours of sprouting and 80% sprouted. These and the page's tips are common rules of thumb, so adjust them to your variety.
+
+**Noon on the sowing day** is the one deadline. Seed that's expected on that day by noon exactly is right on it. Any later is late, and the plan says to use warmer water or sow later. But a count that meets your goal at any hour of that day is right on it too.
 
 The bar at the bottom **skips ahead in time** on a practice copy, and is purple until you go back to real time. **Peek at an example soak** opens one that's half done. A practice run belongs to the tab that began it, and ends when that's closed or reloaded, so the page always opens on your real batch in real time. It never undoes real entries that you make in another tab, and its copy doesn't follow them. A note beside the reading form says that entries won't be kept.
 
@@ -36,7 +32,7 @@ These are proved, of the code in site/src/rules:
 - The water timer calls exactly when seed in the tub has gone a whole interval without fresh water. A practice run doesn't silence the real seed's call.
 - The expected end of the soak is the first minute at which the forecast water would reach the target, and it has arrived exactly when the target has been reached. Neither rounding nor the grain's swelling makes a short soak look finished.
 - A sample says to sow exactly when it meets the goal, and never when nothing has sprouted. The advice goes by the last count in the list, unless that's from before the draining.
-- The plan is early, on the day or late according to when the seed is expected to have sprouted. Until sprouting is open and a count says to sow, that time is never in the past, and the plan is never in time for a sowing day that has gone by. A soak that's late and short of its target is given a water temperature exactly when one of at most 35 °C would have it sprouted by noon on the sowing day.
+- The plan is early, on the day or late according to when the seed is expected to have sprouted, with noon as the deadline until a count meets the goal. Until sprouting is open and a count says to sow, that time is never in the past, and the plan is never in time for a sowing day that has gone by. A soak that's late and short of its target is given a water temperature exactly when one of at most 35 °C would have it sprouted by noon on the sowing day.
 - Skipping ahead, and whatever is entered on the practice copy, leaves the real batch as it was.
 
 Two claims in app.stet cover every control, and rest on Stet's experimental model of a page: a new batch is started only after a yes, and only five functions in state.stet save anything. What those five save is only tested, and so is the question before leaving practice.

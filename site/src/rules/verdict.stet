@@ -26,8 +26,11 @@ pub fn judge(batch: Batch, now: Minute, sowing: Day) -> Verdict {
     :needs_count(is_day_past) =>
       expected is some(plan) and plan.sprouted is none and is_day_past == (sowing.ends <= now)
     :early(at) => expected?.sprouted == at and at < sowing.begins
-    :on_the_day => expected?.sprouted is some(at) and sowing.begins <= at < sowing.ends
-    :late(at, _) => expected?.sprouted == at and sowing.ends <= at
+    :on_the_day => expected?.sprouted is some(at)
+      and sowing.begins <= at < sowing.ends
+      and (at <= sowing.noon or batch.is_count_good())
+    :late(at, _) => expected?.sprouted == at
+      and (sowing.ends <= at or (sowing.noon < at and not batch.is_count_good()))
   }
 
   // Until a count says to sow, she's never told that the seed was ready on a day that has gone by.
@@ -64,7 +67,10 @@ pub fn judge(batch: Batch, now: Minute, sowing: Day) -> Verdict {
   plan = schedule.expected(batch, now) else return :needs_warmth
   sprouted = plan.sprouted else return :needs_count(sowing.ends <= now)
   if sprouted < sowing.begins { return :early(sprouted) }
-  if sprouted < sowing.ends { return :on_the_day }
+  if sprouted < sowing.ends and (sprouted <= sowing.noon or batch.is_count_good()) {
+    return :on_the_day
+  }
+
   match schedule.catch_up_temperature(batch, now, sowing.noon) {
     some(celsius) if comfort_at(celsius) != :hot => :late(sprouted, celsius)
     else => :late(sprouted, none)

@@ -100,8 +100,7 @@ fn words(verdict: Verdict, sowing_day: Date) -> Text {
     :needs_count(is_day_past) => call_to_count(is_day_past, state.batch.is_count_short())
     :early(at) => "Ready {days_apart(at, sowing_day)} before your sowing day."
     :on_the_day => "Ready right on your sowing day."
-    :late(at, catch_up) =>
-      "Ready {days_apart(at, sowing_day)} after your sowing day. {remedy(catch_up)}"
+    :late(at, catch_up) => "Ready {how_late(at, sowing_day)} your sowing day. {remedy(catch_up)}"
   }
 }
 
@@ -110,6 +109,14 @@ table call_to_count(is_day_past: Bool, is_count_short: Bool) -> Str {
   false | true  => "Your last count fell short. Count again to see whether the seed is ready."
   true  | false => "Your sowing day has passed. Count a sample before you sow."
   true  | true  => "Your sowing day has passed, and your last count fell short. Count again before you sow."
+}
+
+fn how_late(minute: Int, date: Date) -> Text {
+  if calendar.date_of(minute) == date {
+    "after noon on"
+  } else {
+    "{days_apart(minute, date)} after"
+  }
 }
 
 fn days_apart(minute: Int, date: Date) -> Text {

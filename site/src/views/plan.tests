@@ -10,7 +10,8 @@ test "the expected finish shifts beside the sowing day" {
   expect shown(tab, ".sprouted") == "Sprouted Fri, Mar 12 9:00 PM"
   tab.type("Sowing day", "2027-03-12")
   tab.press("enter")
-  expect shown(tab, ".verdict.on_time") == "Ready right on your sowing day."
+  expect shown(tab, ".verdict.late")
+    == "Ready after noon on your sowing day. Water at 10.4 °C would catch up."
 
   // A day at 10 and half a day at 20 leave 80 to gather, at 15 a day.
   tab.click("+1 day")
@@ -123,12 +124,14 @@ test "the plan doesn't call the seed ready before she has counted it" {
   expect shown(tab, ".verdict.late") == "Your sowing day has passed. Count a sample before you sow."
 }
 
-test "the sowing day runs from her own midnight to the next, even when the clocks go forward" {
+test "the sowing day has her own midnights and noon, even when the clocks go forward" {
   // At 10 °C it takes 11.5 days. New York's March 14 has only 23 hours.
   (start, sprouted, advice) = each(
     ("2027-03-02T11:59", "Sat, Mar 13 11:59 PM", "Ready 1 day before your sowing day."),
     ("2027-03-02T12:00", "Sun, Mar 14 12:00 AM", "Ready right on your sowing day."),
-    ("2027-03-03T10:59", "Sun, Mar 14 11:59 PM", "Ready right on your sowing day."),
+    ("2027-03-02T23:00", "Sun, Mar 14 12:00 PM", "Ready right on your sowing day."),
+    ("2027-03-02T23:01", "Sun, Mar 14 12:01 PM", "Ready after noon on your sowing day."),
+    ("2027-03-03T10:59", "Sun, Mar 14 11:59 PM", "Ready after noon on your sowing day."),
     ("2027-03-03T11:00", "Mon, Mar 15 12:00 AM", "Ready 1 day after your sowing day."),
   )
   tab = open_blank_tab()
