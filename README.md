@@ -12,7 +12,7 @@ A web page that takes rice seed through floating, rinsing, soaking, sprouting an
 1. Tick off the floating and the rinsing, start the soak, and pick your sowing day.
 2. Enter the water's temperature morning and evening. **Earlier…** is for a reading that you forgot to enter, and the pencil in the log corrects one.
 3. Change the water when the second timer calls. It calls on the page and in the tab's title, so it can't reach you while the page is closed. Your real seed calls during a practice run too.
-4. At the target, drain the tub and tick that off. Sprout the seed, and count a sample to see whether to sow or wait.
+4. At the target, drain the tub and tick that off. If you tick late, correct the time with its pencil. Sprout the seed, and count a sample to see whether to sow or wait.
 
 The **targets** start at 100 degree-days, fresh water every 24 hours, 36 hours of sprouting and 80% sprouted. These and the page's tips are common rules of thumb, so adjust them to your variety.
 
@@ -25,27 +25,28 @@ The bar at the bottom **skips ahead in time** on a practice copy, and is purple 
 These are proved, of the code in site/src/rules:
 
 - **Correcting a reading is the same as typing it right.** Get its temperature or its time wrong, make other entries, skip ahead, and correct it: the batch on show is the very one that typing it right would have given. The same is proved of a batch in which a correction was mistyped. The proofs leave out entries that themselves correct or remove that reading, starting a new batch, opening the example or leaving practice in between, and a wrong time that changes which entries are refused.
-- **Sprouting opens exactly when the warmth target is reached and draining is ticked off.** That's proved of the locks that the page uses. Once the soak has started, the tick always takes effect. At the target it opens sprouting at once, and short of the target no wait will.
+- **Correcting when the seed was drained or put back is the same as ticking on time.** Tick or untick at the wrong minute, make other entries, and correct it: the batch is the very one that the right minute would have given. The proofs leave out entries in between that mend that same time or take it back, entries that either time would have had refused, and a spell that a wrong clock has recorded twice. But after any such correction, the minutes that she has called dry add no warmth.
+- **Sprouting opens exactly when the warmth target is reached and draining is ticked off.** That's proved of the locks that the page uses, for every batch, so it holds after any correction or late reading. Once the soak has started, the tick always takes effect. At the target it opens sprouting at once, and short of the target no wait will.
 - **Changing the water never resets the soak,** real or practice. It's always accepted, and alters nothing but the list of water changes.
-- Each entry is recorded in the batch on show, and leaves the rest of it alone. One about the soak does nothing before the soak starts. Only one that doesn't fit the log of readings is refused, and then nothing changes. A correction or a removal is refused if its reading has changed since she saw it.
-- The timer is the sum, over each minute that the seed was in the water, of the latest reading at that minute. Waiting never loses warmth, and seed gains none after the minute of its draining. When the timer is said to be running or stopped, it does just that until the next entry. If a wrong clock has dated part of the soak in the future, there's a warning instead.
+- Each entry is recorded in the batch on show, and leaves the rest of it alone. One about the soak does nothing before the soak starts. Only one that doesn't fit the soak is refused, and then nothing changes. A correction or a removal is refused if its entry has changed since she saw it. One about time out of the water is refused exactly as "Mending the record" says.
+- The timer is the sum, over each minute that the seed was in the water, of the latest reading at that minute. Waiting never loses warmth, and seed gains none after the minute of its draining, even from a later reading. When the timer is said to be running or stopped, it does just that until the next entry. If a wrong clock has dated part of the soak in the future, there's a warning instead.
 - The water timer calls exactly when seed in the tub has gone a whole interval without fresh water. A practice run doesn't silence the real seed's call.
 - The expected end of the soak is the first minute at which the forecast water would reach the target, and it has arrived exactly when the target has been reached. Neither rounding nor the grain's swelling makes a short soak look finished.
 - A sample says to sow exactly when it meets the goal, and never when nothing has sprouted. The advice goes by the last count in the list, unless that's from before the draining.
 - The plan is early, on the day or late according to when the seed is expected to have sprouted, with noon as the deadline until a count meets the goal. Until sprouting is open and a count says to sow, that time is never in the past, and the plan is never in time for a sowing day that has gone by. A soak that's late and short of its target is given a water temperature exactly when one of at most 35 °C would have it sprouted by noon on the sowing day.
 - Skipping ahead, and whatever is entered on the practice copy, leaves the real batch as it was.
 
-Two claims in app.stet cover every control, and rest on Stet's experimental model of a page: a new batch is started only after a yes, and only five functions in state.stet save anything. What those five save is only tested, and so is the question before leaving practice.
+The claims in app.stet cover every control, and rest on Stet's experimental model of a page: a new batch is started only after a yes, and **nothing is saved during practice,** or by going into it or out of it. The saved type has no room for a practice run. What's saved in real time is only tested, and so are opening in real time and the question before leaving practice.
 
 The proofs are about calls that return, so they don't rule out a panic. They stop at the views, and take the time, each entry's time and the sowing day's hours as given.
 
-These are only tested: which entry each control makes, and that state.stet passes it on; all that the page draws and says, including the number of days early or late; refusing a reading in the future; the log's lines; the marks for floating and rinsing; saving; time zones; and the use of two tabs. app.tests also plays whole soaks on the page beside a plain model.
+These are only tested: which entry each control makes, and that state.stet passes it on; all that the page draws and says, including how early or late the seed is, and when it calls for a reading; refusing a reading in the future; the log's lines; the marks for floating and rinsing; saving; time zones; and the use of two tabs. app.tests also plays whole soaks on the page beside a plain model.
 
 Checked at run time: typed numbers are in range, and a saved batch has numbers in range and a valid log of readings. One that doesn't is replaced by a new batch, with a warning.
 
 ## Mending the record
 
-- The tick for draining is one press, dated now. Its time is shown under it, with a pencil to correct it. So is each earlier spell out of the water, and she can correct either of its ends, or remove it, with Undo.
+- The tick for draining is one press, dated now. Its time is shown under it, with a pencil to correct it. Each earlier spell out of the water is shown there too, and she can correct either of its ends, or remove it, with Undo.
 - Everything is then worked out afresh, including the water timer and which count applies. Readings, water changes and counts are all kept.
 - A time in the future or before the soak's start is refused. So are a putting back that isn't after its draining, and an overlap with another spell out of the water, including the present one, which has no end yet. One may begin at the very minute that another ends.
 - A correction or a removal is also refused if its entry has changed since she saw it. Every refusal says why, and changes nothing.
@@ -57,14 +58,15 @@ Checked at run time: typed numbers are in range, and a saved batch has numbers i
 
 - A reading holds until the next one, and degree-days count from 0 °C. Readings run from 0 to 45 °C, one to a minute, and can't be in the future. The first one's time is the start of the soak.
 - The forecast trusts the latest reading for 12 hours, and then uses the average of the last two, so a cold morning doesn't swing it by days. **To the target** adds no readings, so it may land earlier or later than the forecast.
-- Draining stops the timer, and can be ticked at any time. Seed that's drained early stays short until it goes back in, a reading is corrected or the target is lowered. Unticking later asks whether it really left the water.
+- Draining stops the timer, and can be ticked at any time. Seed that's drained early stays short until it goes back in, the record is mended or the target is lowered. Unticking later asks whether it really left the water.
 - A correction or a higher target can close sprouting again. Ticks and counts are kept for when it reopens.
 - The sprouting date goes by the clock, and a count that falls short puts it at least 12 hours after that count. If the date comes with no new count, it's shown as unknown and the plan asks for one.
 - Going into the tub, or back into it, counts as fresh water. A change that a wrong clock dated in the future is ignored until its time comes.
+- Moving the first reading past a draining leaves that where it is. To correct such a spell, she has to bring both its ends inside the soak, or remove it.
 - The chores are a guide, and don't have to be ticked before the soak starts.
 
 ## The code
 
 In site/src, rules/ has the rules, with no vars or views. state.stet saves the notebook and reads the clock, views/ has the steps and their page tests, and art/ has the drawings. saved/, at the top, records the saved layout (`stet doc SCHEMAS`).
 
-The page uses Stet's look, tabs, dialogs, toasts, icons and data table. It leaves out widgets/relative_time, which follows the device's clock and so would be wrong after skipping ahead. The graph is plain SVG, as this copy of Stet has no part for charts.
+The page uses Stet's look, tabs, dialogs, toasts, icons and data table. It leaves out widgets/relative_time, which follows the device's clock and so would be wrong after skipping ahead. The spells out of the water are a plain list, like the counts, as there are too few to sort or page. The graph is plain SVG, as this copy of Stet has no part for charts.
