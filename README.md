@@ -20,6 +20,23 @@ The **targets** start at 100 degree-days, fresh water every 24 hours, 36 hours o
 
 The bar at the bottom **skips ahead in time** on a practice copy, and is purple until you go back to real time. **Peek at an example soak** opens one that's half done. A practice run belongs to the tab that began it, and ends when that's closed or reloaded, so the page always opens on your real batch in real time. It never undoes real entries that you make in another tab, and its copy doesn't follow them. A note beside the reading form says that entries won't be kept.
 
+## Several batches
+
+- **New batch** asks for a name, adds an empty batch and shows it. Its targets come from the batch on show, else the last one sown, else the starting ones. A first visit has "Batch 1", and so does a save from when there was only one batch.
+- Six can be under way. A name has 1 to 30 characters after trimming spaces, and no two under way may share one, ignoring case. A letter with its accents, or an emoji, is one character.
+- The name stays at the top of every step, with buttons to rename the batch and to delete it. Deleting needs a yes, and has no Undo.
+- **The round** lists the batches under way in the order added. Each shows every job that's due, longest due first, or else its next job. One that's unstarted, or drained short of its target, has none, and says why. The jobs, in order for ties:
+  - Drain, at the expected end of the soak, while the seed is in the water.
+  - Fresh water, and then a reading, by their timers, while it's in the water.
+  - Count, while sprouting is open, from when the plan asks for one until a count says to sow.
+  - Sow, while sprouting is open, from the count that says to.
+- Choosing a batch opens its current step, and choosing a job goes to its control. The tab's title names each batch that needs fresh water.
+- Each tab has its own batch on show. The page opens on the one with the earliest job, and the first added of those that tie, or of all if none has a job. It chooses in the same way after she sows or deletes the one on show.
+- **I've sown it** is on the Sprout and Count steps, and needs no count. It moves the batch to **Past batches**, where the last that she marked comes first. A sown batch calls for nothing, takes no entries, and frees its place and name. She can delete it, or reopen it as it was, unless six are under way or its name is taken.
+- A half-typed form or an open dialog never carries over to another batch, and Undo acts on the batch that it names. An entry or Undo for a batch that's now sown or deleted is refused, and says why.
+- If another tab sows or deletes the batch on show, this one says so in place of its steps, and waits for her to choose another. If another tab makes an entry for a batch, an Undo for that batch is withdrawn.
+- Skipping ahead copies all the batches, on one clock, and **To the target** goes by the one on show. Adding, renaming, sowing, reopening and deleting are then practice too. The example's practice run begins with no other batch. Leaving practice goes back to the real batch that was on show.
+
 ## The rules
 
 These are proved, of the code in site/src/rules:
