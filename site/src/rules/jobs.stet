@@ -1,0 +1,46 @@
+// What a batch needs from her, and when.
+import ./batch { Batch }
+import ./forecast
+import ./schedule
+import ./steps { Step }
+import ./units { Minute }
+
+// They're in the order for ties. `step` is where the job's control is.
+pub table Kind | label: Str    | step: Step {
+  drain        | "Drain"       | :soak
+  fresh_water  | "Fresh water" | :soak
+  reading      | "Reading"     | :soak
+  count        | "Count"       | :count
+  sow          | "Sow"         | :count
+}
+
+pub data Job { key kind: Kind, at: Int }
+
+pub fn Job.is_due(self, now: Minute) -> Bool { @at <= now }
+
+// When this job falls due, or none if the batch has no such job as things stand.
+fn time_for(kind: Kind, batch: Batch, now: Minute) -> Int? {
+  soak = try batch.soak
+  match kind {
+    :drain | :fresh_water | :reading if soak.is_drained() => none
+    :count | :sow if not batch.is_sprouting_open(now) => none
+    :drain => try forecast.expected_finish(soak, batch.targets.warmth(), now)
+    :fresh_water => batch.fresh_water_due(now)
+    :reading => forecast.next_reading_due(soak, now)
+    :count if not batch.is_count_good() => schedule.expected(batch, now)?.count_at
+    :sow if batch.is_count_good() => (try batch.latest_sample()).at
+    :count | :sow => none
+  }
+}
+
+fn job_of(kind: Kind, batch: Batch, now: Minute) -> Job? {
+  Job { kind, at: try time_for(kind, batch, now) }
+}
+
+// The batch's line in the round: every job that's due, or else the next one.
+pub fn to_show(batch: Batch, now: Minute) -> List<Job> {
+  jobs =
+    Kind.all.filter_map(kind => job_of(kind, batch, now)).sorted_by(job => (job.at, Int(job.kind)))
+  next = jobs.first() else return []
+  if next.is_due(now) { jobs.filter(job => job.is_due(now)) } else { [next] }
+}
