@@ -1,0 +1,129 @@
+// All her batches: those that are under way, and those that she has sown.
+import json { Json }
+import unicode
+import ./batch { Batch, Entry }
+import ./refusal { Refusal }
+import ./targets { Targets }
+import ./units { Minute }
+
+const most_under_way = 6
+const longest_name = 30
+
+// Ids count up in the order that batches are added, and none is used twice. So an entry for a
+// deleted batch can't reach a new one that has its name.
+pub type Id = Int
+
+pub const first_id: Id = 1
+
+// A batch with its label.
+pub data Lot is Json { key id: Id, name: Text, batch: Batch }
+
+pub data Sown is Json { lot: Lot, at: Minute }
+
+// `past` has the last sown first.
+pub type Shed {
+  pub readonly under_way: List<Lot>,
+  pub readonly past: List<Sown>,
+  pub readonly next_id: Id,
+}
+
+pub Shed is Json
+
+pub fn Shed.new(name: Str, batch: Batch) -> Shed {
+  Shed { under_way: [Lot { id: first_id, name, batch }], past: [], next_id: first_id + 1 }
+}
+
+// It's none unless the batch is under way.
+pub fn Shed.lot(self, id: Id) -> Lot? { @under_way.first_where(lot => lot.id == id) }
+
+pub fn Shed.is_sown(self, id: Id) -> Bool { @past.any(sown => sown.lot.id == id) }
+
+// Everything that she can do to her batches.
+pub type Change =
+  | enter(id: Id, entry: Entry)
+  | add(name: Text, on_show: Id?)
+  | rename(id: Id, name: Text)
+  | sow(id: Id, at: Minute)
+  | reopen(Id)
+  | delete(Id)
+
+pub fn Shed.apply(edit self, change: Change) {
+  match change {
+    :enter(id, entry) => @enter(id, entry)
+    :add(name, on_show) => @add(name, on_show)
+    :rename(id, name) => @rename(id, name)
+    :sow(id, at) => @sow(id, at)
+    :reopen(id) => @reopen(id)
+    :delete(id) => @delete(id)
+  }
+}
+
+fn Shed.enter(edit self, id: Id, entry: Entry) {
+  position = @locate(id)
+  @under_way[position].batch.enter(entry)
+}
+
+fn Shed.add(edit self, typed: Str, on_show: Id?) {
+  @check_room()
+  name = @free_name(typed, @next_id)
+  @under_way.push(Lot { id: @next_id, name, batch: Batch { targets: @targets_for_new(on_show) } })
+  @next_id += 1
+}
+
+fn Shed.targets_for_new(self, on_show: Id?) -> Targets {
+  if on_show is some(id) and @lot(id) is some(lot) { return lot.batch.targets }
+  @past.first()?.lot.batch.targets else Targets {}
+}
+
+fn Shed.rename(edit self, id: Id, typed: Str) {
+  position = @locate(id)
+  @under_way[position].name = @free_name(typed, id)
+}
+
+fn Shed.sow(edit self, id: Id, at: Minute) {
+  position = @locate(id)
+  if not @under_way[position].batch.is_sprouting_open(at) { fail Refusal.sprouting_closed }
+  lot = @under_way.remove(position)
+  @past.insert(0, Sown { lot, at })
+}
+
+fn Shed.reopen(edit self, id: Id) {
+  if @lot(id) is not none { fail Refusal.batch_reopened }
+  position = @past.find_where(sown => sown.lot.id == id) else fail Refusal.batch_deleted
+  @check_room()
+  if @is_taken(@past[position].lot.name, id) { fail Refusal.name_taken }
+  place = @under_way.find_where(lot => lot.id > id) else @under_way.size
+  @under_way.insert(place, @past.remove(position).lot)
+}
+
+pub fn Shed.delete(edit self, id: Id) {
+  if @past.find_where(sown => sown.lot.id == id) is some(position) {
+    _ = @past.remove(position)
+  } else {
+    _ = @under_way.remove(@locate(id))
+  }
+}
+
+// Where a batch is, if it's still under way.
+fn Shed.locate(self, id: Id) -> Size {
+  @under_way.find_where(lot => lot.id == id)
+    else fail if @is_sown(id) { Refusal.batch_sown } else { Refusal.batch_deleted }
+}
+
+fn Shed.check_room(self) {
+  if @under_way.size >= most_under_way { fail Refusal.no_room }
+}
+
+// The name that she typed, trimmed, if the batch `id` may have it.
+fn Shed.free_name(self, typed: Str, id: Id) -> Text {
+  name = unicode.trim(typed)
+  if not (1 <= unicode.grapheme_count(name) <= longest_name) { fail Refusal.name_length }
+  if @is_taken(name, id) { fail Refusal.name_taken }
+  name
+}
+
+fn Shed.is_taken(self, name: Str, except: Id) -> Bool {
+  @under_way.any(lot => lot.id != except and is_same_name(lot.name, name))
+}
+
+fn is_same_name(one: Str, other: Str) -> Bool { unicode.name_key(one) == unicode.name_key(other) }
