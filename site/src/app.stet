@@ -1,12 +1,13 @@
-import icons { Icon }
 import widgets/dialog
 import widgets/tabs
 import widgets/toasts
-import ./rules/notebook { Notebook }
+import ./rules/shed { Lot }
 import ./state
+import ./views/batches { NameBar, NewBatchButton }
 import ./views/counting { CountStep }
 import ./views/draining { ClosedStep }
 import ./views/preparing { FloatStep, RinseStep }
+import ./views/round { Round }
 import ./views/soaking { SoakStep }
 import ./views/sprouting { SproutStep }
 import ./views/targets { TargetsButton }
@@ -15,12 +16,9 @@ import ./views/trail { Trail }
 
 const name = "Rice Seed Soaking Guide"
 
-// No control, on any step, starts a new batch without a yes from her.
-claim before Notebook.start_over(_) { dialog.confirm returned true }
-
 // Going into practice, or out of it, saves nothing. So it can't reach another tab or her next
 // visit.
-claim never uses Storage.set except [state.enter, state.start_over]
+claim never uses Storage.set except [state.enter, state.enter_with_undo, state.add_batch]
 
 // Every save goes through this, which can't be called during practice.
 claim never uses Storage.set except [state.change_real]
@@ -34,35 +32,43 @@ view Page() {
       <img src="/grain.svg" alt="" width="44" height="44"/>
       <h1>{name}</h1>
       <TargetsButton/>
-      <button class="ghost" aria-label="New batch" on.click={state.start_over()}>
-        <Icon name={icons.rotate_ccw}/><span class="wide-only">"New batch"</span>
-      </button>
+      <NewBatchButton/>
     </header>
     <main>
       if state.is_unreadable {
-        <p class="alert warning">"Your saved batch couldn't be read, so this is a new one."</p>
+        <p class="alert warning">"Your saved batches couldn't be read, so this is a new one."</p>
       }
       if state.is_practice and state.calling_for_water == :real {
         <p class="alert warning" role="alert">
           "Your real seed needs fresh water. This is the practice copy, so go back to real time to record the change."
         </p>
       }
-      <Trail/>
-      // The key drops a form that was begun on the practice batch, before it can reach the real
-      // one.
-      <tabs.Panel id="steps" key={state.is_practice}>
-        match state.step {
-          _ if not state.batch.is_open(state.step, state.now) => <ClosedStep/>
-          :float => <FloatStep/>
-          :rinse => <RinseStep/>
-          :soak => <SoakStep/>
-          :sprout => <SproutStep/>
-          :count => <CountStep/>
-        }
-      </tabs.Panel>
+      <Round/>
+      // The key drops a form that was begun on one batch, or on its practice copy, before it can
+      // reach another.
+      if state.lot is some(lot) {
+        <BatchOnShow key={(state.is_practice, lot.id)} lot={lot}/>
+      }
     </main>
     <TimeBar/>
     <dialog.ConfirmDialog/>
     <toasts.ToastList/>
   </div>
+}
+
+view BatchOnShow(lot: Lot) {
+  <section id="batch" aria-labelledby="batch-name">
+    <NameBar lot={lot}/>
+    <Trail/>
+    <tabs.Panel id="steps">
+      match state.step {
+        _ if not state.batch.is_open(state.step, state.now) => <ClosedStep/>
+        :float => <FloatStep/>
+        :rinse => <RinseStep/>
+        :soak => <SoakStep/>
+        :sprout => <SproutStep/>
+        :count => <CountStep/>
+      }
+    </tabs.Panel>
+  </section>
 }

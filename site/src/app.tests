@@ -1,27 +1,33 @@
 import json
 import random
 import test_tabs { BrowserTab, css, open_tab }
-import ./helpers { add_reading, come_back, go, practice_and_leave, shown, start_soak, steps_marked }
+import ./helpers {
+  add_reading, come_back, go, listed, practice_and_leave, shown, start_soak, steps_marked,
+}
+import ./rules/batch { Batch }
 import ./rules/notebook { Saved }
 import ./rules/readings { Reading }
+import ./rules/shed { Shed }
 
 with test_tabs
 
-test "a question about the practice batch can't clear the real one" {
+test "a batch that's named in practice can't be added to the real ones" {
   tab = start_soak("10")
   tab.click("+1 h")
   tab.click("New batch")
   expect tab.screen().contains("[Back to real time, disabled]")
   other = practice_and_leave()
-  tab.click("Clear this batch")
+  tab.type("Name", "Sticky")
+  tab.click("Add batch")
+  expect listed(other) == "Batch 1 0.0 of 100"
   expect shown(tab, "h2") == "Float off the empty grains" and other.is_visible("Add reading")
 }
 
-test "she's told if her saved batch can't be read" {
+test "she's told if her saved batches can't be read" {
   tab = open_tab("/")
   tab.store(:unsent, "rice-notebook", `{"real": {"soak": {"readings": {"all": []}}}}`)
   tab.reload()
-  expect shown(tab, ".alert").starts_with("Your saved batch couldn't be read")
+  expect shown(tab, ".alert").starts_with("Your saved batches couldn't be read")
 }
 
 test "nothing is cut off, on a phone or a laptop" {
@@ -45,14 +51,14 @@ test "no amount of poking about breaks the page" {
 
 test "two months of readings in cold water still add up" {
   now = 30_064_860  // This is March 1, 2027, at 9:00 AM.
-  var saved = Saved {}
+  var batch = Batch {}
   for i in 0..120 {
     reading = Reading { at: now - (120 - i) * 12 * 60, celsius: 1.5 }
-    saved.real.enter(if i == 0 { :start(reading) } else { :measure(reading) })
+    batch.enter(if i == 0 { :start(reading) } else { :measure(reading) })
   }
 
   tab = open_tab("/")
-  tab.store(:unsent, "rice-notebook", json.encode(saved))
+  tab.store(:unsent, "rice-notebook", json.encode(Saved { real: Shed("Main", batch) }))
   tab.reload()
   expect shown(tab, "#warmth") == "90.0 of 100 degree-days"
   expect shown(tab, "#plan h3") == "About 6 days 16 h of soaking to go"

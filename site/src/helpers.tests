@@ -14,11 +14,32 @@ pub fn steps_marked(tab: BrowserTab, mark: Str) -> Text {
 
 pub fn start_soak(celsius: Str) -> BrowserTab {
   tab = open_tab("/")
+  start(tab, celsius)
+  tab
+}
+
+pub fn start(tab: BrowserTab, celsius: Str) {
   go(tab, "Soak")
   tab.type("Water temperature in °C", celsius)
   tab.click("Start the soak")
-  tab
 }
+
+pub fn set_target(tab: BrowserTab, name: Str, value: Str) {
+  tab.click("Targets")
+  tab.type(css("#{name}"), value)
+  tab.click("Save targets")
+}
+
+pub fn add_batch(tab: BrowserTab, name: Str) {
+  tab.click("New batch")
+  tab.type("Name", name)
+  tab.click("Add batch")
+}
+
+pub fn choose(tab: BrowserTab, name: Str) { tab.click(css("#round .name", text: name)) }
+
+// The name and degree-days of each batch in the round.
+pub fn listed(tab: BrowserTab) -> Text { shown(tab, "#round .lot").replace(" degree-days", "") }
 
 pub fn add_reading(tab: BrowserTab, celsius: Str) {
   tab.type("Water temperature in °C", celsius)

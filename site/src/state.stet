@@ -1,10 +1,11 @@
-// What the page knows: the real batch, any practice run, the time, and which step is on show.
+// What the page knows: the real batches, any practice run, the time, and what's on show.
 import storage
 import widgets/dialog
 import widgets/toasts
-import ./rules/batch { Entry }
+import ./rules/batch { Batch, Entry }
 import ./rules/example { example_batch }
-import ./rules/notebook { Notebook, Practice, Saved }
+import ./rules/notebook { Notebook, Practice, first_visit }
+import ./rules/shed { Change, Id, first_id }
 import ./rules/steps { Step }
 import ./rules/units { Minute }
 import ./calendar
@@ -12,7 +13,7 @@ import ./calendar
 // The area :unsent is the one that survives a browser being killed.
 live saved = storage.slot(
   "rice-notebook",
-  Saved {},
+  first_visit(),
   area: :unsent,
   on.outside_change: if not @is_practice { enter_with_undo.stop() },
 )
@@ -24,13 +25,23 @@ var clock = read_clock()
 
 live open_notebook = Notebook(@saved.value, @practice)
 
-pub live batch = @open_notebook.batch()
+pub live shed = @open_notebook.shed()
 pub live now = @open_notebook.now(@clock)
-pub live is_warm_enough = @batch.is_warm_enough(@now)
 pub live calling_for_water = @open_notebook.calling_for_water(@clock)
 pub live is_practice = @practice is not none
 pub live is_unreadable = @saved.is_unreadable
 pub live minutes_ahead = @open_notebook.minutes_ahead()
+
+pub var on_show: Id? = @shed.under_way.first()?.id
+
+// A batch that's added in practice can have the same id as a real one, so this is kept apart.
+var on_show_before_practice: Id? = none
+
+pub live lot = if @on_show is some(id) { @shed.lot(id) } else { none }
+
+// With no batch on show, no step is drawn, and so this empty one is never seen.
+pub live batch = @lot?.batch else Batch {}
+pub live is_warm_enough = @batch.is_warm_enough(@now)
 
 pub var step = @batch.current_step(@now)
 
@@ -48,44 +59,50 @@ task tick {
 }
 
 fn change_practice<E: Copy>(change: fn(edit Notebook) fails E) fails E {
+  if not @is_practice { @on_show_before_practice = @on_show }
   var changed = copy @open_notebook
   change(edit changed)
   @practice = changed.practice
 }
 
-// It starts from the newest batch, which another tab may just have saved.
-fn change_real<E: Copy>(change: pure fn(edit Notebook) fails E) fails E {
+// It starts from the newest batches, which another tab may just have saved.
+fn change_real(change: Change) {
   proved require @practice is none
 
   @saved.change(newest => {
     var changed = Notebook(newest, none)
-    change(edit changed)
+    changed.apply(change)
     newest.real = changed.real
   })
 }
 
-// Changes the batch that's on show.
-fn change_batch<E: Copy>(change: pure fn(edit Notebook) fails E) fails E {
-  if @practice is none { change_real(change) } else { change_practice(change) }
+fn apply(change: Change) {
+  if @practice is none { change_real(change) } else { change_practice(it => it.apply(change)) }
 }
 
-pub fn enter(entry: Entry) { change_batch(it => it.enter(entry)) }
+fn id_on_show() -> Id {
+  @on_show else panic("a batch's control was drawn with no batch on show")
+}
+
+// Makes an entry for the batch on show.
+pub fn enter(entry: Entry) { apply(:enter(id_on_show(), entry)) }
 
 pub action enter_with_undo(entry: Entry, message: Text, undo: Entry) {
   restart if running
 
+  id = id_on_show()
   enter(entry) catch refusal {
     toasts.show(refusal.reason, kind: :warning)
     return
   }
 
   if not await toasts.show_with_button(message, "Undo") { return }
-  enter(undo) catch _ {
+  apply(:enter(id, undo)) catch _ {
     toasts.show("That can't be undone, as the log has changed since.")
   }
 }
 
-// An Undo belongs to the batch that it was offered for.
+// A real batch's Undo mustn't reach its practice copy, or the other way round.
 task withdraw_undo {
   restart on @is_practice
 
@@ -94,41 +111,38 @@ task withdraw_undo {
 
 pub fn show(chosen: Step) { @step = chosen }
 
+// Opens a batch at its current step.
+pub fn choose(id: Id?) {
+  @on_show = id
+  @step = @batch.current_step(@now)
+}
+
 pub fn skip_ahead(minutes: Size) { change_practice(it => it.skip_ahead(minutes)) }
 
 pub fn open_example() {
   today = calendar.date_of(@clock)
   underway = example_batch(today, calendar.noon_on(today), @clock)
   change_practice(it => it.practice_on(underway))
+  choose(first_id)
 }
 
 pub action end_practice() {
   skip if running
 
-  if @batch != @saved.value.real {
+  if @shed != @saved.value.real {
     is_sure = await dialog.confirm(
       "Leave the practice run?",
-      detail: "What you entered while practicing will go. Your real batch is just as you left it.",
+      detail: "What you entered while practicing will go. Your real batches are just as you left them.",
       accept: "Leave practice",
     )
     if not is_sure { return }
   }
 
   change_practice(it => it.end_practice())
-  @step = @batch.current_step(@now)
+  choose(@on_show_before_practice)
 }
 
-pub action start_over() {
-  skip if running
-
-  is_sure = await dialog.confirm(
-    if @is_practice { "Start a new practice batch?" } else { "Start a new batch?" },
-    detail: "This one's ticks, readings, counts and sowing day will go. Your targets will stay.",
-    accept: "Clear this batch",
-    is_destructive: true,
-  )
-  if not is_sure { return }
-  enter_with_undo.stop()
-  change_batch(it => it.start_over())
-  @step = :float
+pub fn add_batch(name: Str) {
+  apply(:add(name, @on_show))
+  choose(@shed.under_way.last()?.id)
 }

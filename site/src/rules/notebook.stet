@@ -1,32 +1,49 @@
-// What one tab has open. Skipping ahead in time works on a practice copy of the batch, so that seed
-// in a real tub is never credited with warmth that it hasn't had.
+// What one tab has open. Skipping ahead in time works on a practice copy of the batches, so that
+// seed in a real tub is never credited with warmth that it hasn't had.
 import json { Json }
-import ./batch { Batch, Entry, after }
+import ./batch { Batch, after }
+import ./shed { Change, Id, Shed, first_id }
 import ./units { Minute, last_minute }
 
-// All that the page saves, and its tabs share. It has no room for a practice run.
-pub data Saved { real: Batch = Batch {} }
-pub Saved is Json { removed = ["practice"] }
+const first_name = "Batch 1"
 
-pub data Practice { batch: Batch, minutes_ahead: Size }
+// All that the page saves, and its tabs share. It has no room for a practice run.
+pub data Saved { real: Shed }
+
+pub Saved is Json {
+  is_saved = true
+  version = 2
+  fn upgrade(take old: SavedV1) -> Saved { Saved { real: Shed(first_name, old.real) } }
+}
+
+// This is from when the page had only one batch.
+data SavedV1 { real: Batch = Batch {} }
+pub SavedV1 is Json { removed = ["practice"] }
+
+pub fn first_visit() -> Saved { Saved { real: Shed(first_name, Batch {}) } }
+
+pub data Practice { shed: Shed, minutes_ahead: Size }
 
 // Other files can't write these fields, so every change to one is covered by a claim below.
-pub type Notebook { pub readonly real: Batch = Batch {}, pub readonly practice: Practice? = none }
+pub type Notebook { pub readonly real: Shed, pub readonly practice: Practice? }
 
 pub fn Notebook.new(saved: Saved, practice: Practice?) -> Notebook {
   Notebook { real: saved.real, practice }
 }
 
-// The batch that's on show.
-pub fn Notebook.batch(self) -> Batch {
-  claim result == if @practice is some(practice) { practice.batch } else { @real }
+// The batches that the page lists.
+pub fn Notebook.shed(self) -> read Shed {
+  claim result == if @practice is some(practice) { practice.shed } else { @real }
 
-  @practice?.batch else @real
+  if @practice is some(practice) { practice.shed } else { @real }
 }
+
+// One of those, if it's under way.
+pub fn Notebook.batch(self, id: Id) -> Batch? { @shed().lot(id)?.batch }
 
 pub fn Notebook.minutes_ahead(self) -> Size { @practice?.minutes_ahead else 0 }
 
-// The time for the batch that's on show, when the device says `clock`.
+// The time for all of those batches, when the device says `clock`.
 pub fn Notebook.now(self, clock: Minute) -> Minute {
   claim result
     == if @practice is some(practice) {
@@ -40,72 +57,75 @@ pub fn Notebook.now(self, clock: Minute) -> Minute {
 
 pub type Tub = real | practice
 
+fn is_thirsty(shed: Shed, now: Minute) -> Bool {
+  shed.under_way.any(lot => lot.batch.needs_fresh_water(now))
+}
+
 // Whose seed is calling for fresh water.
 pub fn Notebook.calling_for_water(self, clock: Minute) -> Tub? {
   // Her real seed is heard on time, whatever is on show.
-  claim (result == :real) == @real.needs_fresh_water(clock)
-  claim if result != :real {
-    (result == :practice) == @batch().needs_fresh_water(@now(clock))
-  }
+  claim (result == :real) == is_thirsty(@real, clock)
+  claim if result != :real { (result == :practice) == is_thirsty(@shed(), @now(clock)) }
 
-  if @real.needs_fresh_water(clock) { return :real }
-  if @batch().needs_fresh_water(@now(clock)) { :practice } else { none }
+  if is_thirsty(@real, clock) { return :real }
+  if is_thirsty(@shed(), @now(clock)) { :practice } else { none }
 }
 
-pub fn Notebook.enter(edit self, entry: Entry) {
+pub fn Notebook.apply(edit self, change: Change) {
   claim if old @practice is not none { identical(@real, old @real) }
-
-  // The batch on show takes the entry by its own rules, and stays on show at the same time of day.
-  claim after(old @batch(), entry) == if succeeds { @batch() } else { none }
   claim (@practice is none) == (old @practice is none) and @minutes_ahead() == old @minutes_ahead()
   claim if fails { identical(self, old self) }
 
-  // Changing the water never resets a soak, whether it's the real one or a practice copy.
-  claim if entry is :change_water(_) | :undo_water_change(_) {
-    succeeds and @real.soak == old @real.soak and @batch().soak == old @batch().soak
+  // A batch that's under way takes an entry by its own rules, and any other refuses it.
+  claim if change is :enter(id, entry) {
+    if old @batch(id) is some(was) {
+      after(was, entry) == if succeeds { @batch(id) } else { none }
+    } else {
+      fails
+    }
   }
 
-  if edit @practice is some(practice) { practice.batch.enter(entry) } else { @real.enter(entry) }
-}
+  // Changing the water never resets a soak, whether it's a real one or a practice copy.
+  claim if change is :enter(id, :change_water(_) | :undo_water_change(_))
+      and old @batch(id) is not none {
+    succeeds and every each: Id {
+      @real.lot(each)?.batch.soak == old @real.lot(each)?.batch.soak
+        and @batch(each)?.soak == old @batch(each)?.soak
+    }
+  }
 
-// Clears the batch that's on show, but for its targets.
-pub fn Notebook.start_over(edit self) {
-  claim if old @practice is not none { identical(@real, old @real) }
-  claim @batch() == Batch { targets: old @batch().targets }
-  claim (@practice is none) == (old @practice is none) and @minutes_ahead() == old @minutes_ahead()
-
-  fresh = Batch { targets: @batch().targets }
-  if edit @practice is some(practice) { practice.batch = fresh } else { @real = fresh }
+  if edit @practice is some(practice) { practice.shed.apply(change) } else { @real.apply(change) }
 }
 
 pub fn Notebook.skip_ahead(edit self, minutes: Size) {
-  claim identical(@real, old @real) and @batch() == old @batch()
+  claim identical(@real, old @real) and @shed() == old @shed()
   claim @practice is not none and @minutes_ahead() == old @minutes_ahead() + minutes
 
-  @practice = Practice { batch: @batch(), minutes_ahead: @minutes_ahead() + minutes }
+  @practice = Practice { shed: @shed(), minutes_ahead: @minutes_ahead() + minutes }
 }
 
 pub fn Notebook.practice_on(edit self, example: Batch) {
   claim identical(@real, old @real)
-  claim @practice is not none and @batch() == example and @minutes_ahead() == 0
+  claim @practice is not none and @batch(first_id) == example and @minutes_ahead() == 0
+  claim @shed().under_way.size == 1 and @shed().past.is_empty()
 
-  @practice = Practice { batch: example, minutes_ahead: 0 }
+  @practice = Practice { shed: Shed("Example", example), minutes_ahead: 0 }
 }
 
 pub fn Notebook.end_practice(edit self) {
-  claim @batch() == old @real and @minutes_ahead() == 0
+  claim @shed() == old @real and @minutes_ahead() == 0
   claim @practice is none
 
   @practice = none
 }
 
 test "what's entered after skipping ahead goes when the practice ends" {
-  var notebook = Notebook {}
-  notebook.enter(:tick(:mix_brine))
+  var notebook = Notebook(first_visit(), none)
+  notebook.apply(:enter(first_id, :tick(:mix_brine)))
   notebook.skip_ahead(60)
-  notebook.enter(:tick(:skim))
+  notebook.apply(:enter(first_id, :tick(:skim)))
   notebook.skip_ahead(30)
-  expect notebook.now(1000) == 1090 and notebook.batch().ticked == [:mix_brine, :skim]
+  expect notebook.now(1000) == 1090 and notebook.batch(first_id)?.ticked == [:mix_brine, :skim]
   notebook.end_practice()
-  expect notebook.now(1000) == 1000 and notebook.batch().ticked == [:mix_brine]
+  expect notebook.now(1000) == 1000 and notebook.batch(first_id)?.ticked == [:mix_brine]
 }

@@ -9,7 +9,9 @@ test "whatever is saved reads back the same" (saved: Saved) {
 const sample = `{"real":{"targets":{"degree_days":20,"water_hours":12,"sprout_hours":24,"sprouted_percent":90},"sowing_day":"2027-03-06","ticked":["mix_brine","wrap"],"soak":{"readings":{"all":[{"at":30064860,"celsius":12.5},{"at":30066300,"celsius":9.5}]},"dry_spells":[{"from":30066300,"to":30067740}],"drained_at":30069180},"water_changes":[30065580],"samples":[{"at":30070620,"grains":50,"sprouted":44}]},"practice":{"batch":{},"minutes_ahead":60}}`
 
 test "a saved batch that uses every field keeps its meaning" {
-  real = json.decode<Saved>(sample).real
+  shed = json.decode<Saved>(sample).real
+  expect shed.under_way.map(lot => lot.name) == ["Batch 1"] and shed.past.is_empty()
+  real = shed.under_way[0].batch
   expect real.warmth(30_064_860 + 5 * day) == 22 * degree_day and real.is_count_short()
   expect real.ticked == [:mix_brine, :wrap] and real.water_changes == [30_065_580]
   expect real.sowing_day?.day == 6

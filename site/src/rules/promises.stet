@@ -2,6 +2,7 @@
 import ./batch { Batch, Entry, after }
 import ./notebook { Notebook }
 import ./readings { Reading }
+import ./shed { Change, Id }
 import ./soak { drained_seed_gathers_nothing, same_pace_same_warmth }
 import ./units { Minute }
 
@@ -101,14 +102,14 @@ proof fn survives_entry(
   }
 }
 
-// What she can do on the page while she carries on with the same batch.
-pub type Move = enter(Entry) | skip_ahead(Size)
+// What she can do on the page without leaving the batches that it lists.
+pub type Move = apply(Change) | skip_ahead(Size)
 
-// As on the page, an entry that's refused is dropped. The result is optional only because a
+// As on the page, a change that's refused is dropped. The result is optional only because a
 // recursive spec needs a none for a call that runs out of memory.
 fn played(take notebook: Notebook, move: Move) -> Notebook? {
   match move {
-    :enter(entry) => _ = notebook.enter(entry) catch _ {}
+    :apply(change) => _ = notebook.apply(change) catch _ {}
     :skip_ahead(minutes) => notebook.skip_ahead(minutes)
   }
 
@@ -120,80 +121,107 @@ spec fn played_all(notebook: Notebook, moves: [Move]) -> Notebook? {
   played_all(try played(notebook, first), moves[1..])
 }
 
-fn is_refused(notebook: Notebook, move: Move) -> Bool {
-  move is :enter(entry) and after(notebook.batch(), entry) is none
+// The entry that a move makes for this batch, if any.
+fn entry_for(id: Id, move: Move) -> Entry? {
+  if move is :apply(:enter(entered, entry)) and entered == id { entry } else { none }
 }
 
-spec fn refuse_alike(one: Notebook, other: Notebook, moves: [Move]) -> Bool {
+fn puts_away(id: Id, move: Move) -> Bool {
+  move is :apply(:sow(gone, _) | :delete(gone)) and gone == id
+}
+
+// The move leaves the batch under way, and doesn't mend this reading of it.
+fn spares(id: Id, reading: Reading, move: Move) -> Bool {
+  not puts_away(id, move) and not (entry_for(id, move) is some(entry) and is_about(entry, reading))
+}
+
+fn is_refused(notebook: Notebook, id: Id, move: Move) -> Bool {
+  entry_for(id, move) is some(entry)
+    and notebook.batch(id) is some(batch)
+    and after(batch, entry) is none
+}
+
+spec fn refuse_alike(one: Notebook, other: Notebook, id: Id, moves: [Move]) -> Bool {
   first = moves.first() else return true
   (some(one_next), some(other_next)) = (played(one, first), played(other, first)) else return true
-  is_refused(one, first) == is_refused(other, first)
-    and refuse_alike(one_next, other_next, moves[1..])
+  is_refused(one, id, first) == is_refused(other, id, first)
+    and refuse_alike(one_next, other_next, id, moves[1..])
 }
 
-// The correction is accepted, and then both show the same batch at the same time.
-spec fn is_put_right(mistaken: Notebook, correction: Entry, ideal: Notebook) -> Bool {
-  after(mistaken.batch(), correction) == ideal.batch()
-    and mistaken.minutes_ahead() == ideal.minutes_ahead()
-    and (mistaken.practice is none) == (ideal.practice is none)
+spec fn keep_same_time(one: Notebook, other: Notebook) -> Bool {
+  one.minutes_ahead() == other.minutes_ahead()
+    and (one.practice is none) == (other.practice is none)
 }
 
-// The same promise, of the notebook that the page uses, and with skips and refused entries mixed
-// in. A wrong temperature never changes what's refused. A wrong time can, by taking a minute that
-// another reading needs, and that's left out.
+// The correction is accepted, and then both have the same batch at the same time.
+spec fn is_put_right(mistaken: Notebook, id: Id, correction: Entry, ideal: Notebook) -> Bool {
+  mistaken.batch(id) is some(slipped)
+    and slipped.soak is not none
+    and ideal.batch(id) is some(careful)
+    and after(slipped, correction) == careful
+    and keep_same_time(mistaken, ideal)
+}
+
+// The same promise, of any batch in the notebook that the page uses, and with skips, refused
+// entries and work on other batches mixed in. A wrong temperature never changes which entries are
+// refused. A wrong time can, by taking a minute that another reading needs, and that's left out.
 pub proof fn correcting_on_the_page_is_typing_it_right(
   notebook: Notebook,
+  id: Id,
+  batch: Batch,
   wrong: Reading,
   right: Reading,
   later: [Move],
 ) {
-  require not is_refused(notebook, :enter(typing(notebook.batch(), wrong)))
-  require not is_refused(notebook, :enter(typing(notebook.batch(), right)))
-  require every move in later { not (move is :enter(entry) and is_about(entry, wrong)) }
-  claim if played(notebook, :enter(typing(notebook.batch(), wrong))) is some(slipped)
+  require notebook.batch(id) == batch
+  require after(batch, typing(batch, wrong)) is not none
+  require after(batch, typing(batch, right)) is not none
+  require every move in later { spares(id, wrong, move) }
+  claim if played(notebook, :apply(:enter(id, typing(batch, wrong)))) is some(slipped)
       and played_all(slipped, later) is some(mistaken)
-      and played(notebook, :enter(typing(notebook.batch(), right))) is some(careful)
+      and played(notebook, :apply(:enter(id, typing(batch, right)))) is some(careful)
       and played_all(careful, later) is some(ideal)
-      and (wrong.at == right.at or refuse_alike(slipped, careful, later)) {
-    played(mistaken, :enter(:correct(wrong, right))) is some(corrected)
-      and corrected.batch() == ideal.batch()
-      and corrected.practice == ideal.practice
+      and (wrong.at == right.at or refuse_alike(slipped, careful, id, later)) {
+    played(mistaken, :apply(:enter(id, :correct(wrong, right)))) is some(corrected)
+      and corrected.batch(id) is some(mended)
+      and ideal.batch(id) == mended
+      and keep_same_time(corrected, ideal)
   }
 
-  if played(notebook, :enter(typing(notebook.batch(), wrong))) is some(slipped)
-      and played(notebook, :enter(typing(notebook.batch(), right))) is some(careful)
-      and (wrong.at == right.at or refuse_alike(slipped, careful, later)) {
-    survives_moves(slipped, careful, wrong, right, later)
+  if played(notebook, :apply(:enter(id, typing(batch, wrong)))) is some(slipped)
+      and played(notebook, :apply(:enter(id, typing(batch, right)))) is some(careful)
+      and (wrong.at == right.at or refuse_alike(slipped, careful, id, later)) {
+    survives_moves(slipped, careful, id, wrong, right, later)
   }
 }
 
 proof fn survives_moves(
   slipped: Notebook,
   careful: Notebook,
+  id: Id,
   wrong: Reading,
   right: Reading,
   later: [Move],
 ) {
-  require slipped.batch().soak is not none
-  require is_put_right(slipped, :correct(wrong, right), careful)
-  require every move in later { not (move is :enter(entry) and is_about(entry, wrong)) }
-  require wrong.at == right.at or refuse_alike(slipped, careful, later)
+  require is_put_right(slipped, id, :correct(wrong, right), careful)
+  require every move in later { spares(id, wrong, move) }
+  require wrong.at == right.at or refuse_alike(slipped, careful, id, later)
   claim if played_all(slipped, later) is some(mistaken)
       and played_all(careful, later) is some(ideal) {
-    is_put_right(mistaken, :correct(wrong, right), ideal)
+    is_put_right(mistaken, id, :correct(wrong, right), ideal)
   }
 
   if later.first() is some(move)
       and played(slipped, move) is some(mistaken)
       and played(careful, move) is some(ideal) {
-    if move is :enter(entry) {
-      survives_entry(slipped.batch(), careful.batch(), wrong, right, entry)
-      if wrong.at == right.at {
-        temperature_refuses_nothing(slipped.batch(), careful.batch(), wrong, right, entry)
-      }
+    if entry_for(id, move) is some(entry)
+        and slipped.batch(id) is some(one)
+        and careful.batch(id) is some(other) {
+      survives_entry(one, other, wrong, right, entry)
+      if wrong.at == right.at { temperature_refuses_nothing(one, other, wrong, right, entry) }
     }
 
-    survives_moves(mistaken, ideal, wrong, right, later[1..])
+    survives_moves(mistaken, ideal, id, wrong, right, later[1..])
   }
 }
 

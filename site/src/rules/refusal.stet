@@ -12,11 +12,11 @@ pub table Refusal   | reason: Str {
   overlap           | "That would overlap another spell out of the water."
   draining_changed  | "The draining has been changed or unticked in another tab. Check it again."
   spell_changed     | "That spell has been changed or removed in another tab. Check it again."
-  batch_sown | "That batch has been sown. To change it, reopen it from Past batches."
-  batch_deleted | "That batch has been deleted."
-  batch_reopened | "That batch has been reopened already."
-  no_room | "Six batches are under way already. Sow or delete one first."
-  name_length | "A name needs 1 to 30 characters."
-  name_taken | "Another batch that's under way has that name."
-  sprouting_closed | "A batch can't be marked as sown until its sprouting is open."
+  batch_sown        | "That batch has been sown. To change it, reopen it from Past batches."
+  batch_deleted     | "That batch has been deleted."
+  batch_reopened    | "That batch has been reopened already."
+  no_room           | "Six batches are under way already. Sow or delete one first."
+  name_length       | "A name needs 1 to 30 characters."
+  name_taken        | "Another batch that's under way has that name."
+  sprouting_closed  | "A batch can't be marked as sown until its sprouting is open."
 }

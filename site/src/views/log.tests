@@ -1,5 +1,7 @@
 import test_tabs { BrowserTab, css, open_blank_tab, open_tab }
-import ../helpers { add_reading, come_back, go, practice_and_leave, shown, start_soak }
+import ../helpers {
+  add_batch, add_reading, come_back, go, listed, practice_and_leave, shown, start, start_soak,
+}
 
 with test_tabs
 
@@ -149,13 +151,14 @@ test "a reading from the hour that the clocks repeat keeps its time when it's co
 
 test "a removed reading can't be brought back into a new batch" {
   tab = soak_with("14")
-  clearer = if each(false, true) { open_tab("/") } else { tab }
   tab.click("Correct Mon, Mar 1, 9:00 PM")
   tab.click("Remove")
-  expect tab.is_visible("Undo")
-  clearer.click("New batch")
-  clearer.click("Clear this batch")
-  expect not tab.is_visible("Undo")
+  add_batch(tab, "Sticky")
+  start(tab, "10")
+  expect listed(tab) == "Batch 1 21.0 of 100 | Sticky 0.0 of 100"
+  tab.click("Undo")
+  expect listed(tab) == "Batch 1 23.0 of 100 | Sticky 0.0 of 100"
+  expect shown(tab, "#log tbody strong") == "10.0"
 }
 
 test "a dialog that was left open can't bring back a typo that another tab has corrected" {

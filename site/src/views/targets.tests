@@ -1,13 +1,7 @@
-import test_tabs { BrowserTab, css, open_tab }
-import ../helpers { drained_batch, go, practice_and_leave, shown, start_soak }
+import test_tabs { css, open_tab }
+import ../helpers { drained_batch, go, practice_and_leave, set_target, shown, start_soak }
 
 with test_tabs
-
-fn set_target(tab: BrowserTab, name: Str, value: Str) {
-  tab.click("Targets")
-  tab.type(css("#{name}"), value)
-  tab.click("Save targets")
-}
 
 test "each target changes its own timer or verdict, in the middle of a batch" {
   tab = start_soak("10")
@@ -39,19 +33,6 @@ test "a target that's out of range is explained, and not saved" {
   expect tab.is_visible("Enter a whole number from 10 to 300.")
   tab.click("Cancel")
   expect shown(tab, "#warmth") == "0.0 of 100 degree-days"
-}
-
-test "a new batch needs a yes, and keeps only the targets" {
-  tab = start_soak("10")
-  set_target(tab, "degree_days", "120")
-  tab.click("New batch")
-  tab.click("Cancel")
-  expect tab.is_visible("Add reading")
-  tab.click("New batch")
-  tab.click("Clear this batch")
-  expect shown(tab, "h2") == "Float off the empty grains"
-  go(tab, "Soak")
-  expect tab.is_visible("Start the soak") and shown(tab, "#warmth") == "0.0 of 120 degree-days"
 }
 
 test "two tabs that change different targets keep both changes" {

@@ -1,5 +1,5 @@
 import test_tabs { css, open_tab, wait }
-import ../helpers { add_reading, come_back, go, shown, start_soak }
+import ../helpers { add_batch, add_reading, come_back, go, shown, start_soak }
 
 with test_tabs
 
@@ -102,7 +102,8 @@ test "in practice, each reading form says that entries won't be kept, on a phone
   expect shown(tab, "#take-reading .practice-note") == note
   tab.click("Correct Mon, Mar 1, 9:00 AM")
   expect shown(tab, "dialog .practice-note") == note
-  for step in ["Cancel", "New batch", "Clear this batch"] { tab.click(step) }
+  tab.click("Cancel")
+  add_batch(tab, "Sticky")
   go(tab, "Soak")
   expect tab.is_visible("Start the soak") and tab.is_visible(note)
 }
