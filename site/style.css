@@ -27,8 +27,8 @@
   --practice: #55409c;
 }
 
-/* This keeps a focused control clear of the time bar. */
-main :is(input, button) { scroll-margin-bottom: 7rem }
+/* This keeps a focused control clear of the batch's name and the time bar. */
+main :is(input, button, [tabindex]) { scroll-margin-block: 14rem 7rem }
 
 body { margin: 0; padding: 0; background: var(--cream) }
 h1, h2, h3 { margin: 0; color: inherit; font-weight: 700 }

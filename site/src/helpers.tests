@@ -74,3 +74,19 @@ pub fn really_drained_batch() -> BrowserTab {
   tab.click("I've drained the tub")
   tab
 }
+
+// What each line of the round says is to be done.
+pub fn jobs_shown(tab: BrowserTab) -> List<Text> { shown(tab, "#round .jobs").split_text(" | ").list().map(it => Text(it)) }
+
+// Lines are numbered from 1.
+pub fn choose_job(tab: BrowserTab, line: Int, job: Str) {
+  tab.click(css("#round li:nth-child({line}) .job strong", text: job))
+}
+
+// Starts the soak as of Monday at 9:00 AM.
+pub fn start_earlier(tab: BrowserTab, celsius: Str) {
+  go(tab, "Soak")
+  tab.click("Earlier…")
+  tab.type("Date and time", "2027-03-01T09:00")
+  start(tab, celsius)
+}

@@ -4,6 +4,7 @@ import widgets/dialog
 import widgets/toasts
 import ./rules/batch { Batch, Entry }
 import ./rules/example { example_batch }
+import ./rules/jobs { most_pressing }
 import ./rules/notebook { Notebook, Practice, first_visit }
 import ./rules/shed { Change, Id, first_id }
 import ./rules/steps { Step }
@@ -32,7 +33,7 @@ pub live is_practice = @practice is not none
 pub live is_unreadable = @saved.is_unreadable
 pub live minutes_ahead = @open_notebook.minutes_ahead()
 
-pub var on_show: Id? = @shed.under_way.first()?.id
+pub var on_show: Id? = most_pressing(@shed.under_way, @now)
 
 // A batch that's added in practice can have the same id as a real one, so this is kept apart.
 var on_show_before_practice: Id? = none

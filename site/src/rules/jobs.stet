@@ -2,6 +2,7 @@
 import ./batch { Batch }
 import ./forecast
 import ./schedule
+import ./shed { Id, Lot }
 import ./steps { Step }
 import ./units { Minute }
 
@@ -43,4 +44,9 @@ pub fn to_show(batch: Batch, now: Minute) -> List<Job> {
     Kind.all.filter_map(kind => job_of(kind, batch, now)).sorted_by(job => (job.at, Int(job.kind)))
   next = jobs.first() else return []
   if next.is_due(now) { jobs.filter(job => job.is_due(now)) } else { [next] }
+}
+
+// The batch to open on: the one with the earliest job, and the first of those that tie.
+pub fn most_pressing(lots: [Lot], now: Minute) -> Id? {
+  lots.min_by(lot => to_show(lot.batch, now).first()?.at else Int.max_value())?.id
 }

@@ -46,7 +46,7 @@ pub view CountStep() {
           "Grains in the sample" <input inputmode="numeric" required value={edit @grains}/>
         </label>
         <label>
-          "Sprouted grains" <input inputmode="numeric" value={edit @sprouted}/>
+          "Sprouted grains" <input id="sprouted" inputmode="numeric" value={edit @sprouted}/>
         </label>
         <button class="primary">"Check the count"</button>
         if @is_left_blank {

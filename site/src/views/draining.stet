@@ -34,6 +34,7 @@ pub view Draining(soak: Soak) {
     <header>
       <label class="tick">
         <input
+          id="drain-tick"
           type="checkbox"
           aria-label="I've drained the tub"
           aria-describedby="drain-advice"

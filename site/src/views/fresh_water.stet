@@ -34,7 +34,7 @@ pub view FreshWater() {
           "{state.batch.water_changes.size.with_noun("change", "changes")} so far"
         </p>
       </div>
-      <button on.click={change_water()}>"I changed the water"</button>
+      <button id="change-water" on.click={change_water()}>"I changed the water"</button>
     </header>
     <progress aria-label="Freshness of the water" max="100" value={100 - @staleness}></progress>
   </section>

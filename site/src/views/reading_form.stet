@@ -69,6 +69,7 @@ pub view ReadingForm(purpose: Purpose, on.saved, children: view()) {
       "Water temperature"
       <span class="input">
         <input
+          id={if purpose is :correct(_) { "corrected-reading" } else { "new-reading" }}
           inputmode="decimal"
           aria-label="Water temperature in °C"
           autocomplete="off"
