@@ -3,4 +3,4 @@ header, main { width: min(100% - 1.5rem, 72rem); margin-inline: auto }
 header { display: flex; align-items: center; gap: .5rem; padding-block: .75rem }
 h1 { flex: 1; margin-left: .2rem; font-size: clamp(1.05rem, 3.6vw, 1.5rem); line-height: 1.15 }
 main { flex: 1; padding-bottom: 2rem }
-.alert { margin-bottom: 1rem }
+.alert { margin-bottom: 1rem; overflow-wrap: anywhere }

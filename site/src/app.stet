@@ -23,9 +23,19 @@ claim never uses Storage.set except [state.enter, state.enter_with_undo, state.a
 // Every save goes through this, which can't be called during practice.
 claim never uses Storage.set except [state.change_real]
 
+fn in_words(names: [Text]) -> Text {
+  if names.size <= 2 { return names.join(" and ") }
+  "{names[..names.size - 1].join(", ")} and {names[names.size - 1]}"
+}
+
+expect in_words(["Main", "Sticky", "Late"]) == "Main, Sticky and Late"
+
 view Page() {
+  live real_calls = state.calling_for_water.real
+  live calls = @real_calls + state.calling_for_water.practice.map(it => "{it} (practice)")
+
   <title>
-    {if state.calling_for_water is not none { "Fresh water, please! · {name}" } else { name }}
+    {if @calls.is_empty() { name } else { "Fresh water for {in_words(@calls)}! · {name}" }}
   </title>
   <div id="top" class="page light">
     <header>
@@ -38,9 +48,9 @@ view Page() {
       if state.is_unreadable {
         <p class="alert warning">"Your saved batches couldn't be read, so this is a new one."</p>
       }
-      if state.is_practice and state.calling_for_water == :real {
+      if state.is_practice and not @real_calls.is_empty() {
         <p class="alert warning" role="alert">
-          "Your real seed needs fresh water. This is the practice copy, so go back to real time to record the change."
+          "Your real seed needs fresh water: {in_words(@real_calls)}. This is the practice copy, so go back to real time to record the change."
         </p>
       }
       <Round/>

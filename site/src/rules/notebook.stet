@@ -55,20 +55,28 @@ pub fn Notebook.now(self, clock: Minute) -> Minute {
   min(clock + @minutes_ahead(), last_minute)
 }
 
-pub type Tub = real | practice
+// The names of the batches that are calling for fresh water.
+pub data Calls { real: List<Text>, practice: List<Text> }
 
-fn is_thirsty(shed: Shed, now: Minute) -> Bool {
-  shed.under_way.any(lot => lot.batch.needs_fresh_water(now))
+fn thirsty(shed: Shed, now: Minute) -> List<Text> {
+  shed.under_way.filter(lot => lot.batch.needs_fresh_water(now)).map(lot => lot.name)
 }
 
-// Whose seed is calling for fresh water.
-pub fn Notebook.calling_for_water(self, clock: Minute) -> Tub? {
-  // Her real seed is heard on time, whatever is on show.
-  claim (result == :real) == is_thirsty(@real, clock)
-  claim if result != :real { (result == :practice) == is_thirsty(@shed(), @now(clock)) }
+spec fn is_calling(shed: Shed, name: Text, now: Minute) -> Bool {
+  any lot in shed.under_way { lot.name == name and lot.batch.needs_fresh_water(now) }
+}
 
-  if is_thirsty(@real, clock) { return :real }
-  if is_thirsty(@shed(), @now(clock)) { :practice } else { none }
+pub fn Notebook.calling_for_water(self, clock: Minute) -> Calls {
+  // Her real seed is heard on time, whatever is on show.
+  claim every name: Text { result.real.has(name) == is_calling(@real, name, clock) }
+  claim every name: Text {
+    result.practice.has(name) == (@practice is not none and is_calling(@shed(), name, @now(clock)))
+  }
+
+  Calls {
+    real: thirsty(@real, clock),
+    practice: if @practice is none { [] } else { thirsty(@shed(), @now(clock)) },
+  }
 }
 
 pub fn Notebook.apply(edit self, change: Change) {

@@ -1,5 +1,5 @@
 import test_tabs { css, open_tab, wait }
-import ../helpers { add_reading, come_back, shown, start_soak }
+import ../helpers { add_batch, choose_job, come_back, listed, shown, start, start_soak }
 
 with test_tabs
 
@@ -8,7 +8,7 @@ test "the water timer calls on the minute, and changing the water leaves the soa
   expect shown(tab, "#fresh-water h3") == "Fresh water in 1 min"
   wait(1m)
   expect shown(tab, "#fresh-water h3") == "Time for fresh water!"
-  expect tab.title() == "Fresh water, please! · Rice Seed Soaking Guide"
+  expect tab.title() == "Fresh water for Batch 1! · Rice Seed Soaking Guide"
   expect tab.attribute(css(".murk"), "opacity") == "0.8"
   expect shown(tab, ".speech") == "Fresh water, please!"
   tab.click("I changed the water")
@@ -67,8 +67,8 @@ test "a practice run that's left open doesn't silence the real tub" {
   for step in ["To the target", "I've drained the tub"] { tab.click(step) }
   expect tab.title() == "Rice Seed Soaking Guide" and shown(tab, ".alert") == ""
   wait(1m)
-  expect tab.title() == "Fresh water, please! · Rice Seed Soaking Guide"
-  expect shown(tab, ".alert").starts_with("Your real seed needs fresh water.")
+  expect tab.title() == "Fresh water for Batch 1! · Rice Seed Soaking Guide"
+  expect shown(tab, ".alert").starts_with("Your real seed needs fresh water: Batch 1.")
   for step in ["Back to real time", "Leave practice"] { tab.click(step) }
   expect shown(tab, "#fresh-water h3") == "Time for fresh water!" and shown(tab, ".alert") == ""
 }
@@ -76,7 +76,7 @@ test "a practice run that's left open doesn't silence the real tub" {
 test "a real change in another tab quiets the practicing one, and leaves its Undo" {
   tab = come_back(start_soak("10"), 24h)
   for step in ["+1 h", "I changed the water"] { tab.click(step) }
-  expect shown(tab, ".alert").starts_with("Your real seed needs fresh water.")
+  expect shown(tab, ".alert").starts_with("Your real seed needs fresh water: Batch 1.")
   open_tab("/").click("I changed the water")
   expect tab.title() == "Rice Seed Soaking Guide" and shown(tab, ".alert") == ""
   tab.click("Undo")
@@ -86,6 +86,24 @@ test "a real change in another tab quiets the practicing one, and leaves its Und
 test "the practice copy's call isn't taken for the real tub's" {
   tab = start_soak("12")
   tab.click("+1 day")
-  expect tab.title() == "Fresh water, please! · Rice Seed Soaking Guide"
+  expect tab.title() == "Fresh water for Batch 1 (practice)! · Rice Seed Soaking Guide"
   expect shown(tab, ".alert") == ""
+}
+
+test "the title names each batch that needs water, whichever is on show" {
+  var tab = come_back(start_soak("10"), 2h)
+  add_batch(tab, "Sticky")
+  start(tab, "15")
+  tab = come_back(tab, 22h)
+  choose_job(tab, 2, "Reading due")
+  expect tab.title() == "Fresh water for Batch 1! · Rice Seed Soaking Guide"
+  choose_job(tab, 1, "Fresh water due")
+  tab.click("I changed the water")
+  expect listed(tab) == "Batch 1 10.0 of 100 | Sticky 13.7 of 100"
+  tab = come_back(tab, 2h - 1m)
+  expect tab.title() == "Rice Seed Soaking Guide"
+  wait(1m)
+  expect tab.title() == "Fresh water for Sticky! · Rice Seed Soaking Guide"
+  tab = come_back(tab, 22h)
+  expect tab.title() == "Fresh water for Batch 1 and Sticky! · Rice Seed Soaking Guide"
 }
