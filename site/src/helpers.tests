@@ -76,7 +76,9 @@ pub fn really_drained_batch() -> BrowserTab {
 }
 
 // What each line of the round says is to be done.
-pub fn jobs_shown(tab: BrowserTab) -> List<Text> { shown(tab, "#round .jobs").split_text(" | ").list().map(it => Text(it)) }
+pub fn jobs_shown(tab: BrowserTab) -> List<Text> {
+  shown(tab, "#round .jobs").split_text(" | ").list().map(it => Text(it))
+}
 
 // Lines are numbered from 1.
 pub fn choose_job(tab: BrowserTab, line: Int, job: Str) {
