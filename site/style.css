@@ -36,6 +36,7 @@ h2 { font-size: 1.6rem; line-height: 1.2 }
 h3 { display: flex; align-items: center; gap: .45rem; font-size: 1.05rem }
 p { margin: 0 }
 dialog { color: var(--ink) }
+dialog, .toast { overflow-wrap: anywhere }
 dialog > :is(h2, p) { margin-bottom: .9rem }
 dialog > h2 { font-size: 1.3rem }
 

@@ -1,9 +1,9 @@
 import widgets/dialog
 import widgets/tabs
 import widgets/toasts
-import ./rules/shed { Lot }
+import ./rules/shed { Lot, Shed }
 import ./state
-import ./views/batches { NameBar, NewBatchButton }
+import ./views/batches { Departed, NameBar, NewBatchButton, NoBatches }
 import ./views/counting { CountStep }
 import ./views/draining { ClosedStep }
 import ./views/preparing { FloatStep, RinseStep }
@@ -16,9 +16,18 @@ import ./views/trail { Trail }
 
 const name = "Rice Seed Soaking Guide"
 
+// No control, on any step, deletes a batch without a yes from her.
+claim before Shed.delete(_, _) { dialog.confirm returned true }
+
 // Going into practice, or out of it, saves nothing. So it can't reach another tab or her next
 // visit.
-claim never uses Storage.set except [state.enter, state.enter_with_undo, state.add_batch]
+claim never uses Storage.set except [
+  state.enter,
+  state.enter_with_undo,
+  state.add_batch,
+  state.rename_batch,
+  state.delete_batch,
+]
 
 // Every save goes through this, which can't be called during practice.
 claim never uses Storage.set except [state.change_real]
@@ -44,7 +53,7 @@ view Page() {
       <TargetsButton/>
       <NewBatchButton/>
     </header>
-    <main>
+    <main tabindex="-1">
       if state.is_unreadable {
         <p class="alert warning">"Your saved batches couldn't be read, so this is a new one."</p>
       }
@@ -53,7 +62,8 @@ view Page() {
           "Your real seed needs fresh water: {in_words(@real_calls)}. This is the practice copy, so go back to real time to record the change."
         </p>
       }
-      <Round/>
+      if state.lot is some(lot) and not state.is_under_way { <Departed lot={lot}/> }
+      if state.shed.under_way.is_empty() { <NoBatches/> } else { <Round/> }
       // The key drops a form that was begun on one batch, or on its practice copy, before it can
       // reach another.
       if state.lot is some(lot) {
@@ -67,7 +77,7 @@ view Page() {
 }
 
 view BatchOnShow(lot: Lot) {
-  <section id="batch" aria-labelledby="batch-name">
+  <section id="batch" class.departed={not state.is_under_way} aria-labelledby="batch-name">
     <NameBar lot={lot}/>
     <Trail/>
     <tabs.Panel id="steps">

@@ -36,6 +36,26 @@ pub fn add_batch(tab: BrowserTab, name: Str) {
   tab.click("Add batch")
 }
 
+pub fn rename(tab: BrowserTab, name: Str) {
+  tab.click(css("[aria-label^=Rename]"))
+  tab.type("Name", name)
+  tab.click("Save name")
+}
+
+pub fn delete(tab: BrowserTab, name: Str) {
+  choose(tab, name)
+  for step in ["Delete {name}", "Delete this batch"] { tab.click(step) }
+}
+
+// Starts Main and then Sticky, which is left on show.
+pub fn start_both(main: Str, sticky: Str) -> BrowserTab {
+  tab = start_soak(main)
+  rename(tab, "Main")
+  add_batch(tab, "Sticky")
+  start(tab, sticky)
+  tab
+}
+
 pub fn choose(tab: BrowserTab, name: Str) { tab.click(css("#round .name", text: name)) }
 
 // The name and degree-days of each batch in the round.

@@ -6,18 +6,15 @@ import ./rules/batch { Batch, Entry }
 import ./rules/example { example_batch }
 import ./rules/jobs { most_pressing }
 import ./rules/notebook { Notebook, Practice, first_visit }
-import ./rules/shed { Change, Id, first_id }
+import ./rules/refusal { Refusal }
+import ./rules/shed { Change, Id, Lot, first_id }
 import ./rules/steps { Step }
 import ./rules/units { Minute }
 import ./calendar
 
 // The area :unsent is the one that survives a browser being killed.
-live saved = storage.slot(
-  "rice-notebook",
-  first_visit(),
-  area: :unsent,
-  on.outside_change: if not @is_practice { enter_with_undo.stop() },
-)
+live saved =
+  storage.slot("rice-notebook", first_visit(), area: :unsent, on.outside_change: hear_other_tab())
 
 // It isn't saved, so it belongs to this tab, and ends when that's closed or reloaded.
 var practice: Practice? = none
@@ -33,18 +30,44 @@ pub live is_practice = @practice is not none
 pub live is_unreadable = @saved.is_unreadable
 pub live minutes_ahead = @open_notebook.minutes_ahead()
 
-pub var on_show: Id? = most_pressing(@shed.under_way, @now)
+// The real batches as they were before another tab's latest save.
+var last_heard = @saved.value.real
+
+// The batch on show, as she last saw it. Its dialogs go by this if another tab sows or deletes it.
+var chosen = lot_for(most_pressing(@shed.under_way, @now))
+
+pub live on_show = @chosen?.id
 
 // A batch that's added in practice can have the same id as a real one, so this is kept apart.
 var on_show_before_practice: Id? = none
 
-pub live lot = if @on_show is some(id) { @shed.lot(id) } else { none }
+var undo_offered_for: Id? = none
+
+pub live lot = if lot_for(@on_show) is some(current) { some(current) } else { @chosen }
+pub live is_under_way = lot_for(@on_show) is not none
 
 // With no batch on show, no step is drawn, and so this empty one is never seen.
 pub live batch = @lot?.batch else Batch {}
 pub live is_warm_enough = @batch.is_warm_enough(@now)
 
 pub var step = @batch.current_step(@now)
+
+fn lot_for(id: Id?) -> Lot? { @shed.lot(try id) }
+
+fn hear_other_tab() {
+  before = replace(edit @last_heard, @saved.value.real)
+  if @is_practice { return }
+
+  // An Undo mustn't erase the other tab's work on its batch.
+  if lot_for(@undo_offered_for) is some(current)
+      and before.lot(current.id)?.batch != current.batch {
+    enter_with_undo.stop()
+  }
+
+  // She's never moved from one batch to another unawares, or she might enter for the wrong tub.
+  id = @on_show else return choose(none)
+  if before.lot(id) is some(seen) { @chosen = seen }
+}
 
 fn read_clock() -> Minute {
   calendar.minute_of(Clock.now()) else panic("the device's clock is outside 1970 to 9999")
@@ -75,30 +98,37 @@ fn change_real(change: Change) {
     changed.apply(change)
     newest.real = changed.real
   })
+
+  @last_heard = @saved.value.real
 }
 
 fn apply(change: Change) {
   if @practice is none { change_real(change) } else { change_practice(it => it.apply(change)) }
 }
 
-fn id_on_show() -> Id {
-  @on_show else panic("a batch's control was drawn with no batch on show")
+fn lot_on_show() -> Lot {
+  @lot else panic("a batch's control was drawn with no batch on show")
 }
 
 // Makes an entry for the batch on show.
-pub fn enter(entry: Entry) { apply(:enter(id_on_show(), entry)) }
+pub fn enter(entry: Entry) { apply(:enter(lot_on_show().id, entry)) }
+
+// The same, for a control that has no place of its own to say why it's refused.
+pub fn enter_or_warn(entry: Entry) {
+  enter(entry) catch refusal { warn(refusal) }
+}
+
+fn warn(refusal: Refusal) { toasts.show(refusal.reason, kind: :warning) }
 
 pub action enter_with_undo(entry: Entry, message: Text, undo: Entry) {
   restart if running
 
-  id = id_on_show()
-  enter(entry) catch refusal {
-    toasts.show(refusal.reason, kind: :warning)
-    return
-  }
-
-  if not await toasts.show_with_button(message, "Undo") { return }
-  apply(:enter(id, undo)) catch _ {
+  Lot { id, name, .. } = lot_on_show()
+  enter(entry) catch refusal { return warn(refusal) }
+  @undo_offered_for = id
+  if not await toasts.show_with_button("{name}: {message}", "Undo") { return }
+  apply(:enter(id, undo)) catch refusal {
+    if refusal is :batch_sown | :batch_deleted { return warn(refusal) }
     toasts.show("That can't be undone, as the log has changed since.")
   }
 }
@@ -110,11 +140,12 @@ task withdraw_undo {
   enter_with_undo.stop()
 }
 
-pub fn show(chosen: Step) { @step = chosen }
+pub fn show(wanted: Step) { @step = wanted }
 
-// Opens a batch at its current step.
+// Opens a batch at its current step, or the most pressing one if that isn't under way.
 pub fn choose(id: Id?) {
-  @on_show = id
+  @chosen = lot_for(id)
+  if @chosen is none { @chosen = lot_for(most_pressing(@shed.under_way, @now)) }
   @step = @batch.current_step(@now)
 }
 
@@ -146,4 +177,20 @@ pub action end_practice() {
 pub fn add_batch(name: Str) {
   apply(:add(name, @on_show))
   choose(@shed.under_way.last()?.id)
+}
+
+pub fn rename_batch(id: Id, name: Str) { apply(:rename(id, name)) }
+
+pub action delete_batch(id: Id, name: Text) {
+  skip if running
+
+  is_sure = await dialog.confirm(
+    if @is_practice { "Delete the practice copy of {name}?" } else { "Delete {name}?" },
+    detail: "Its ticks, readings, counts, targets and sowing day will go.",
+    accept: "Delete this batch",
+    is_destructive: true,
+  )
+  if not is_sure { return }
+  apply(:delete(id)) catch refusal { return warn(refusal) }
+  if @on_show == id { choose(none) }
 }

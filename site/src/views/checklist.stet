@@ -22,7 +22,7 @@ pub view Checklist(step: Step) {
             aria-label={chore.title}
             aria-describedby="how-{chore.name}"
             checked={state.batch.ticked.has(chore)}
-            on.change={state.enter(if checked { :tick(chore) } else { :untick(chore) })}
+            on.change={state.enter_or_warn(if checked { :tick(chore) } else { :untick(chore) })}
           />
           <strong>{chore.title}</strong>
           <span id="how-{chore.name}">{how_to(chore)}</span>

@@ -21,7 +21,7 @@ pub view CountStep() {
   fn record() {
     @is_left_blank = @sprouted is none
     if @grains is some(grains) and @sprouted is some(sprouted) and not @is_too_many {
-      state.enter(:count(Sample { at: state.now, grains, sprouted }))
+      state.enter_or_warn(:count(Sample { at: state.now, grains, sprouted }))
       @sprouted = none
     }
   }

@@ -26,7 +26,7 @@ pub view Draining(soak: Soak) {
     if soak.drained_at is some(at) and at < state.now {
       @asking_about = at
     } else {
-      state.enter(:undo_drain)
+      state.enter_or_warn(:undo_drain)
     }
   }
 
@@ -39,7 +39,7 @@ pub view Draining(soak: Soak) {
           aria-label="I've drained the tub"
           aria-describedby="drain-advice"
           checked={@is_drained}
-          on.change={if checked { state.enter(:drain(state.now)) } else { untick() }}
+          on.change={if checked { state.enter_or_warn(:drain(state.now)) } else { untick() }}
         />
         <strong>"I've drained the tub"</strong>
         <span id="drain-advice" class="hint">{advice(state.is_warm_enough, @is_drained)}</span>
@@ -58,7 +58,7 @@ pub view Draining(soak: Soak) {
 // Only she knows whether the tick was a slip, and so whether the time since then should count.
 view Undraining(drained_at: Minute, on.close) {
   fn answer(entry: Entry) {
-    state.enter(entry)
+    state.enter_or_warn(entry)
     on.close()
   }
 

@@ -65,7 +65,7 @@ view SowingLeaf() {
       type="date"
       max="9999-12-31"
       value={state.batch.sowing_day}
-      on.change={state.enter(:plan_sowing(value))}
+      on.change={state.enter_or_warn(:plan_sowing(value))}
     />
   </p>
 }

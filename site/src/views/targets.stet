@@ -8,7 +8,12 @@ import ../state
 pub view TargetsButton() {
   var is_open = false
 
-  <button class="ghost" aria-label="Targets" on.click={@is_open = true}>
+  <button
+    class="ghost"
+    aria-label="Targets"
+    disabled={not state.is_under_way}
+    on.click={@is_open = true}
+  >
     <Icon name={icons.sliders_horizontal}/><span class="wide-only">"Targets"</span>
   </button>
   if @is_open {
@@ -21,7 +26,7 @@ view TargetsDialog(targets: Targets, on.close) {
   var draft = Draft.of(targets)
 
   fn save(chosen: Targets) {
-    state.enter(:set_targets(chosen))
+    state.enter_or_warn(:set_targets(chosen))
     on.close()
   }
 

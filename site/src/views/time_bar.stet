@@ -40,6 +40,7 @@ fn mode_text() -> Text {
 
 // It's 0 if the target is behind her, or isn't on its way.
 fn minutes_to_target() -> Size {
+  if not state.is_under_way { return 0 }
   soak = state.batch.soak else return 0
   finish = forecast.reaches(soak, state.batch.targets.warmth()) else return 0
   max(0, finish - state.now)
