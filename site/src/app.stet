@@ -6,6 +6,7 @@ import ./state
 import ./views/batches { Departed, NameBar, NewBatchButton, NoBatches }
 import ./views/counting { CountStep }
 import ./views/draining { ClosedStep }
+import ./views/past { PastBatches }
 import ./views/preparing { FloatStep, RinseStep }
 import ./views/round { Round }
 import ./views/soaking { SoakStep }
@@ -27,6 +28,8 @@ claim never uses Storage.set except [
   state.add_batch,
   state.rename_batch,
   state.delete_batch,
+  state.mark_sown,
+  state.reopen,
 ]
 
 // Every save goes through this, which can't be called during practice.
@@ -69,6 +72,7 @@ view Page() {
       if state.lot is some(lot) {
         <BatchOnShow key={(state.is_practice, lot.id)} lot={lot}/>
       }
+      if not state.shed.past.is_empty() { <PastBatches/> }
     </main>
     <TimeBar/>
     <dialog.ConfirmDialog/>

@@ -36,6 +36,11 @@ pub fn time_text(minute: Int) -> Text { locale.moment_time(moment_of(minute)) }
 
 pub fn date_and_time(minute: Int) -> Text { "{date_text(date_of(minute))}, {time_text(minute)}" }
 
+// This is for a record that she'll read in another year.
+pub fn date_year_and_time(minute: Int) -> Text {
+  "{locale.date(date_of(minute), :medium)}, {time_text(minute)}"
+}
+
 // A length of time in its two largest units, as in "4 days 3 h" or "3 h 20 min".
 pub fn span_text(minutes: Int) -> Text {
   if minutes < hour { return "{minutes} min" }

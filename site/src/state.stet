@@ -194,3 +194,17 @@ pub action delete_batch(id: Id, name: Text) {
   apply(:delete(id)) catch refusal { return warn(refusal) }
   if @on_show == id { choose(none) }
 }
+
+pub fn mark_sown() {
+  Lot { id, name, .. } = lot_on_show()
+  apply(:sow(id, @now)) catch refusal { return warn(refusal) }
+  toasts.show("{name} is sown, and has moved to Past batches.", kind: :success)
+  choose(none)
+  Window.scroll_to("top")
+}
+
+pub fn reopen(id: Id) {
+  apply(:reopen(id)) catch refusal { return warn(refusal) }
+  choose(id)
+  Window.scroll_to("top")
+}

@@ -4,6 +4,7 @@ import ../art/tray { Tray }
 import ../calendar
 import ../rules/sample { Sample, SampleSize, Sprouted }
 import ../state
+import ./past { Sowing }
 import ./trail { StepTitle }
 
 const usual_size = 100
@@ -59,6 +60,7 @@ pub view CountStep() {
       <div role="status">
         if @latest is some(sample) { <Advice sample={sample}/> }
       </div>
+      <Sowing/>
       if not state.batch.samples.is_empty() { <PastCounts/> }
     </div>
   </div>

@@ -71,7 +71,7 @@ table control_for(kind: Kind) -> Str {
   :fresh_water => "change-water"
   :reading     => "new-reading"
   :count       => "sprouted"
-  :sow         => "advice"
+  :sow         => "mark-sown"
 }
 
 action go_to_job(id: Id, kind: Kind) {

@@ -5,6 +5,7 @@ import ../rules/schedule
 import ../rules/units { hour }
 import ../state
 import ./checklist { Checklist }
+import ./past { Sowing }
 import ./plan { Plan }
 import ./trail { Onward, StepTitle }
 
@@ -39,6 +40,7 @@ pub view SproutStep() {
       <Checklist step={:sprout}/>
       <Onward to={:count}>"Count a sample"</Onward>
       <Plan/>
+      <Sowing/>
     </div>
   </div>
 }
