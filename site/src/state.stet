@@ -177,6 +177,7 @@ pub action end_practice() {
 pub fn add_batch(name: Str) {
   apply(:add(name, @on_show))
   choose(@shed.under_way.last()?.id)
+  Window.scroll_into_view("batch-name")
 }
 
 pub fn rename_batch(id: Id, name: Str) { apply(:rename(id, name)) }

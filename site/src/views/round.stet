@@ -43,17 +43,18 @@ view Line(lot: Lot) {
 view JobButton(lot: Lot, job: Job) {
   live is_due = job.is_due(state.now)
   live words = "{job.kind.label} {if @is_due { "due" } else { "next" }}"
-  live time = calendar.date_and_time(job.at)
 
   <button
     class="job"
     class.due={@is_due}
-    aria-label="{lot.name}: {@words}, {@time}"
+    aria-label="{lot.name}: {@words}, {calendar.date_and_time(job.at)}"
     on.click={go_to_job(lot.id, job.kind)}
   >
     <strong>{@words}</strong>
     " "
-    <small>{@time}</small>
+    <small>
+      "{calendar.date_text(calendar.date_of(job.at))}, " <span>{calendar.time_text(job.at)}</span>
+    </small>
   </button>
 }
 
@@ -64,6 +65,7 @@ action go_to_batch(id: Id) {
   state.choose(id)
   await next_draw()
   Window.focus("batch-name")
+  Window.scroll_into_view("batch-name")
 }
 
 table control_for(kind: Kind) -> Str {

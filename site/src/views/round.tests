@@ -109,3 +109,16 @@ test "on a phone, the busiest line leaves room for the grain, and each of its jo
     tab.click(control)
   }
 }
+
+test "choosing a batch brings it into view, when a round of six fills the phone" {
+  set_time_limit(2m)
+  var tab = open_tab("/")
+  tab.resize(390, 800)
+  for name in ["B", "C", "D", "E", "F"] { add_batch(tab, name) }
+  expect is_in_view(tab, "#batch-name") and is_in_view(tab, ".trail")
+  tab = come_back(tab, 0s)
+  tab.resize(390, 800)
+  expect not is_in_view(tab, ".trail")
+  choose(tab, "B")
+  expect is_in_view(tab, "#batch-name") and is_in_view(tab, ".trail")
+}
