@@ -130,6 +130,38 @@ fn puts_away(id: Id, move: Move) -> Bool {
   move is :apply(:sow(gone, _) | :delete(gone)) and gone == id
 }
 
+proof fn feels_only_its_own_entry(notebook: Notebook, id: Id, move: Move) {
+  require not puts_away(id, move)
+  claim if notebook.batch(id) is some(batch) and played(notebook, move) is some(next) {
+    if entry_for(id, move) is some(entry) and after(batch, entry) is some(changed) {
+      next.batch(id) == changed
+    } else {
+      next.batch(id) == batch
+    }
+  }
+}
+
+// What a batch comes to if it's the only one, and gets just the entries that were made for it.
+spec fn alone(batch: Batch, id: Id, moves: [Move]) -> Batch? {
+  first = moves.first() else return batch
+  entry = entry_for(id, first) else return alone(batch, id, moves[1..])
+  alone(after(batch, entry) else batch, id, moves[1..])
+}
+
+// Whatever she does with her other batches, one that stays under way is just as it would be alone.
+pub proof fn each_batch_is_as_if_alone(notebook: Notebook, id: Id, moves: [Move]) {
+  require every move in moves { not puts_away(id, move) }
+  claim if notebook.batch(id) is some(batch)
+      and played_all(notebook, moves) is some(later)
+      and alone(batch, id, moves) is some(by_itself) {
+    later.batch(id) == by_itself
+  }
+
+  if moves.first() is some(move) and played(notebook, move) is some(next) {
+    each_batch_is_as_if_alone(next, id, moves[1..])
+  }
+}
+
 // The move leaves the batch under way, and doesn't mend this reading of it.
 fn spares(id: Id, reading: Reading, move: Move) -> Bool {
   not puts_away(id, move) and not (entry_for(id, move) is some(entry) and is_about(entry, reading))
@@ -214,14 +246,32 @@ proof fn survives_moves(
   if later.first() is some(move)
       and played(slipped, move) is some(mistaken)
       and played(careful, move) is some(ideal) {
-    if entry_for(id, move) is some(entry)
-        and slipped.batch(id) is some(one)
-        and careful.batch(id) is some(other) {
-      survives_entry(one, other, wrong, right, entry)
-      if wrong.at == right.at { temperature_refuses_nothing(one, other, wrong, right, entry) }
-    }
-
+    survives_move(slipped, careful, id, wrong, right, move)
     survives_moves(mistaken, ideal, id, wrong, right, later[1..])
+  }
+}
+
+proof fn survives_move(
+  slipped: Notebook,
+  careful: Notebook,
+  id: Id,
+  wrong: Reading,
+  right: Reading,
+  move: Move,
+) {
+  require is_put_right(slipped, id, :correct(wrong, right), careful) and spares(id, wrong, move)
+  require wrong.at == right.at or is_refused(slipped, id, move) == is_refused(careful, id, move)
+  claim if played(slipped, move) is some(mistaken) and played(careful, move) is some(ideal) {
+    is_put_right(mistaken, id, :correct(wrong, right), ideal)
+  }
+
+  feels_only_its_own_entry(slipped, id, move)
+  feels_only_its_own_entry(careful, id, move)
+  if entry_for(id, move) is some(entry)
+      and slipped.batch(id) is some(one)
+      and careful.batch(id) is some(other) {
+    survives_entry(one, other, wrong, right, entry)
+    if wrong.at == right.at { temperature_refuses_nothing(one, other, wrong, right, entry) }
   }
 }
 

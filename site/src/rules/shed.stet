@@ -1,7 +1,7 @@
 // All her batches: those that are under way, and those that she has sown.
 import json { Json }
 import unicode
-import ./batch { Batch, Entry }
+import ./batch { Batch, Entry, after }
 import ./refusal { Refusal }
 import ./targets { Targets }
 import ./units { Minute }
@@ -26,10 +26,35 @@ pub type Shed {
   pub readonly past: List<Sown>,
   pub readonly next_id: Id,
 }
+  claim @under_way.size <= 6
+  // Those under way are in the order added.
+  // allow(slow-guard): There are at most six.
+  claim every i in 0..@under_way.size {
+    every j in 0..i { @under_way[j].id < @under_way[i].id }
+  }
+  // Each id stands for one batch.
+  claim every lot in @under_way { lot.id < @next_id }
+  // allow(slow-guard): The inner loop has at most six.
+  claim every sown in @past {
+    sown.lot.id < @next_id and every lot in @under_way { lot.id != sown.lot.id }
+  }
+  // allow(slow-guard): She sows a few batches a year.
+  claim every i in 0..@past.size {
+    every j in 0..i { @past[j].lot.id != @past[i].lot.id }
+  }
 
 pub Shed is Json
 
+// This isn't a claim of the type, or a change in Unicode's rules could make a save unreadable.
+spec fn names_differ(shed: Shed) -> Bool {
+  every one in shed.under_way {
+    every other in shed.under_way { one.id == other.id or not is_same_name(one.name, other.name) }
+  }
+}
+
 pub fn Shed.new(name: Str, batch: Batch) -> Shed {
+  claim names_differ(result) and result.lot(first_id)?.batch == batch
+
   Shed { under_way: [Lot { id: first_id, name, batch }], past: [], next_id: first_id + 1 }
 }
 
@@ -47,7 +72,38 @@ pub type Change =
   | reopen(Id)
   | delete(Id)
 
+// The batch that a change is made for.
+pub fn Shed.subject(self, change: Change) -> Id {
+  match change {
+    :add(_, _) => @next_id
+    :enter(id, _) | :rename(id, _) | :sow(id, _) | :reopen(id) | :delete(id) => id
+  }
+}
+
+spec fn may_be_named(shed: Shed, id: Id, typed: Str) -> Bool {
+  1 <= unicode.grapheme_count(unicode.trim(typed)) <= 30 and every lot in shed.under_way {
+    lot.id == id or not is_same_name(lot.name, unicode.trim(typed))
+  }
+}
+
 pub fn Shed.apply(edit self, change: Change) {
+  claim if fails { identical(self, old self) }
+  claim if names_differ(old self) { names_differ(self) }
+
+  // It changes only the batch that it was made for.
+  spec subject = old @subject(change)
+  claim every other: Id { other == subject or @lot(other) == old @lot(other) }
+  claim every sown: Sown {
+    sown.lot.id == subject or @past.has(sown) == old @past.has(sown)
+  }
+
+  // Only deleting loses a batch, and no new batch ever gets an old one's id.
+  claim if change is not :delete(_) and (old @lot(subject) is not none or old @is_sown(subject)) {
+    @lot(subject) is not none or @is_sown(subject)
+  }
+
+  claim @next_id >= old @next_id
+
   match change {
     :enter(id, entry) => @enter(id, entry)
     :add(name, on_show) => @add(name, on_show)
@@ -59,11 +115,24 @@ pub fn Shed.apply(edit self, change: Change) {
 }
 
 fn Shed.enter(edit self, id: Id, entry: Entry) {
+  claim if old @lot(id) is some(was) and after(was.batch, entry) is some(batch) {
+    succeeds and @lot(id) == Lot { ..was, batch }
+  } else {
+    fails
+  }
+
   position = @locate(id)
   @under_way[position].batch.enter(entry)
 }
 
 fn Shed.add(edit self, typed: Str, on_show: Id?) {
+  claim succeeds == (old @under_way.size < 6 and may_be_named(old self, old @next_id, typed))
+  spec empty = Batch { targets: old @targets_for_new(on_show) }
+  claim if succeeds {
+    @under_way
+      == old @under_way + [Lot { id: old @next_id, name: unicode.trim(typed), batch: empty }]
+  }
+
   @check_room()
   name = @free_name(typed, @next_id)
   @under_way.push(Lot { id: @next_id, name, batch: Batch { targets: @targets_for_new(on_show) } })
@@ -76,11 +145,22 @@ fn Shed.targets_for_new(self, on_show: Id?) -> Targets {
 }
 
 fn Shed.rename(edit self, id: Id, typed: Str) {
+  claim succeeds == (old @lot(id) is not none and may_be_named(old self, id, typed))
+  claim if succeeds and old @lot(id) is some(was) {
+    @lot(id) == Lot { ..was, name: unicode.trim(typed) }
+  }
+
   position = @locate(id)
   @under_way[position].name = @free_name(typed, id)
 }
 
 fn Shed.sow(edit self, id: Id, at: Minute) {
+  claim if old @lot(id) is some(lot) and lot.batch.is_sprouting_open(at) {
+    succeeds and @lot(id) is none and @past == [Sown { lot, at }] + old @past
+  } else {
+    fails
+  }
+
   position = @locate(id)
   if not @under_way[position].batch.is_sprouting_open(at) { fail Refusal.sprouting_closed }
   lot = @under_way.remove(position)
@@ -88,6 +168,16 @@ fn Shed.sow(edit self, id: Id, at: Minute) {
 }
 
 fn Shed.reopen(edit self, id: Id) {
+  claim succeeds
+    == (old @under_way.size < 6 and any sown in old @past {
+      sown.lot.id == id
+        and every lot in old @under_way { not is_same_name(lot.name, sown.lot.name) }
+    })
+
+  claim if succeeds {
+    every sown in old @past { sown.lot.id != id or @lot(id) == sown.lot }
+  }
+
   if @lot(id) is not none { fail Refusal.batch_reopened }
   position = @past.find_where(sown => sown.lot.id == id) else fail Refusal.batch_deleted
   @check_room()
@@ -97,6 +187,9 @@ fn Shed.reopen(edit self, id: Id) {
 }
 
 pub fn Shed.delete(edit self, id: Id) {
+  claim succeeds == (old @lot(id) is not none or old @is_sown(id))
+  claim @lot(id) is none and not @is_sown(id)
+
   if @past.find_where(sown => sown.lot.id == id) is some(position) {
     _ = @past.remove(position)
   } else {
