@@ -16,3 +16,14 @@ test "a saved batch that uses every field keeps its meaning" {
   expect real.ticked == [:mix_brine, :wrap] and real.water_changes == [30_065_580]
   expect real.sowing_day?.day == 6
 }
+
+test "a save with several batches keeps its meaning" {
+  var shed = json.decode<Saved>(
+    `{"stet_version":2,"real":{"under_way":[{"id":3,"name":"Late","batch":{}}],"past":[{"lot":{"id":2,"name":"Sticky","batch":{"targets":{"degree_days":60}}},"at":30072120}],"next_id":5}}`
+  ).real
+  expect shed.past[0].at == 30_072_120
+  shed.apply(:add("New", none))
+  shed.apply(:reopen(2))
+  expect shed.under_way.map(lot => "{lot.id} {lot.name} {lot.batch.targets.degree_days}")
+    == ["2 Sticky 60", "3 Late 100", "5 New 60"]
+}
