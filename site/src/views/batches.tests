@@ -160,8 +160,7 @@ test "another tab's entry withdraws an Undo for that batch alone" {
 
 test "practice copies every batch, and the real ones still call by name" {
   set_time_limit(2m)
-  tab = come_back(start_both("10", "20"), 24h - 1m)
-  choose(tab, "Sticky")
+  tab = start_both("10", "20")
   tab.click("To the target")
   expect shown(tab, "#now") == "Sat, Mar 6, 9:00 AM"
   expect listed(tab) == "Main 50.0 of 100 | Sticky 100.0 of 100"
@@ -169,7 +168,7 @@ test "practice copies every batch, and the real ones still call by name" {
   rename(tab, "Glutinous")
   add_batch(tab, "Late")
   expect listed(tab) == "Glutinous 100.0 of 100 | Late 0.0 of 100" and shown(tab, ".alert") == ""
-  wait(1m)
+  wait(24h)
   expect shown(tab, ".alert").starts_with("Your real seed needs fresh water: Main and Sticky.")
   expect tab.title().starts_with("Fresh water for Main, Sticky and Glutinous (practice)!")
   for step in ["Back to real time", "Leave practice"] { tab.click(step) }

@@ -124,3 +124,10 @@ test "a long name among the past batches fits the screen" {
   tab.click("I've sown it")
   expect not tab.overflows_horizontally(css("html, #past, #past div:has(> table), .toast"))
 }
+
+test "a double click sows one batch, and not the next one too" {
+  tab = both_sprouting()
+  go(tab, "Sprout")
+  tab.double_click("I've sown it")
+  expect listed(tab) == "Main 100.0 of 100"
+}
