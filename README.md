@@ -1,6 +1,6 @@
 # Rice Seed Soaking Guide
 
-A web page that takes rice seed through floating, rinsing, soaking, sprouting and counting. Its soak timer runs on warmth: a day in 12 °C water adds 12 degree-days, and a big grain swells as they add up. There's no server, and the batch is saved in your browser. It's written in Stet, whose pages are experimental, and has only been tried in Chromium.
+A web page that takes rice seed through floating, rinsing, soaking, sprouting and counting. Its soak timer runs on warmth: a day in 12 °C water adds 12 degree-days, and a big grain swells as they add up. There's no server, and your batches are saved in your browser. It's written in Stet, whose pages are experimental, and has only been tried in Chromium.
 
     stet run --watch    # serves the page, with Node 22.15 or later
     stet test           # runs the tests
@@ -13,12 +13,13 @@ A web page that takes rice seed through floating, rinsing, soaking, sprouting an
 2. Enter the water's temperature morning and evening. **Earlier…** is for a reading that you forgot to enter, and the pencil in the log corrects one.
 3. Change the water when the second timer calls. It calls on the page and in the tab's title, so it can't reach you while the page is closed. Your real seed calls during a practice run too.
 4. At the target, drain the tub and tick that off. If you tick late, correct the time with its pencil. Sprout the seed, and count a sample to see whether to sow or wait.
+5. Press **I've sown it**, and the batch is kept under **Past batches** for next spring.
 
 The **targets** start at 100 degree-days, fresh water every 24 hours, 36 hours of sprouting and 80% sprouted. These and the page's tips are common rules of thumb, so adjust them to your variety.
 
 **Noon on the sowing day** is the one deadline. Seed that's expected on that day by noon exactly is right on it. Any later is late, and the plan says to use warmer water or sow later. But a count that meets your goal at any hour of that day is right on it too.
 
-The bar at the bottom **skips ahead in time** on a practice copy, and is purple until you go back to real time. **Peek at an example soak** opens one that's half done. A practice run belongs to the tab that began it, and ends when that's closed or reloaded, so the page always opens on your real batch in real time. It never undoes real entries that you make in another tab, and its copy doesn't follow them. A note beside the reading form says that entries won't be kept.
+The bar at the bottom **skips ahead in time** on a practice copy, and is purple until you go back to real time. **Peek at an example soak** opens one that's half done. A practice run belongs to the tab that began it, and ends when that's closed or reloaded, so the page always opens on your real batches in real time. It never undoes real entries that you make in another tab, and its copy doesn't follow them. A note beside the reading form says that entries won't be kept.
 
 ## Several batches
 
@@ -41,25 +42,28 @@ The bar at the bottom **skips ahead in time** on a practice copy, and is purple 
 
 These are proved, of the code in site/src/rules:
 
-- **Correcting a reading is the same as typing it right.** Get its temperature or its time wrong, make other entries, skip ahead, and correct it: the batch on show is the very one that typing it right would have given. The same is proved of a batch in which a correction was mistyped. The proofs leave out entries that themselves correct or remove that reading, starting a new batch, opening the example or leaving practice in between, and a wrong time that changes which entries are refused.
+- **Correcting a reading is the same as typing it right.** Get its temperature or its time wrong, make other entries, work on other batches, skip ahead, and correct it: the batch is the very one that typing it right would have given. The same is proved of a batch in which a correction was mistyped. The proofs leave out entries that themselves correct or remove that reading, sowing or deleting that batch, opening the example or leaving practice in between, and a wrong time that changes which entries are refused.
 - **Correcting when the seed was drained or put back is the same as ticking on time.** Tick or untick at the wrong minute, make other entries, and correct it: the batch is the very one that the right minute would have given. The proofs leave out entries in between that mend that same time or take it back, entries that either time would have had refused, and a spell that a wrong clock has recorded twice. But after any such correction, the minutes that she has called dry add no warmth.
 - **Sprouting opens exactly when the warmth target is reached and draining is ticked off.** That's proved of the locks that the page uses, for every batch, so it holds after any correction or late reading. Once the soak has started, the tick always takes effect. At the target it opens sprouting at once, and short of the target no wait will.
-- **Changing the water never resets the soak,** real or practice. It's always accepted, and alters nothing but the list of water changes.
-- Each entry is recorded in the batch on show, and leaves the rest of it alone. One about the soak does nothing before the soak starts. Only one that doesn't fit the soak is refused, and then nothing changes. A correction or a removal is refused if its entry has changed since she saw it. One about time out of the water is refused exactly as "Mending the record" says.
+- **Changing the water never resets the soak,** real or practice. A batch that's under way always accepts it, and it alters nothing but the list of water changes.
+- **An entry changes only the batch that it was made for,** and so do adding, renaming, sowing, reopening and deleting. Whatever she does with the others, a batch that stays under way is just what its own entries would make it alone. One that's sown or deleted takes no entry, and no new batch gets its id. A refusal changes nothing.
+- **A batch's line in the round has a job as due exactly when it's due** by that batch's own timers, plan and count. The line is worked out from that batch and the time alone. Its earliest job comes first, one that isn't due stands alone, and it has none exactly when the batch is unstarted or drained short.
+- At most six are under way, in the order added, and no change gives two of them the same name. Adding, renaming, sowing and reopening are refused exactly as "Several batches" says. Only deleting loses a batch, and reopening gives back the very one that was sown. That names are compared ignoring case is only tested.
+- Each entry is recorded in its batch, and leaves the rest of it alone. One about the soak does nothing before the soak starts. While the batch is under way, only one that doesn't fit the soak is refused, and then nothing changes. A correction or a removal is refused if its entry has changed since she saw it. One about time out of the water is refused exactly as "Mending the record" says.
 - The timer is the sum, over each minute that the seed was in the water, of the latest reading at that minute. Waiting never loses warmth, and seed gains none after the minute of its draining, even from a later reading. When the timer is said to be running or stopped, it does just that until the next entry. If a wrong clock has dated part of the soak in the future, there's a warning instead.
-- The water timer calls exactly when seed in the tub has gone a whole interval without fresh water. A practice run doesn't silence the real seed's call.
+- The water timer calls exactly when seed in the tub has gone a whole interval without fresh water. A practice run doesn't silence any real batch's call.
 - The expected end of the soak is the first minute at which the forecast water would reach the target, and it has arrived exactly when the target has been reached. Neither rounding nor the grain's swelling makes a short soak look finished.
 - A sample says to sow exactly when it meets the goal, and never when nothing has sprouted. The advice goes by the last count in the list, unless that's from before the draining.
 - The plan is early, on the day or late according to when the seed is expected to have sprouted, with noon as the deadline until a count meets the goal. Until sprouting is open and a count says to sow, that time is never in the past, and the plan is never in time for a sowing day that has gone by. A soak that's late and short of its target is given a water temperature exactly when one of at most 35 °C would have it sprouted by noon on the sowing day.
-- Skipping ahead, and whatever is entered on the practice copy, leaves the real batch as it was.
+- Skipping ahead, and whatever is entered on the practice copy, leaves the real batches as they were.
 
-The claims in app.stet cover every control, and rest on Stet's experimental model of a page: a new batch is started only after a yes, and **nothing is saved during practice,** or by going into it or out of it. The saved type has no room for a practice run. What's saved in real time is only tested, and so are opening in real time and the question before leaving practice.
+The claims in app.stet cover every control, and rest on Stet's experimental model of a page: a batch is deleted only after a yes, and **nothing is saved during practice,** or by going into it or out of it. The saved type has no room for a practice run. What's saved in real time is only tested, and so are opening in real time and the question before leaving practice.
 
 The proofs are about calls that return, so they don't rule out a panic. They stop at the views, and take the time, each entry's time and the sowing day's hours as given.
 
-These are only tested: which entry each control makes, and that state.stet passes it on; all that the page draws and says, including how early or late the seed is, and when it calls for a reading; refusing a reading in the future; the log's lines; the marks for floating and rinsing; saving; time zones; and the use of two tabs. app.tests also plays whole soaks on the page beside a plain model.
+These are only tested: which entry each control or Undo makes, and that state.stet passes it on for the right batch; which batch the page opens on; a new batch's targets; the reason that a refusal gives; all that the page draws and says, including how early or late the seed is, and when it calls for a reading; refusing a reading in the future; the log's lines; the marks for floating and rinsing; saving; time zones; and the use of two tabs. app.tests also plays whole soaks on the page beside a plain model, and shed.tests does the same for the list of batches.
 
-Checked at run time: typed numbers are in range, and a saved batch has numbers in range and a valid log of readings. One that doesn't is replaced by a new batch, with a warning.
+Checked at run time: typed numbers are in range, and a save has numbers in range, valid logs of readings, no id twice and at most six batches under way. One that doesn't is replaced, as a whole, by a new batch, with a warning. The version that kept one batch can't read this one's save, and would replace it in that way, so reload any tab that was open before the upgrade.
 
 ## Mending the record
 
@@ -86,4 +90,4 @@ Checked at run time: typed numbers are in range, and a saved batch has numbers i
 
 In site/src, rules/ has the rules, with no vars or views. state.stet saves the notebook and reads the clock, views/ has the steps and their page tests, and art/ has the drawings. saved/, at the top, records the saved layout (`stet doc SCHEMAS`).
 
-The page uses Stet's look, tabs, dialogs, toasts, icons and data table. It leaves out widgets/relative_time, which follows the device's clock and so would be wrong after skipping ahead. The spells out of the water are a plain list, like the counts, as there are too few to sort or page. The graph is plain SVG, as this copy of Stet has no part for charts.
+The page uses Stet's look, tabs, dialogs, toasts, icons and data table. It leaves out widgets/relative_time, which follows the device's clock and so would be wrong after skipping ahead. The spells out of the water are a plain list, like the counts, as there are too few to sort or page. So is the round, which isn't tabs because each line holds several buttons. The graph is plain SVG, as this copy of Stet has no part for charts.

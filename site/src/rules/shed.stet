@@ -59,7 +59,11 @@ pub fn Shed.new(name: Str, batch: Batch) -> Shed {
 }
 
 // It's none unless the batch is under way.
-pub fn Shed.lot(self, id: Id) -> Lot? { @under_way.first_where(lot => lot.id == id) }
+pub fn Shed.lot(self, id: Id) -> Lot? {
+  claim every lot: Lot { (result == lot) == (lot.id == id and @under_way.has(lot)) }
+
+  @under_way.first_where(lot => lot.id == id)
+}
 
 pub fn Shed.is_sown(self, id: Id) -> Bool { @past.any(sown => sown.lot.id == id) }
 
