@@ -10,7 +10,7 @@ A web page that takes rice seed through floating, rinsing, soaking, sprouting an
 ## Using it
 
 1. Tick off the floating and the rinsing, start the soak, and pick your sowing day.
-2. Enter the water's temperature morning and evening. **Earlier…** is for a reading that you forgot to enter, and the pencil in the log corrects one.
+2. Enter the water's temperature morning and evening. **Earlier…** is for a reading that you forgot to enter, and the pencil in the log corrects one. Tick **Also for** to give the reading to other tubs that stand beside this one.
 3. Change the water when the second timer calls. It calls on the page and in the tab's title, so it can't reach you while the page is closed. Your real seed calls during a practice run too.
 4. At the target, drain the tub and tick that off. If you tick late, correct the time with its pencil. Sprout the seed, and count a sample to see whether to sow or wait.
 5. Press **I've sown it**, and the batch is kept under **Past batches** for next spring.
@@ -37,6 +37,16 @@ The bar at the bottom **skips ahead in time** on a practice copy, and is purple 
 - A half-typed form or an open dialog never carries over to another batch, and Undo acts on the batch that it names. An entry or Undo for a batch that's now sown or deleted is refused, and says why.
 - If another tab sows or deletes the batch on show, this one says so in place of its steps, and waits for her to choose another. If another tab makes an entry for a batch, an Undo for that batch is withdrawn.
 - Skipping ahead copies all the batches, on one clock, and **To the target** goes by the one on show. Adding, renaming, sowing, reopening and deleting are then practice too. The example's practice run begins with no other batch. Leaving practice goes back to the real batch that was on show.
+
+## One reading for several tubs
+
+- The form for adding a reading has **Also for**, with a box for each other batch whose seed is in the water, in the round's order. With no such batch it isn't shown. It's there while the batch on show is drained too, for a forgotten reading, but not when starting a soak or correcting a reading.
+- The boxes start unticked, and clear with the rest of the form. A batch that's drained, sown or deleted loses its box and its tick, and if it goes back in the water its box is unticked.
+- **Add reading** gives the same temperature and time, now or earlier, to the batch on show and each ticked one. A notice names them, in the round's order, and the same batch stays on show.
+- **It reaches all of them or none, and no other batch changes.** None gets it if the time is before the start of any of their soaks, or one has a reading at that minute. The form names the first such batch in the round, which may be the one on show, says why, and keeps what she typed and ticked. It doesn't offer to replace a reading.
+- None gets it either if another tab has sown or deleted one of them, and this tab hasn't yet heard.
+- With no box ticked, the reading is for the batch on show alone, with no notice, and she's asked before it replaces one.
+- Each batch keeps its own copy of the reading, so she corrects or removes it one batch at a time. Water changes, draining and counts are for one batch too.
 
 ## The rules
 
