@@ -118,7 +118,7 @@ pub fn enter_or_warn(entry: Entry) {
   enter(entry) catch refusal { warn(refusal) }
 }
 
-fn warn(refusal: Refusal) { toasts.show(refusal.reason, kind: :warning) }
+fn warn(refusal: Refusal) { toasts.show(refusal.reason(), kind: :warning) }
 
 pub action enter_with_undo(entry: Entry, message: Text, undo: Entry) {
   restart if running

@@ -2,6 +2,7 @@
 import json { Json }
 import unicode
 import ./batch { Batch, Entry, after }
+import ./readings { Reading }
 import ./refusal { Refusal }
 import ./targets { Targets }
 import ./units { Minute }
@@ -70,17 +71,19 @@ pub fn Shed.is_sown(self, id: Id) -> Bool { @past.any(sown => sown.lot.id == id)
 // Everything that she can do to her batches.
 pub type Change =
   | enter(id: Id, entry: Entry)
+  | measure_together(ids: List<Id>, reading: Reading)
   | add(name: Text, on_show: Id?)
   | rename(id: Id, name: Text)
   | sow(id: Id, at: Minute)
   | reopen(Id)
   | delete(Id)
 
-// The batch that a change is made for.
-pub fn Shed.subject(self, change: Change) -> Id {
+// Whether a change is made for this batch.
+pub fn Shed.is_subject(self, change: Change, id: Id) -> Bool {
   match change {
-    :add(_, _) => @next_id
-    :enter(id, _) | :rename(id, _) | :sow(id, _) | :reopen(id) | :delete(id) => id
+    :measure_together(ids, _) => ids.has(id)
+    :add(_, _) => id == @next_id
+    :enter(one, _) | :rename(one, _) | :sow(one, _) | :reopen(one) | :delete(one) => id == one
   }
 }
 
@@ -94,22 +97,24 @@ pub fn Shed.apply(edit self, change: Change) {
   claim if fails { identical(self, old self) }
   claim if names_differ(old self) { names_differ(self) }
 
-  // It changes only the batch that it was made for.
-  spec subject = old @subject(change)
-  claim every other: Id { other == subject or @lot(other) == old @lot(other) }
+  // It changes only the batches that it was made for.
+  claim every id: Id { old @is_subject(change, id) or @lot(id) == old @lot(id) }
   claim every sown: Sown {
-    sown.lot.id == subject or @past.has(sown) == old @past.has(sown)
+    old @is_subject(change, sown.lot.id) or @past.has(sown) == old @past.has(sown)
   }
 
   // Only deleting loses a batch, and no new batch ever gets an old one's id.
-  claim if change is not :delete(_) and (old @lot(subject) is not none or old @is_sown(subject)) {
-    @lot(subject) is not none or @is_sown(subject)
+  claim every id: Id {
+    if change is not :delete(_) and (old @lot(id) is not none or old @is_sown(id)) {
+      @lot(id) is not none or @is_sown(id)
+    }
   }
 
   claim @next_id >= old @next_id
 
   match change {
     :enter(id, entry) => @enter(id, entry)
+    :measure_together(ids, reading) => @measure_together(ids, reading)
     :add(name, on_show) => @add(name, on_show)
     :rename(id, name) => @rename(id, name)
     :sow(id, at) => @sow(id, at)
@@ -127,6 +132,22 @@ fn Shed.enter(edit self, id: Id, entry: Entry) {
 
   position = @locate(id)
   @under_way[position].batch.enter(entry)
+}
+
+fn Shed.measure_together(edit self, ids: [Id], reading: Reading) {
+  if ids.any(id => @lot(id) is none) { fail Refusal.one_has_gone }
+  @under_way = @under_way.map(lot => if ids.has(lot.id) { measured(lot, reading) } else { lot })
+}
+
+fn measured(take lot: Lot, reading: Reading) -> Lot {
+  // A batch that isn't soaking yet would ignore the reading, while the others took it.
+  if lot.batch.soak is none { fail Refusal.before_start_of(lot.name) }
+  lot.batch.enter(:measure(reading)) catch refusal {
+    if refusal is :time_taken { fail Refusal.time_taken_in(lot.name) }
+    fail Refusal.before_start_of(lot.name)
+  }
+
+  lot
 }
 
 fn Shed.add(edit self, typed: Str, on_show: Id?) {

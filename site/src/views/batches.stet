@@ -76,7 +76,7 @@ view NameDialog(renamed: Id? = none, old_name: Str = "", on.close) {
     {
       if renamed is some(id) { state.rename_batch(id, @name) } else { state.add_batch(@name) }
     } catch refusal {
-      @problem = refusal.reason
+      @problem = refusal.reason()
       return
     }
 

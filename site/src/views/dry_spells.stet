@@ -101,7 +101,7 @@ view Correction(title: Str, entry: Entry?, on.close, children: view(), more_butt
     }
 
     state.enter(correction) catch refusal {
-      @problem = refusal.reason
+      @problem = refusal.reason()
       return
     }
 

@@ -53,7 +53,7 @@ pub view ReadingForm(purpose: Purpose, on.saved, children: view()) {
     }
 
     state.enter(entry) catch refusal {
-      @problem = refusal.reason
+      @problem = refusal.reason()
       return
     }
 
