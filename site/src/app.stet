@@ -14,6 +14,7 @@ import ./views/sprouting { SproutStep }
 import ./views/targets { TargetsButton }
 import ./views/time_bar { TimeBar }
 import ./views/trail { Trail }
+import ./wording { in_words }
 
 const name = "Rice Seed Soaking Guide"
 
@@ -25,6 +26,7 @@ claim before Shed.delete(_, _) { dialog.confirm returned true }
 claim never uses Storage.set except [
   state.enter,
   state.enter_with_undo,
+  state.measure_together,
   state.add_batch,
   state.rename_batch,
   state.delete_batch,
@@ -34,13 +36,6 @@ claim never uses Storage.set except [
 
 // Every save goes through this, which can't be called during practice.
 claim never uses Storage.set except [state.change_real]
-
-fn in_words(names: [Text]) -> Text {
-  if names.size <= 2 { return names.join(" and ") }
-  "{names[..names.size - 1].join(", ")} and {names[names.size - 1]}"
-}
-
-expect in_words(["Main", "Sticky", "Late"]) == "Main, Sticky and Late"
 
 view Page() {
   live real_calls = state.calling_for_water.real

@@ -6,11 +6,13 @@ import ./rules/batch { Batch, Entry }
 import ./rules/example { example_batch }
 import ./rules/jobs { most_pressing }
 import ./rules/notebook { Notebook, Practice, first_visit }
+import ./rules/readings { Reading }
 import ./rules/refusal { Refusal }
 import ./rules/shed { Change, Id, Lot, first_id }
 import ./rules/steps { Step }
 import ./rules/units { Minute }
 import ./calendar
+import ./wording { in_words }
 
 // The area :unsent is the one that survives a browser being killed.
 live saved =
@@ -116,6 +118,14 @@ pub fn enter(entry: Entry) { apply(:enter(lot_on_show().id, entry)) }
 // The same, for a control that has no place of its own to say why it's refused.
 pub fn enter_or_warn(entry: Entry) {
   enter(entry) catch refusal { warn(refusal) }
+}
+
+// Enters a reading for the batch on show and these others, or for none of them.
+pub fn measure_together(others: [Id], reading: Reading) {
+  ids = [lot_on_show().id] + others
+  apply(:measure_together(ids, reading))
+  names = @shed.under_way.filter(lot => ids.has(lot.id)).map(lot => lot.name)
+  toasts.show("Added {reading.celsius} °C to {in_words(names)}.", kind: :success)
 }
 
 fn warn(refusal: Refusal) { toasts.show(refusal.reason(), kind: :warning) }

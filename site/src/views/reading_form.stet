@@ -3,6 +3,7 @@ import widgets/dialog
 import ../calendar
 import ../rules/batch { Entry }
 import ../rules/readings { Reading }
+import ../rules/shed { Id, Lot }
 import ../rules/units { Celsius, Minute }
 import ../state
 
@@ -26,7 +27,23 @@ pub view ReadingForm(purpose: Purpose, on.saved, children: view()) {
   var celsius: Celsius? = if purpose is :correct(wrong) { wrong.celsius } else { none }
   var taken: Moment? = if purpose is :correct(wrong) { calendar.moment_of(wrong.at) } else { none }
   var is_earlier = purpose is :correct(_)
+  var ticked: List<Id> = []
   var problem = ""
+
+  live others = if purpose is :measure and state.on_show is some(id) {
+    state.shed.others_in_water(id)
+  } else {
+    []
+  }
+
+  live offered = @others.map(lot => lot.id)
+
+  // A tick goes with its box, so that it isn't there if the batch goes back in the water.
+  task drop_lost_ticks {
+    restart on @offered
+
+    @ticked.retain(id => @offered.has(id))
+  }
 
   fn chosen_time() -> Minute? {
     if @is_earlier { calendar.minute_of(try @taken) } else { state.now }
@@ -47,17 +64,19 @@ pub view ReadingForm(purpose: Purpose, on.saved, children: view()) {
 
   fn save(reading: Reading) {
     var entry = entry_for(purpose, reading)
-    if purpose is :measure and logged_at(reading.at) is some(logged) {
+    if @ticked.is_empty() and purpose is :measure and logged_at(reading.at) is some(logged) {
       if not await asks_to_replace(logged) { return }
       entry = :correct(logged, reading)
     }
 
-    state.enter(entry) catch refusal {
+    {
+      if @ticked.is_empty() { state.enter(entry) } else { state.measure_together(@ticked, reading) }
+    } catch refusal {
       @problem = refusal.reason()
       return
     }
 
-    (@celsius, @is_earlier, @problem) = (none, false, "")
+    (@celsius, @is_earlier, @ticked, @problem) = (none, false, [], "")
     await on.saved()
   }
 
@@ -81,6 +100,7 @@ pub view ReadingForm(purpose: Purpose, on.saved, children: view()) {
     if @is_earlier {
       <label>"Date and time" <input type="datetime-local" required value={edit @taken}/></label>
     }
+    if not @others.is_empty() { <AlsoFor lots={@others} ticked={edit @ticked}/> }
     <div class="buttons">
       <button class="primary">{button_label(purpose)}</button>
       if purpose is not :correct(_) {
@@ -96,6 +116,24 @@ pub view ReadingForm(purpose: Purpose, on.saved, children: view()) {
     </div>
     if @problem != "" { <p class="problem" role="alert">{@problem}</p> }
   </form>
+}
+
+view AlsoFor(lots: [Lot], edit ticked: List<Id>) {
+  <fieldset id="also-for">
+    <legend>"Also for"</legend>
+    for lot in lots {
+      <label>
+        <input
+          type="checkbox"
+          checked={@ticked.has(lot.id)}
+          on.change={
+            if checked { @ticked.push(lot.id) } else { @ticked.retain(id => id != lot.id) }
+          }
+        />
+        <span>{lot.name}</span>
+      </label>
+    }
+  </fieldset>
 }
 
 fn logged_at(at: Minute) -> Reading? {
