@@ -112,3 +112,9 @@ pub fn start_earlier(tab: BrowserTab, celsius: Str) {
   tab.type("Date and time", "2027-03-01T09:00")
   start(tab, celsius)
 }
+
+// Whether all of it is on a phone's screen, below `top`.
+pub fn is_in_view(tab: BrowserTab, selector: Str, top: F64 = 0.0) -> Bool {
+  box = tab.bounding_box(css(selector))
+  box.y >= top and box.y + box.height <= 800.0
+}

@@ -3,7 +3,7 @@ label { margin: 0; font-size: .9rem }
 .temperature { width: 8.5rem }
 .temperature input { min-width: 0; font-size: 1.15rem; font-weight: 700 }
 .buttons { display: flex; flex-wrap: wrap; gap: .3rem }
-.problem, .practice-note { flex-basis: 100% }
+.problem, .practice-note { flex-basis: 100%; overflow-wrap: anywhere }
 .practice-note { padding: .45rem .8rem; border-radius: 12px; background: var(--practice); color: white; font-weight: 600 }
 
 fieldset { display: flex; flex: 1 0 100%; flex-flow: row wrap; gap: .3rem; min-width: 0; margin: 0; padding: 0; border: 0 }

@@ -1,8 +1,10 @@
+import json
 import test_tabs { BrowserTab, css, open_tab, wait }
 import ../helpers {
-  add_batch, add_reading, choose, come_back, go, jobs_shown, listed, rename, shown, start,
-  start_both, start_soak,
+  add_batch, add_reading, choose, choose_job, come_back, delete, go, is_in_view, jobs_shown, listed,
+  rename, shown, start, start_both, start_soak,
 }
+import ../rules/notebook { Saved }
 
 with test_tabs
 
@@ -141,4 +143,99 @@ test "a shared reading in practice leaves the real batches alone" {
   for step in ["Sticky", "Back to real time", "Leave practice"] { tab.click(step) }
   expect listed(tab) == "Main 0.0 of 100 | Sticky 0.0 of 100" and ticked(tab) == []
   expect log_of(tab, "Main") == "10.0" and log_of(tab, "Sticky") == "10.0"
+}
+
+test "a batch that another tab deletes loses its box, and the other tick stays" {
+  tab = come_back(start_three("10", "10", "10"), 12h)
+  for name in ["Sticky", "Late"] { tab.click(name) }
+  other = open_tab("/")
+  delete(other, "Sticky")
+  expect boxes(tab) == "Late" and ticked(tab) == ["Late"]
+  add_reading(tab, "14")
+  expect tab.is_visible("Added 14.0 °C to Main and Late.")
+  other.close()
+  expect listed(come_back(tab, 12h)) == "Main 12.0 of 100 | Late 12.0 of 100"
+}
+
+test "a batch that another tab drains or sows loses its tick, even if it goes back in the water" {
+  tab = come_back(start_both("10", "10"), 240h)
+  tab.click("Sticky")
+  other = open_tab("/")
+  choose(other, "Sticky")
+  other.click("I've drained the tub")
+  if each(false, true) {
+    go(other, "Sprout")
+    other.click("I've sown it")
+    expect boxes(tab) == ""
+    other.click("Reopen Sticky")
+  }
+
+  expect boxes(tab) == ""
+  wait(1m)
+  go(other, "Soak")
+  for step in ["I've drained the tub", "Yes, it's back in now"] { other.click(step) }
+  expect boxes(tab) == "Sticky" and ticked(tab) == []
+  add_reading(tab, "14")
+  expect log_of(tab, "Main") == "14.0 | 10.0" and log_of(tab, "Sticky") == "10.0"
+}
+
+test "two tabs that share a reading with the same batch in one minute can't both succeed" {
+  tab = come_back(start_three("10", "10", "10"), 12h)
+  other = open_tab("/")
+  choose(other, "Late")
+  for it in [tab, other] { it.click("Sticky") }
+  add_reading(other, "15")
+  add_reading(tab, "12")
+  expect shown(tab, ".problem").starts_with("Sticky already has")
+  expect ["Main", "Sticky", "Late"].map(name => log_of(tab, name))
+    == ["10.0", "15.0 | 10.0", "15.0 | 10.0"]
+}
+
+test "a tab that has missed another's save goes by that save, and enters nothing" {
+  tab = come_back(start_three("10", "10", "10"), 12h)
+  for name in ["Sticky", "Late"] { tab.click(name) }
+  var saved = json.decode<Saved>(tab.stored(:unsent, "rice-notebook") else panic("no save"))
+  is_deleted = each(false, true)
+  reading = Reading { at: 30_064_860 + 12 * 60, celsius: 15.0 }
+  saved.real.apply(if is_deleted { :delete(2) } else { :enter(2, :measure(reading)) })
+  tab.store(:unsent, "rice-notebook", json.encode(saved), is_heard: false)
+  add_reading(tab, "12")
+  expect shown(tab, ".problem")
+    == if is_deleted {
+      "One of those batches has been sown or deleted in another tab, so none got the reading."
+    } else {
+      "Sticky already has a reading for that minute, so no batch got this one."
+    }
+
+  expect tab.stored(:unsent, "rice-notebook") == json.encode(saved)
+  expect ticked(tab) == if is_deleted { ["Late"] } else { ["Sticky", "Late"] }
+}
+
+test "on a phone, a reading in the round leads to a form whose five boxes are all in view" {
+  set_time_limit(2m)
+  longest = "W".repeat(30)
+  var tab = start_three("10", "10", "10")
+  for name in [longest, "Red", "Black"] {
+    add_batch(tab, name)
+    start(tab, "10")
+  }
+
+  tab = come_back(tab, 12h)
+  tab.resize(390, 800)
+  choose_job(tab, 2, "Reading due")
+  expect boxes(tab) == "Main | Late | {longest} | Red | Black"
+  for part in ["#new-reading", "#also-for", "#take-reading .primary"] {
+    expect is_in_view(tab, part, top: 48.0)
+  }
+
+  expect not tab.overflows_horizontally(css("html, #take-reading, #also-for, #also-for label"))
+  tab.click(longest)
+  add_reading(tab, "12")
+  expect tab.is_visible("Added 12.0 °C to Sticky and {longest}.")
+  expect not tab.overflows_horizontally(css("html, .toast"))
+  choose_job(tab, 6, "Reading due")
+  tab.click(longest)
+  add_reading(tab, "12")
+  expect shown(tab, ".problem").starts_with(longest)
+  expect not tab.overflows_horizontally(css("html, #take-reading, .problem"))
 }

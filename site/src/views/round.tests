@@ -1,16 +1,10 @@
 import test_tabs { BrowserTab, css, open_tab, wait }
 import ../helpers {
-  add_batch, add_reading, choose, choose_job, come_back, go, jobs_shown, listed, set_target, shown,
+  add_batch, add_reading, choose, choose_job, come_back, go, is_in_view, jobs_shown, listed, set_target, shown,
   start, start_earlier, start_soak,
 }
 
 with test_tabs
-
-// Whether all of it is on a phone's screen, below `top`.
-fn is_in_view(tab: BrowserTab, selector: Str, top: F64 = 0.0) -> Bool {
-  box = tab.bounding_box(css(selector))
-  box.y >= top and box.y + box.height <= 800.0
-}
 
 test "each batch has its own targets and readings" {
   var tab = come_back(start_soak("10"), 24h)
