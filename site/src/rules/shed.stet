@@ -70,7 +70,9 @@ pub fn Shed.is_sown(self, id: Id) -> Bool { @past.any(sown => sown.lot.id == id)
 
 // The batches that can be offered a reading that's taken for `id`, in the round's order.
 pub fn Shed.others_in_water(self, id: Id) -> List<Lot> {
-  @under_way.filter(lot => lot.id != id and lot.batch.soak is not none and not lot.batch.is_drained())
+  @under_way.filter(
+    lot => lot.id != id and lot.batch.soak is not none and not lot.batch.is_drained()
+  )
 }
 
 // Everything that she can do to her batches.

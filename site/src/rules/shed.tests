@@ -66,6 +66,8 @@ type Few = Int where 1 <= it <= 9
 type Deed =
   | add(name: Few, on_show: Few)
   | rename(id: Few, name: Few)
+  | start(id: Few, at: Few)
+  | share(on_show: Few, ticked: Few, also_ticked: Few?, at: Few)
   | soak(Few)
   | aim(Few)
   | sow(Few)
@@ -74,7 +76,22 @@ type Deed =
 
 type Fate = growing | sown(turn: Int) | deleted
 
-data Card { name: Int, target: Int = 100, is_soaked: Bool = false, fate: Fate = :growing }
+data Card {
+  name: Int,
+  target: Int = 100,
+  // The minute of each reading, beginning with the start.
+  readings: List<Int> = [],
+  is_soaked: Bool = false,
+  fate: Fate = :growing,
+}
+
+fn Card.start(edit self, at: Int) {
+  if @readings.is_empty() { @readings.push(at) }
+}
+
+fn Card.can_take(self, at: Int) -> Bool {
+  @readings.first() is some(start) and start <= at and not @readings.has(at)
+}
 
 // A plain model of the ticket, with a card for each batch that there has ever been.
 data Cards { all: List<Card> = [Card { name: 1 }], turn: Int = 0 }
@@ -107,7 +124,19 @@ fn Cards.record(edit self, deed: Deed) -> Bool {
     }
     :rename(id, name) if @is_growing(id) and (@is_free(name) or @all[id - 1].name == name) =>
       @all[id - 1].name = name
-    :soak(id) if @is_growing(id) => @all[id - 1].is_soaked = true
+    :start(id, at) if @is_growing(id) => @all[id - 1].start(at)
+    :share(on_show, ticked, also_ticked, at) => {
+      chosen = Set.of([on_show, ticked, also_ticked else ticked])
+      for id in chosen {
+        if not @is_growing(id) or not @all[id - 1].can_take(at) { return false }
+      }
+
+      for id in chosen { @all[id - 1].readings.push(at) }
+    }
+    :soak(id) if @is_growing(id) => {
+      @all[id - 1].start(0)
+      @all[id - 1].is_soaked = true
+    }
     :aim(id) if @is_growing(id) => @all[id - 1].target = 10 * id
     :sow(id) if @is_growing(id) and @all[id - 1].is_soaked => @all[id - 1].fate = :sown(@turn)
     :reopen(id)
@@ -124,6 +153,10 @@ fn changes_for(deed: Deed) -> List<Change> {
   match deed {
     :add(name, on_show) => [:add("{name}", on_show)]
     :rename(id, name) => [:rename(id, "{name}")]
+    :start(id, at) => [:enter(id, :start(Reading { at, celsius: 20.0 }))]
+    :share(on_show, ticked, also_ticked, at) => [
+      :measure_together([on_show, ticked, also_ticked else ticked], Reading { at, celsius: 20.0 }),
+    ]
     :soak(id) => [
       :enter(id, :start(Reading { at: 0, celsius: 10.0 })),
       :enter(id, :drain(10 * day)),
@@ -135,10 +168,13 @@ fn changes_for(deed: Deed) -> List<Change> {
   }
 }
 
-fn Card.summary(self) -> Text { "{@name} {@target} {@is_soaked}" }
+fn Card.summary(self) -> Text {
+  "{@name} {@target} {@is_soaked} {@readings.map(at => "{at}").join(",")}"
+}
 
 fn summary(lot: Lot) -> Text {
-  "{lot.name} {lot.batch.targets.degree_days} {lot.batch.is_drained()}"
+  readings = lot.batch.soak?.readings.all.map(it => "{it.at}").join(",") else ""
+  "{lot.name} {lot.batch.targets.degree_days} {lot.batch.is_drained()} {readings}"
 }
 
 test "the shed agrees with a plain model" (is_crowded: Bool, deeds: List<Deed>) {
@@ -147,6 +183,7 @@ test "the shed agrees with a plain model" (is_crowded: Bool, deeds: List<Deed>) 
   // This leaves six under way and two sown, which random deeds would seldom reach.
   if is_crowded {
     for id in 1..=7 {
+      if id % 2 == 0 { opening.push(:start(id, id)) }
       opening += [:soak(id), :aim(id), :add(id + 1, id)]
       if id == 2 { opening += [:sow(2), :sow(1)] }
     }
