@@ -2,7 +2,7 @@
 // seed in a real tub is never credited with warmth that it hasn't had.
 import json { Json }
 import ./batch { Batch, after }
-import ./shed { Change, Id, Shed, first_id }
+import ./shed { Change, Id, Shed, first_id, is_logged }
 import ./units { Minute, last_minute }
 
 const first_name = "Batch 1"
@@ -90,6 +90,18 @@ pub fn Notebook.apply(edit self, change: Change) {
       after(was, entry) == if succeeds { @batch(id) } else { none }
     } else {
       fails
+    }
+  }
+
+  // A shared reading is in the log of every batch that she chose, unless it's refused and nothing
+  // changes. It never reaches a batch that she didn't choose.
+  claim if change is :measure_together(ids, reading) {
+    every id: Id {
+      if succeeds and ids.has(id) {
+        @batch(id) is some(batch) and is_logged(batch, reading)
+      } else {
+        @shed().lot(id) == old @shed().lot(id)
+      }
     }
   }
 

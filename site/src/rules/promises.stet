@@ -2,7 +2,7 @@
 import ./batch { Batch, Entry, after }
 import ./notebook { Notebook }
 import ./readings { Reading }
-import ./shed { Change, Id }
+import ./shed { Change, Id, Shed, all_have_room, has_room_at, may_be_named }
 import ./soak { drained_seed_gathers_nothing, same_pace_same_warmth }
 import ./units { Minute }
 
@@ -123,41 +123,73 @@ spec fn played_all(notebook: Notebook, moves: [Move]) -> Notebook? {
 
 // The entry that a move makes for this batch, if any.
 fn entry_for(id: Id, move: Move) -> Entry? {
-  if move is :apply(:enter(entered, entry)) and entered == id { entry } else { none }
+  match move {
+    :apply(:enter(entered, entry)) if entered == id => entry
+    :apply(:measure_together(ids, reading)) if ids.has(id) => Entry.measure(reading)
+    else => none
+  }
+}
+
+// The move is a shared reading that one of its batches can't take, so that none of them gets it.
+spec fn is_blocked(notebook: Notebook, move: Move) -> Bool {
+  move is :apply(:measure_together(ids, reading))
+    and not all_have_room(notebook.shed(), ids, reading.at)
 }
 
 fn puts_away(id: Id, move: Move) -> Bool {
   move is :apply(:sow(gone, _) | :delete(gone)) and gone == id
 }
 
+// What a move does to a batch if it's the only one. The notebook only says whether it's blocked.
+spec fn stepped(batch: Batch, id: Id, notebook: Notebook, move: Move) -> Batch {
+  entry = entry_for(id, move) else return batch
+  if is_blocked(notebook, move) { batch } else { after(batch, entry) else batch }
+}
+
 proof fn feels_only_its_own_entry(notebook: Notebook, id: Id, move: Move) {
   require not puts_away(id, move)
   claim if notebook.batch(id) is some(batch) and played(notebook, move) is some(next) {
-    if entry_for(id, move) is some(entry) and after(batch, entry) is some(changed) {
-      next.batch(id) == changed
-    } else {
-      next.batch(id) == batch
+    next.batch(id) == stepped(batch, id, notebook, move)
+  }
+
+  if notebook.batch(id) is some(batch) and played(notebook, move) is some(next) {
+    match move {
+      :apply(:measure_together(ids, reading)) if ids.has(id) => {
+        prove entry_for(id, move) == Entry.measure(reading)
+        prove if is_blocked(notebook, move) { next.batch(id) == batch }
+        prove if not is_blocked(notebook, move) {
+          next.batch(id) == after(batch, :measure(reading))
+        }
+
+        prove next.batch(id) == stepped(batch, id, notebook, move)
+      }
+      :apply(:enter(to, entry)) if to == id => {
+        prove entry_for(id, move) == entry
+        prove next.batch(id) == (after(batch, entry) else batch)
+      }
+      else => prove next.batch(id) == batch
     }
   }
 }
 
 // What a batch comes to if it's the only one, and gets just the entries that were made for it.
-spec fn alone(batch: Batch, id: Id, moves: [Move]) -> Batch? {
+spec fn alone(batch: Batch, id: Id, notebook: Notebook, moves: [Move]) -> Batch? {
   first = moves.first() else return batch
-  entry = entry_for(id, first) else return alone(batch, id, moves[1..])
-  alone(after(batch, entry) else batch, id, moves[1..])
+  alone(stepped(batch, id, notebook, first), id, try played(notebook, first), moves[1..])
 }
 
 // Whatever she does with her other batches, one that stays under way is just as it would be alone.
+// All that they can do to it is to block a reading that they were to share with it.
 pub proof fn each_batch_is_as_if_alone(notebook: Notebook, id: Id, moves: [Move]) {
   require every move in moves { not puts_away(id, move) }
   claim if notebook.batch(id) is some(batch)
       and played_all(notebook, moves) is some(later)
-      and alone(batch, id, moves) is some(by_itself) {
+      and alone(batch, id, notebook, moves) is some(by_itself) {
     later.batch(id) == by_itself
   }
 
   if moves.first() is some(move) and played(notebook, move) is some(next) {
+    feels_only_its_own_entry(notebook, id, move)
     each_batch_is_as_if_alone(next, id, moves[1..])
   }
 }
@@ -167,10 +199,10 @@ fn spares(id: Id, reading: Reading, move: Move) -> Bool {
   not puts_away(id, move) and not (entry_for(id, move) is some(entry) and is_about(entry, reading))
 }
 
-fn is_refused(notebook: Notebook, id: Id, move: Move) -> Bool {
-  entry_for(id, move) is some(entry)
-    and notebook.batch(id) is some(batch)
-    and after(batch, entry) is none
+spec fn is_refused(notebook: Notebook, id: Id, move: Move) -> Bool {
+  entry = entry_for(id, move) else return false
+  if move is :apply(:measure_together(_, _)) { return is_blocked(notebook, move) }
+  notebook.batch(id) is some(batch) and after(batch, entry) is none
 }
 
 spec fn refuse_alike(one: Notebook, other: Notebook, id: Id, moves: [Move]) -> Bool {
@@ -185,12 +217,109 @@ spec fn keep_same_time(one: Notebook, other: Notebook) -> Bool {
     and (one.practice is none) == (other.practice is none)
 }
 
-// The correction is accepted, and then both have the same batch at the same time.
+// Any batch can block a shared reading, so the two histories have to agree on the others too.
+spec fn differ_only_in(id: Id, one: Shed, other: Shed) -> Bool {
+  one.past == other.past
+    and one.next_id == other.next_id
+    and one.under_way.size == other.under_way.size
+    and one.lot(id) is some(a)
+    and other.lot(id) is some(b)
+    and a.name == b.name
+    and a.batch.targets == b.batch.targets
+    and every each: Id { each == id or one.lot(each) == other.lot(each) }
+}
+
+proof fn entry_changes_no_other(notebook: Notebook, id: Id, entry: Entry) {
+  require notebook.batch(id) is not none and entry is not :set_targets(_)
+  claim if played(notebook, :apply(:enter(id, entry))) is some(next) {
+    differ_only_in(id, notebook.shed(), next.shed())
+  }
+}
+
+proof fn have_room_alike(one: Notebook, other: Notebook, id: Id, move: Move) {
+  require differ_only_in(id, one.shed(), other.shed())
+  require one.batch(id) is some(a)
+    and other.batch(id) is some(b)
+    and if entry_for(id, move) is some(:measure(reading)) {
+      has_room_at(a, reading.at) == has_room_at(b, reading.at)
+    }
+
+  claim is_blocked(one, move) == is_blocked(other, move)
+}
+
+fn applied(take shed: Shed, change: Change) -> Shed? {
+  _ = shed.apply(change) catch _ {}
+  shed
+}
+
+spec fn stay_alike(id: Id, one: Shed, other: Shed, change: Change) -> Bool {
+  if applied(one, change) is some(a) and applied(other, change) is some(b) {
+    differ_only_in(id, a, b)
+  } else {
+    true
+  }
+}
+
+proof fn names_alike(one: Shed, other: Shed, id: Id) {
+  require differ_only_in(id, one, other)
+  claim every lot in one.under_way {
+    any twin in other.under_way { twin.id == lot.id and twin.name == lot.name }
+  }
+
+  prove every lot in one.under_way { one.lot(lot.id) == lot }
+  prove every lot in one.under_way {
+    other.lot(lot.id) is some(twin)
+      and twin.name == lot.name
+      and twin.id == lot.id
+      and other.under_way.has(twin)
+  }
+}
+
+// Each kind of change is accepted in both sheds or in neither, unless it's an entry for `id`.
+proof fn sheds_stay_alike(one: Shed, other: Shed, id: Id, change: Change) {
+  require differ_only_in(id, one, other) and not puts_away(id, :apply(change))
+  require if change is :measure_together(ids, reading) {
+    all_have_room(one, ids, reading.at) == all_have_room(other, ids, reading.at)
+  }
+
+  claim stay_alike(id, one, other, change)
+
+  names_alike(one, other, id)
+  names_alike(other, one, id)
+  match change {
+    :enter(to, entry) => prove stay_alike(id, one, other, :enter(to, entry))
+    :measure_together(ids, reading) => prove stay_alike(id, one, other, :measure_together(ids, reading))
+    :add(name, on_show) => {
+      prove may_be_named(one, one.next_id, name) == may_be_named(other, one.next_id, name)
+      prove stay_alike(id, one, other, :add(name, on_show))
+    }
+    :rename(to, name) => {
+      prove may_be_named(one, to, name) == may_be_named(other, to, name)
+      prove stay_alike(id, one, other, :rename(to, name))
+    }
+    :sow(to, at) => prove stay_alike(id, one, other, :sow(to, at))
+    :reopen(to) => prove stay_alike(id, one, other, :reopen(to))
+    :delete(to) => prove stay_alike(id, one, other, :delete(to))
+  }
+}
+
+proof fn others_stay_alike(one: Notebook, other: Notebook, id: Id, move: Move) {
+  require differ_only_in(id, one.shed(), other.shed()) and not puts_away(id, move)
+  require one.batch(id) is not none and is_blocked(one, move) == is_blocked(other, move)
+  claim if played(one, move) is some(one_next) and played(other, move) is some(other_next) {
+    differ_only_in(id, one_next.shed(), other_next.shed())
+  }
+
+  if move is :apply(change) { sheds_stay_alike(one.shed(), other.shed(), id, change) }
+}
+
+// The correction is accepted, and then both have the same batches at the same time.
 spec fn is_put_right(mistaken: Notebook, id: Id, correction: Entry, ideal: Notebook) -> Bool {
   mistaken.batch(id) is some(slipped)
     and slipped.soak is not none
     and ideal.batch(id) is some(careful)
     and after(slipped, correction) == careful
+    and differ_only_in(id, mistaken.shed(), ideal.shed())
     and keep_same_time(mistaken, ideal)
 }
 
@@ -223,6 +352,8 @@ pub proof fn correcting_on_the_page_is_typing_it_right(
   if played(notebook, :apply(:enter(id, typing(batch, wrong)))) is some(slipped)
       and played(notebook, :apply(:enter(id, typing(batch, right)))) is some(careful)
       and (wrong.at == right.at or refuse_alike(slipped, careful, id, later)) {
+    entry_changes_no_other(notebook, id, typing(batch, wrong))
+    entry_changes_no_other(notebook, id, typing(batch, right))
     survives_moves(slipped, careful, id, wrong, right, later)
   }
 }
@@ -273,6 +404,12 @@ proof fn survives_move(
     survives_entry(one, other, wrong, right, entry)
     if wrong.at == right.at { temperature_refuses_nothing(one, other, wrong, right, entry) }
   }
+
+  if wrong.at == right.at or entry_for(id, move) is none {
+    have_room_alike(slipped, careful, id, move)
+  }
+
+  others_stay_alike(slipped, careful, id, move)
 }
 
 proof fn temperature_refuses_nothing(

@@ -70,6 +70,16 @@ pub fn Shed.is_sown(self, id: Id) -> Bool { @past.any(sown => sown.lot.id == id)
 
 // The batches that can be offered a reading that's taken for `id`, in the round's order.
 pub fn Shed.others_in_water(self, id: Id) -> List<Lot> {
+  claim every lot: Lot {
+    result.has(lot)
+      == (@under_way.has(lot)
+        and lot.id != id
+        and lot.batch.soak is some(soak)
+        and soak.drained_at is none)
+  }
+
+  claim every i in 1..result.size { result[i - 1].id < result[i].id }
+
   @under_way.filter(
     lot => lot.id != id and lot.batch.soak is not none and not lot.batch.is_drained()
   )
@@ -94,7 +104,7 @@ pub fn Shed.is_subject(self, change: Change, id: Id) -> Bool {
   }
 }
 
-spec fn may_be_named(shed: Shed, id: Id, typed: Str) -> Bool {
+pub spec fn may_be_named(shed: Shed, id: Id, typed: Str) -> Bool {
   1 <= unicode.grapheme_count(unicode.trim(typed)) <= 30 and every lot in shed.under_way {
     lot.id == id or not is_same_name(lot.name, unicode.trim(typed))
   }
@@ -141,9 +151,82 @@ fn Shed.enter(edit self, id: Id, entry: Entry) {
   @under_way[position].batch.enter(entry)
 }
 
+pub spec fn is_logged(batch: Batch, reading: Reading) -> Bool {
+  batch.soak is some(soak) and soak.readings.all.has(reading)
+}
+
+spec fn has_reading_at(batch: Batch, at: Minute) -> Bool {
+  batch.soak is some(soak) and any logged in soak.readings.all { logged.at == at }
+}
+
+// Its soak had started by that minute, and has no reading for it.
+pub spec fn has_room_at(batch: Batch, at: Minute) -> Bool {
+  batch.soak is some(soak) and soak.start() <= at and not has_reading_at(batch, at)
+}
+
+pub spec fn all_have_room(shed: Shed, ids: [Id], at: Minute) -> Bool {
+  every id in ids { shed.lot(id) is some(lot) and has_room_at(lot.batch, at) }
+}
+
+// A batch goes from `was` to `now` when a reading is accepted for the batches `ids`.
+spec fn is_shared_with(was: Lot, ids: [Id], reading: Reading, now: Lot) -> Bool {
+  if not ids.has(was.id) { return now == was }
+  now.id == was.id
+    and now.name == was.name
+    and has_room_at(was.batch, reading.at)
+    and after(was.batch, :measure(reading)) returns _
+    and after(was.batch, :measure(reading)) == now.batch
+    and is_logged(now.batch, reading)
+}
+
 fn Shed.measure_together(edit self, ids: [Id], reading: Reading) {
+  claim succeeds == all_have_room(old self, ids, reading.at)
+
+  // Each that she chose is just as if she had typed the reading there, and nothing else changes.
+  claim identical(@past, old @past)
+    and @next_id == old @next_id
+    and @under_way.size == old @under_way.size
+  claim if fails { identical(self, old self) }
+  claim every id: Id { ids.has(id) or @lot(id) == old @lot(id) }
+  claim if succeeds {
+    every id: Id {
+      if ids.has(id) {
+        old @lot(id) is some(was)
+          and after(was.batch, :measure(reading)) returns _
+          and after(was.batch, :measure(reading)) is some(batch)
+          and @lot(id) == Lot { ..was, batch }
+      }
+    }
+  }
+
+  claim if succeeds {
+    every lot in @under_way { not ids.has(lot.id) or is_logged(lot.batch, reading) }
+  }
+
+  // A refusal names the first in the round that has no room for it, and says why.
+  claim if (every id in ids { old @lot(id) is not none })
+      and (old @under_way).first_where(
+        lot => ids.has(lot.id) and not has_room_at(lot.batch, reading.at)
+      ) is some(first) {
+    if has_reading_at(first.batch, reading.at) {
+      fails Refusal.time_taken_in(name) and name == first.name
+    } else {
+      fails Refusal.before_start_of(name) and name == first.name
+    }
+  }
+
   if ids.any(id => @lot(id) is none) { fail Refusal.one_has_gone }
-  @under_way = @under_way.map(lot => if ids.has(lot.id) { measured(lot, reading) } else { lot })
+
+  // The round is replaced only once every batch has agreed.
+  var lots = List<Lot>()
+  for i, lot in @under_way {
+    invariant lots.size == i
+      and every j in 0..i { is_shared_with(@under_way[j], ids, reading, lots[j]) }
+
+    lots.push(if ids.has(lot.id) { measured(lot, reading) } else { lot })
+  }
+
+  @under_way = lots
 }
 
 fn measured(take lot: Lot, reading: Reading) -> Lot {

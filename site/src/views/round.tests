@@ -1,7 +1,7 @@
 import test_tabs { BrowserTab, css, open_tab, wait }
 import ../helpers {
-  add_batch, add_reading, choose, choose_job, come_back, go, is_in_view, jobs_shown, listed, set_target, shown,
-  start, start_earlier, start_soak,
+  add_batch, add_reading, choose, choose_job, come_back, go, is_in_view, jobs_shown, listed,
+  set_target, shown, start, start_earlier, start_soak,
 }
 
 with test_tabs
