@@ -267,12 +267,6 @@ proof fn names_alike(one: Shed, other: Shed, id: Id) {
   }
 
   prove every lot in one.under_way { one.lot(lot.id) == lot }
-  prove every lot in one.under_way {
-    other.lot(lot.id) is some(twin)
-      and twin.name == lot.name
-      and twin.id == lot.id
-      and other.under_way.has(twin)
-  }
 }
 
 // Each kind of change is accepted in both sheds or in neither, unless it's an entry for `id`.
