@@ -52,11 +52,12 @@ The bar at the bottom **skips ahead in time** on a practice copy, and is purple 
 
 These are proved, of the code in site/src/rules:
 
-- **Correcting a reading is the same as typing it right.** Get its temperature or its time wrong, make other entries, work on other batches, skip ahead, and correct it: the batch is the very one that typing it right would have given. The same is proved of a batch in which a correction was mistyped. The proofs leave out entries that themselves correct or remove that reading, sowing or deleting that batch, opening the example or leaving practice in between, and a wrong time that changes which entries are refused.
+- **Correcting a reading is the same as typing it right.** Get its temperature or its time wrong, make other entries, work on other batches, skip ahead, and correct it: the batch is the very one that typing it right would have given. The same is proved of a batch in which a correction was mistyped. The proofs leave out entries that themselves correct or remove that reading, sowing or deleting that batch, opening the example or leaving practice in between, and a wrong time that changes which entries are refused. Shared readings may come in between. If the wrong reading was itself shared, it's proved of each batch taken by itself, as she has to correct each.
 - **Correcting when the seed was drained or put back is the same as ticking on time.** Tick or untick at the wrong minute, make other entries, and correct it: the batch is the very one that the right minute would have given. The proofs leave out entries in between that mend that same time or take it back, entries that either time would have had refused, and a spell that a wrong clock has recorded twice. But after any such correction, the minutes that she has called dry add no warmth.
 - **Sprouting opens exactly when the warmth target is reached and draining is ticked off.** That's proved of the locks that the page uses, for every batch, so it holds after any correction or late reading. Once the soak has started, the tick always takes effect. At the target it opens sprouting at once, and short of the target no wait will.
 - **Changing the water never resets the soak,** real or practice. A batch that's under way always accepts it, and it alters nothing but the list of water changes.
-- **An entry changes only the batch that it was made for,** and so do adding, renaming, sowing, reopening and deleting. Whatever she does with the others, a batch that stays under way is just what its own entries would make it alone. One that's sown or deleted takes no entry, and no new batch gets its id. A refusal changes nothing.
+- **A shared reading reaches all of the batches that it's for, or none, and leaves every other as it was.** Each that gets it is just as if she had typed it there. It's accepted exactly when each of them is under way, had started its soak by that minute, and has no reading for it. If they're all under way, a refusal names the first in the round that can't take it, with the right one of those two reasons. The list for "Also for" has just the other batches in the water, in the round's order. That the form draws that list, and sends the batch on show and the ticked ones, is only tested.
+- **An entry changes only the batch that it was made for,** and so do adding, renaming, sowing, reopening and deleting. Whatever she does with the others, a batch that stays under way is just what its own entries would make it alone, counting each reading shared with it that none of them refused. One that's sown or deleted takes no entry, and no new batch gets its id. A refusal changes nothing.
 - **A batch's line in the round has a job as due exactly when it's due** by that batch's own timers, plan and count. The line is worked out from that batch and the time alone. Its earliest job comes first, one that isn't due stands alone, and it has none exactly when the batch is unstarted or drained short.
 - At most six are under way, in the order added, and no change gives two of them the same name. Adding, renaming, sowing and reopening are refused exactly as "Several batches" says. Only deleting loses a batch, and reopening gives back the very one that was sown. That names are compared ignoring case is only tested.
 - Each entry is recorded in its batch, and leaves the rest of it alone. One about the soak does nothing before the soak starts. While the batch is under way, only one that doesn't fit the soak is refused, and then nothing changes. A correction or a removal is refused if its entry has changed since she saw it. One about time out of the water is refused exactly as "Mending the record" says.
@@ -71,7 +72,7 @@ The claims in app.stet cover every control, and rest on Stet's experimental mode
 
 The proofs are about calls that return, so they don't rule out a panic. They stop at the views, and take the time, each entry's time and the sowing day's hours as given.
 
-These are only tested: which entry each control or Undo makes, and that state.stet passes it on for the right batch; which batch the page opens on; a new batch's targets; the reason that a refusal gives; all that the page draws and says, including how early or late the seed is, and when it calls for a reading; refusing a reading in the future; the log's lines; the marks for floating and rinsing; saving; time zones; and the use of two tabs. app.tests also plays whole soaks on the page beside a plain model, and shed.tests does the same for the list of batches.
+These are only tested: which entry each control or Undo makes, and that state.stet passes it on for the right batch; which batch the page opens on; a new batch's targets; when ticks in "Also for" clear; the reason that any other refusal gives; all that the page draws and says, including how early or late the seed is, and when it calls for a reading; refusing a reading in the future; the log's lines; the marks for floating and rinsing; saving; time zones; and the use of two tabs. app.tests also plays whole soaks on the page beside a plain model, and shed.tests does the same for the list of batches and their shared readings.
 
 Checked at run time: typed numbers are in range, and a save has numbers in range, valid logs of readings, no id twice and at most six batches under way. One that doesn't is replaced, as a whole, by a new batch, with a warning. The version that kept one batch can't read this one's save, and would replace it in that way, so reload any tab that was open before the upgrade.
 
@@ -100,4 +101,4 @@ Checked at run time: typed numbers are in range, and a save has numbers in range
 
 In site/src, rules/ has the rules, with no vars or views. state.stet saves the notebook and reads the clock, views/ has the steps and their page tests, and art/ has the drawings. saved/, at the top, records the saved layout (`stet doc SCHEMAS`).
 
-The page uses Stet's look, tabs, dialogs, toasts, icons and data table. It leaves out widgets/relative_time, which follows the device's clock and so would be wrong after skipping ahead. The spells out of the water are a plain list, like the counts, as there are too few to sort or page. So is the round, which isn't tabs because each line holds several buttons. The graph is plain SVG, as this copy of Stet has no part for charts.
+The page uses Stet's look, tabs, dialogs, toasts, icons and data table. It leaves out widgets/relative_time, which follows the device's clock and so would be wrong after skipping ahead. The spells out of the water are a plain list, like the counts, as there are too few to sort or page. So is the round, which isn't tabs because each line holds several buttons. "Also for" is plain tick boxes, and not the combobox's MultiSelect, as there are at most five and all should be in view without typing. The graph is plain SVG, as this copy of Stet has no part for charts.
