@@ -50,31 +50,64 @@ The bar at the bottom **skips ahead in time** on a practice copy, and is purple 
 
 ## The rules
 
-These are proved, of the code in site/src/rules:
+These are proved, of the code in site/src/rules. The proofs stop short of the page itself, as "Where the proofs stop" explains.
 
-- **Correcting a reading is the same as typing it right.** Get its temperature or its time wrong, make other entries, work on other batches, skip ahead, and correct it: the batch is the very one that typing it right would have given. The same is proved of a batch in which a correction was mistyped. The proofs leave out entries that themselves correct or remove that reading, sowing or deleting that batch, opening the example or leaving practice in between, and a wrong time that changes which entries are refused. Shared readings may come in between. If the wrong reading was itself shared, it's proved of each batch taken by itself, as she has to correct each.
-- **Correcting when the seed was drained or put back is the same as ticking on time.** Tick or untick at the wrong minute, make other entries, and correct it: the batch is the very one that the right minute would have given. The proofs leave out entries in between that mend that same time or take it back, entries that either time would have had refused, and a spell that a wrong clock has recorded twice. But after any such correction, the minutes that she has called dry add no warmth.
-- **Sprouting opens exactly when the warmth target is reached and draining is ticked off.** That's proved of the locks that the page uses, for every batch, so it holds after any correction or late reading. Once the soak has started, the tick always takes effect. At the target it opens sprouting at once, and short of the target no wait will.
-- **Changing the water never resets the soak,** real or practice. A batch that's under way always accepts it, and it alters nothing but the list of water changes.
-- **A shared reading reaches all of the batches that it's for, or none, and leaves every other as it was.** Each that gets it is just as if she had typed it there. It's accepted exactly when each of them is under way, had started its soak by that minute, and has no reading for it. If they're all under way, a refusal names the first in the round that can't take it, with the right one of those two reasons. The list for "Also for" has just the other batches in the water, in the round's order. That the form draws that list, and sends the batch on show and the ticked ones, is only tested.
-- **An entry changes only the batch that it was made for,** and so do adding, renaming, sowing, reopening and deleting. Whatever she does with the others, a batch that stays under way is just what its own entries would make it alone, counting each reading shared with it that none of them refused. One that's sown or deleted takes no entry, and no new batch gets its id. A refusal changes nothing.
-- **A batch's line in the round has a job as due exactly when it's due** by that batch's own timers, plan and count. The line is worked out from that batch and the time alone. Its earliest job comes first, one that isn't due stands alone, and it has none exactly when the batch is unstarted or drained short.
-- At most six are under way, in the order added, and no change gives two of them the same name. Adding, renaming, sowing and reopening are refused exactly as "Several batches" says. Only deleting loses a batch, and reopening gives back the very one that was sown. That names are compared ignoring case is only tested.
-- Each entry is recorded in its batch, and leaves the rest of it alone. One about the soak does nothing before the soak starts. While the batch is under way, only one that doesn't fit the soak is refused, and then nothing changes. A correction or a removal is refused if its entry has changed since she saw it. One about time out of the water is refused exactly as "Mending the record" says.
-- The timer is the sum, over each minute that the seed was in the water, of the latest reading at that minute. Waiting never loses warmth, and seed gains none after the minute of its draining, even from a later reading. When the timer is said to be running or stopped, it does just that until the next entry. If a wrong clock has dated part of the soak in the future, there's a warning instead.
-- The water timer calls exactly when seed in the tub has gone a whole interval without fresh water. A practice run doesn't silence any real batch's call.
-- The expected end of the soak is the first minute at which the forecast water would reach the target, and it has arrived exactly when the target has been reached. Neither rounding nor the grain's swelling makes a short soak look finished.
-- A sample says to sow exactly when it meets the goal, and never when nothing has sprouted. The advice goes by the last count in the list, unless that's from before the draining.
-- The plan is early, on the day or late according to when the seed is expected to have sprouted, with noon as the deadline until a count meets the goal. Until sprouting is open and a count says to sow, that time is never in the past, and the plan is never in time for a sowing day that has gone by. A soak that's late and short of its target is given a water temperature exactly when one of at most 35 °C would have it sprouted by noon on the sowing day.
-- Skipping ahead, and whatever is entered on the practice copy, leaves the real batches as they were.
+**Corrections**
 
-The claims in app.stet cover every control, and rest on Stet's experimental model of a page: a batch is deleted only after a yes, and **nothing is saved during practice,** or by going into it or out of it. The saved type has no room for a practice run. What's saved in real time is only tested, and so are opening in real time and the question before leaving practice.
+- **Correcting a reading is the same as typing it right.** Get its temperature or its time wrong, make other entries, and correct it: the batch is just what typing it right would have given. She may work on other batches, share readings or skip ahead in between. A mistyped correction can be put right in the same way. A shared reading has to be corrected in each batch, and the proof takes each by itself.
+- **Correcting when the seed was drained or put back is the same as ticking on time.** After any such correction, the minutes that she has called dry add no warmth.
+- Those two comparisons leave out some things that could happen before she corrects the slip:
+  - She changes or takes back that same entry.
+  - She sows or deletes the batch, opens the example or leaves practice.
+  - The wrong time changes which other entries are refused.
+  - A wrong clock records the same spell out of the water twice.
+- She can't correct or remove a reading, or a time out of the water, that has changed since she saw it. A correction to a time out of the water is refused exactly as "Mending the record" says.
 
-The proofs are about calls that return, so they don't rule out a panic. They stop at the views, and take the time, each entry's time and the sowing day's hours as given.
+**The soak**
 
-These are only tested: which entry each control or Undo makes, and that state.stet passes it on for the right batch; which batch the page opens on; a new batch's targets; when ticks in "Also for" clear; the reason that any other refusal gives; all that the page draws and says, including how early or late the seed is, and when it calls for a reading; refusing a reading in the future; the log's lines; the marks for floating and rinsing; saving; time zones; and the use of two tabs. app.tests also plays whole soaks on the page beside a plain model, and shed.tests does the same for the list of batches and their shared readings.
+- **Sprouting opens exactly when the warmth target is reached and draining is ticked off,** even after a correction or a late reading. Once the soak has started, the tick always takes effect. At the target it opens sprouting at once, and short of the target no wait will.
+- **Changing the water never resets the soak,** real or practice. A batch that's under way always accepts it, and only its list of water changes is altered.
+- Each minute in the water adds warmth by the latest reading at that minute. Waiting never loses warmth, and seed gains none while it's drained.
+- When the timer is said to be running or stopped, it does just that until the next entry. Otherwise she's warned of a reading, a draining or a putting back that's dated in the future.
+- The water timer calls exactly when seed in the tub has gone a whole interval without fresh water.
+- The expected end of the soak is the first minute at which the forecast water would reach the target. It has arrived exactly when the target has been reached. Neither rounding nor the grain's swelling makes a short soak look finished.
 
-Checked at run time: typed numbers are in range, and a save has numbers in range, valid logs of readings, no id twice and at most six batches under way. One that doesn't is replaced, as a whole, by a new batch, with a warning. The version that kept one batch can't read this one's save, and would replace it in that way, so reload any tab that was open before the upgrade.
+**Counting and sowing**
+
+- A sample says to sow exactly when it meets the goal, and never when nothing has sprouted. The advice goes by the count that she entered last, unless that's from before the draining.
+- The plan is early, on the day or late according to when the seed is expected to have sprouted. Until a count says to sow, noon is the deadline.
+- Until sprouting is open and a count says to sow, the seed is never shown as already sprouted, or as in time for a day that has gone by.
+- When the plan calls an unfinished soak late, it suggests a water temperature exactly when one of at most 35 °C would have the seed sprouted by noon on the sowing day. A soak with no finish in sight, as in water that stays at 0 °C, gets no such figure.
+
+**Batches**
+
+- **A shared reading reaches all of the batches that it's for, or none, and leaves every other as it was.** Each that gets it is just as if she had typed it there.
+- It's accepted exactly when each of those batches is under way, had started its soak by that minute, and has no reading for that minute. If they're all under way, a refusal names the first in the round that can't take it, with the right reason. The list for "Also for" has just the other batches in the water, in the round's order.
+- **An entry changes only the batch that it was made for,** and so do adding, renaming, sowing, reopening and deleting. All that one batch can do to another's record is to block a reading that they were to share. A batch that's sown or deleted takes no entry, and an entry for it can't reach a new batch of the same name.
+- A batch that's under way records each entry that fits its soak, and the rest of the batch is left alone. A refusal changes nothing. A few entries are ignored without a refusal: one about a soak that hasn't started, a second start, and a second tick for draining.
+- **The round has a job as due exactly when it's due** by that batch's own timers, plan and count. A batch has no job exactly when it's unstarted or drained short. The earliest job comes first, and one that isn't due stands alone, but the times that decide this are only tested.
+- At most six are under way, in the order added, and no change gives two of them the same name. Adding, renaming, sowing and reopening are refused exactly as "Several batches" says. That names are compared ignoring case is only tested.
+- Only deleting loses a batch, and reopening gives back the very one that was sown.
+- Skipping ahead, and whatever is entered on the practice copy, leaves the real batches as they were, and doesn't silence their calls for water.
+
+Two more rules are proved of every control, in app.stet, and rest on Stet's experimental model of a page:
+
+- A batch is deleted only after a yes. That it's the batch that she was asked about is only tested.
+- **Nothing is saved during practice,** or by going into it or out of it.
+
+### Where the proofs stop
+
+The proofs don't rule out a panic. They trust the device's clock, and the time that the page gives each entry. These are only tested:
+
+- All that the page draws and says. That includes locking its steps, the log's lines, the time beside each job, how early or late the seed is, the reading form's call for a reading, and the marks for floating and rinsing.
+- Which entry each control or Undo makes, and for which batch. That includes sending a shared reading to the batches that are ticked, and clearing those ticks.
+- Refusing a reading in the future, and the reason that a refusal gives, unless it's for a shared reading.
+- Which batch the page opens on, a new batch's targets, opening in real time, and the question before leaving practice.
+- Saving, time zones, and the use of two tabs. REVIEWS.md has a known bug with two tabs and practice.
+
+app.tests also plays whole soaks on the page beside a plain model, and shed.tests does the same for the list of batches and their shared readings.
+
+Typed numbers are checked to be in range as the page runs. So is a save, which must also have valid logs of readings, no batch twice and at most six under way. A save that fails is replaced, with all its batches, by one new batch, and she's warned. The version that kept one batch can't read this one's save, and would replace it in that way, so reload any tab that was open before the upgrade.
 
 ## Mending the record
 
