@@ -38,3 +38,41 @@ These three are harmless, but may puzzle her:
 - After a count that says to sow, the Sprout step still says "Time to count!", while the round says "Sow due".
 - If the browser is killed just after her first soak is started, the soak comes back, but the page opens on Float.
 - With storage full, "Added 12.0 °C to Main and Sticky" shows beside the warning that nothing could be saved. The reading is gone after a reload.
+
+## 2027-01-08, of 6dcf949
+
+A second look, at what the review above didn't try. I found two small bugs, and no wrong timer, lost reading or panic. The code hasn't changed since that review, so its bug and questions stand. Each soak below starts on Mar 1, 2027 at 9:00 AM, with the starting targets.
+
+### What I tried
+
+All of it was on the built page in Chromium.
+
+- Saves that were made by three earlier builds, one with a practice run in it. Each real batch came through whole. A tab of the one-batch version, left open beside this one, said that it couldn't save, and didn't replace the batches as README.md warns that it would.
+- About 4,900 random presses and entries in two tabs, with the clock jumping both ways. Nothing panicked or was saved during practice, and no dialog was left open out of sight.
+- Typing over the sowing day key by key, counts at their limits, a second count, and a double click on removing one.
+- Next spring: reopening a sown batch, deleting a past one that shares its name with one under way, and 300 past batches, which opened in under a second.
+- Reloading or going back during practice, a frozen tab that's woken, targets changed in two tabs at once, and Undo while a dialog is open.
+- Changing the time zone while the page is open, a sowing day that has no midnight (Cairo, Apr 30), and temperatures typed in nine locales, seven with digits of their own.
+- Names with markup, control characters or half an emoji, a device in dark mode, and screens of 320 by 568 and 667 by 320.
+
+### Bugs
+
+1. **An impossible sowing day replaces hers with a day that she never chose.**
+   - Input: With the sowing day at Apr 20, type 04 and 31 over its month and day, and click elsewhere.
+   - Right answer: There's no Apr 31, so the sowing day stays Apr 20, or at least doesn't become some other day.
+   - What it did: A notice said that the date was invalid, as if nothing had been taken. But Apr 3 was saved, the plan judged the seed against it, and it was still Apr 3 after a reload. Feb 31 gives Feb 3 in the same way.
+2. **A sample or a temperature that's out of range is refused with no reason.**
+   - Input: On the Count step, enter 500 grains with 450 sprouted. Or add a reading of 54 or 12.25.
+   - Right answer: It says what's allowed, as the Targets dialog does. Neither the page nor README.md says anywhere that a sample has 10 to 400 grains, so she can only guess.
+   - What it did: It said only "This isn't valid." The messages that were written for these limits, "Count from 10 to 400 grains." and "Enter a temperature from 0 to 45 °C.", didn't appear.
+
+### For the owner to decide
+
+Each of these happened, but follows README.md or could fairly be wanted.
+
+1. **Should a past batch be readable without losing its sowing date?** Reopening is how she sees last spring's readings. Sow on Mar 13, 2027, reopen on Mar 1, 2028, and press "I've sown it" to put it back. It's now listed as sown on Mar 1, 2028. Nothing warns her, and the date can't be corrected.
+2. **Should the plan suggest water that's cooler than hers?** Start at 6 °C, to sow on Mar 10. At 9:00 PM the plan says "Water at 13.7 °C would catch up." Warm the tub, and enter 20 °C. It still calls the seed late, and gives the same advice, since it averages the last two readings. She may warm the tub further, though it's already warm enough.
+3. **Should a second good count make the seed late?** Start at 10 °C, to sow on Mar 13, and drain on Mar 11 at 10:00 AM. Count 85% on Mar 12 at 10:00 PM, and it's "Ready 1 day before your sowing day". Count 95% on Mar 14, and it's "Ready 1 day after your sowing day. Plan to sow later.", while the round says "Sow due".
+4. **Should the Sprout and Count steps warn of a wrong clock?** Start at 10 °C, and drain on Mar 12 at 10:00 AM with the clock 12 hours fast. Put the clock right, and count 90%. The count is listed, but gets no advice to sow or wait, then or a day later, and neither step says why. A short count that's dated a year ahead gives "366 days 12 h until you count", also with no warning.
+5. **Should real seed call to be drained during practice?** Only its call for fresh water gets through. In a practice run that was left open, the real tub was three hours past its target, and neither the page nor its title said so.
+6. **Should Undo lie over a dialog's buttons on a phone?** At 390 by 800, change the water, and open Targets within ten seconds. The notice's Undo covers part of "Save targets", and a tap there takes back the water change.
