@@ -56,6 +56,14 @@ pub fn start_both(main: Str, sticky: Str) -> BrowserTab {
   tab
 }
 
+// Starts Main, Sticky and then Late, which is left on show.
+pub fn start_three(main: Str, sticky: Str, late: Str) -> BrowserTab {
+  tab = start_both(main, sticky)
+  add_batch(tab, "Late")
+  start(tab, late)
+  tab
+}
+
 pub fn choose(tab: BrowserTab, name: Str) { tab.click(css("#round .name", text: name)) }
 
 // The name and degree-days of each batch in the round.
@@ -64,6 +72,18 @@ pub fn listed(tab: BrowserTab) -> Text { shown(tab, "#round .lot").replace(" deg
 pub fn add_reading(tab: BrowserTab, celsius: Str) {
   tab.type("Water temperature in °C", celsius)
   tab.click("Add reading")
+}
+
+// The temperatures in a batch's log, latest first.
+pub fn log_of(tab: BrowserTab, name: Str) -> Text {
+  choose(tab, name)
+  shown(tab, "#log tbody strong")
+}
+
+pub fn add_earlier(tab: BrowserTab, celsius: Str, taken: Str) {
+  tab.click("Earlier…")
+  tab.type("Date and time", taken)
+  add_reading(tab, celsius)
 }
 
 // Closes the page, and opens it again after this much real time.

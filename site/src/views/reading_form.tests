@@ -1,37 +1,17 @@
 import json
 import test_tabs { BrowserTab, css, open_tab, wait }
 import ../helpers {
-  add_batch, add_reading, choose, choose_job, come_back, delete, go, is_in_view, jobs_shown, listed,
-  rename, shown, start, start_both, start_soak,
+  add_batch, add_earlier, add_reading, choose, choose_job, come_back, delete, go, is_in_view,
+  jobs_shown, listed, log_of, rename, shown, start, start_both, start_soak, start_three,
 }
 import ../rules/notebook { Saved }
 
 with test_tabs
 
-// Starts Main, Sticky and then Late, which is left on show.
-fn start_three(main: Str, sticky: Str, late: Str) -> BrowserTab {
-  tab = start_both(main, sticky)
-  add_batch(tab, "Late")
-  start(tab, late)
-  tab
-}
-
 fn boxes(tab: BrowserTab) -> Text { shown(tab, "#also-for label") }
 
 fn ticked(tab: BrowserTab) -> List<Text> {
   tab.texts(css("#also-for label")).filter(name => tab.is_checked(name))
-}
-
-// The temperatures in a batch's log, latest first.
-fn log_of(tab: BrowserTab, name: Str) -> Text {
-  choose(tab, name)
-  shown(tab, "#log tbody strong")
-}
-
-fn add_earlier(tab: BrowserTab, celsius: Str, taken: Str) {
-  tab.click("Earlier…")
-  tab.type("Date and time", taken)
-  add_reading(tab, celsius)
 }
 
 test "a reading goes to the batch on show and the ticked one, and not to the third" {
