@@ -34,7 +34,7 @@ The bar at the bottom **skips ahead in time** on a practice copy, and is purple 
 - Choosing a batch opens its current step, and choosing a job goes to its control. The tab's title names each batch that needs fresh water.
 - Each tab has its own batch on show. The page opens on the one with the earliest job, and the first added of those that tie, or of all if none has a job. It chooses in the same way after she sows or deletes the one on show.
 - **I've sown it** is on the Sprout and Count steps, and needs no count. It moves the batch to **Past batches**, where the last that she marked comes first. A sown batch calls for nothing, takes no entries, and frees its place and name. She can delete it, or reopen it as it was, unless six are under way or its name is taken.
-- A half-typed form or an open dialog never carries over to another batch, and Undo acts on the batch that it names. An entry or Undo for a batch that's now sown or deleted is refused, and says why.
+- A half-typed form or an open dialog never carries over to another batch, and Undo acts on the batches that it names. An entry or Undo for a batch that's now sown or deleted is refused, and says why.
 - If another tab sows or deletes the batch on show, this one says so in place of its steps, and waits for her to choose another. If another tab makes an entry for a batch, an Undo for that batch is withdrawn.
 - Skipping ahead copies all the batches, on one clock, and **To the target** goes by the one on show. Adding, renaming, sowing, reopening and deleting are then practice too. The example's practice run begins with no other batch. Leaving practice goes back to the real batch that was on show.
 
@@ -46,7 +46,12 @@ The bar at the bottom **skips ahead in time** on a practice copy, and is purple 
 - **It reaches all of them or none, and no other batch changes.** None gets it if the time is before the start of any of their soaks, or one has a reading at that minute. The form names the first such batch in the round, which may be the one on show, says why, and keeps what she typed and ticked. It doesn't offer to replace a reading.
 - None gets it either if another tab has sown or deleted one of them, and this tab hasn't yet heard.
 - With no box ticked, the reading is for the batch on show alone, with no notice, and she's asked before it replaces one.
-- Each batch keeps its own copy of the reading, so she corrects or removes it one batch at a time. Water changes, draining and counts are for one batch too.
+- **A shared reading is one reading.** Correcting its temperature or time, **Replace it**, **Remove** and its Undo act on every batch under way that shares it, drained or not, from any of them. The correction dialog and the question before replacing name the others, and the Undo names them all.
+- If the new time is before the start of any of those soaks, or another reading of theirs has that minute, none changes. The form names the first such batch in the round, and says why.
+- Undo brings the reading back in all the batches that lost it, or in none if another reading has taken its minute in one. It leaves out one that has been sown or deleted since, and is refused if that's the batch where she pressed Remove.
+- A sown batch keeps what it had. Once reopened, it shares only the readings whose time and temperature still match the others'. Correcting one that doesn't, so that they're equal again, doesn't join them.
+- Readings that were typed separately stay separate, even if they're equal. So do those that were saved before shared readings were marked as such.
+- Water changes, draining and counts are for one batch.
 
 ## The rules
 

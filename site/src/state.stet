@@ -43,7 +43,7 @@ pub live on_show = @chosen?.id
 // A batch that's added in practice can have the same id as a real one, so this is kept apart.
 var on_show_before_practice: Id? = none
 
-var undo_offered_for: Id? = none
+var undo_offered_for: List<Id> = []
 
 pub live lot = if lot_for(@on_show) is some(current) { some(current) } else { @chosen }
 pub live is_under_way = lot_for(@on_show) is not none
@@ -60,10 +60,11 @@ fn hear_other_tab() {
   before = replace(edit @last_heard, @saved.value.real)
   if @is_practice { return }
 
-  // An Undo mustn't erase the other tab's work on its batch.
-  if lot_for(@undo_offered_for) is some(current)
-      and before.lot(current.id)?.batch != current.batch {
-    enter_with_undo.stop()
+  // An Undo mustn't erase the other tab's work on any of its batches.
+  for id in @undo_offered_for {
+    if lot_for(id) is some(current) and before.lot(id)?.batch != current.batch {
+      enter_with_undo.stop()
+    }
   }
 
   // She's never moved from one batch to another unawares, or she might enter for the wrong tub.
@@ -92,20 +93,27 @@ fn change_practice<E: Copy>(change: fn(edit Notebook) fails E) fails E {
 }
 
 // It starts from the newest batches, which another tab may just have saved.
-fn change_real(change: Change) {
+fn change_real(change: Change) -> List<Lot> {
   proved require @practice is none
 
-  @saved.change(newest => {
+  subjects = @saved.change(newest => {
+    lots = newest.real.subjects(change)
     var changed = Notebook(newest, none)
     changed.apply(change)
     newest.real = changed.real
+    lots
   })
 
   @last_heard = @saved.value.real
+  subjects
 }
 
-fn apply(change: Change) {
-  if @practice is none { change_real(change) } else { change_practice(it => it.apply(change)) }
+// Returns the batches under way that the change was made for.
+fn apply(change: Change) -> List<Lot> {
+  if @practice is none { return change_real(change) }
+  subjects = @shed.subjects(change)
+  change_practice(it => it.apply(change))
+  subjects
 }
 
 fn lot_on_show() -> Lot {
@@ -113,7 +121,7 @@ fn lot_on_show() -> Lot {
 }
 
 // Makes an entry for the batch on show.
-pub fn enter(entry: Entry) { apply(:enter(lot_on_show().id, entry)) }
+pub fn enter(entry: Entry) { _ = apply(:enter(lot_on_show().id, entry)) }
 
 // The same, for a control that has no place of its own to say why it's refused.
 pub fn enter_or_warn(entry: Entry) {
@@ -122,22 +130,33 @@ pub fn enter_or_warn(entry: Entry) {
 
 // Enters a reading for the batch on show and these others, or for none of them.
 pub fn measure_together(others: [Id], reading: Reading) {
-  ids = [lot_on_show().id] + others
-  apply(:measure_together(ids, reading))
-  names = @shed.under_way.filter(lot => ids.has(lot.id)).map(lot => lot.name)
-  toasts.show("Added {reading.celsius} °C to {in_words(names)}.", kind: :success)
+  lots = apply(:measure_together([lot_on_show().id] + others, reading))
+  toasts.show("Added {reading.celsius} °C to {names_of(lots)}.", kind: :success)
 }
+
+// The names of the other batches that share this reading with the one on show, if there are any.
+pub fn sharing(reading: Reading) -> Text? {
+  others = @shed.others_sharing(try @on_show, reading)
+  if others.is_empty() { none } else { names_of(others) }
+}
+
+fn names_of(lots: [Lot]) -> Text { in_words(lots.map(lot => lot.name)) }
 
 fn warn(refusal: Refusal) { toasts.show(refusal.reason(), kind: :warning) }
 
 pub action enter_with_undo(entry: Entry, message: Text, undo: Entry) {
   restart if running
 
-  Lot { id, name, .. } = lot_on_show()
-  enter(entry) catch refusal { return warn(refusal) }
-  @undo_offered_for = id
-  if not await toasts.show_with_button("{name}: {message}", "Undo") { return }
-  apply(:enter(id, undo)) catch refusal {
+  id = lot_on_show().id
+  lots = apply(:enter(id, entry)) catch refusal { return warn(refusal) }
+  ids = lots.map(lot => lot.id)
+  @undo_offered_for = ids
+  if not await toasts.show_with_button("{names_of(lots)}: {message}", "Undo") { return }
+
+  // Only a reading can have been taken from several batches.
+  _ = apply(
+    if undo is :measure(reading) { :restore_reading(id, ids, reading) } else { :enter(id, undo) }
+  ) catch refusal {
     if refusal is :batch_sown | :batch_deleted { return warn(refusal) }
     toasts.show("That can't be undone, as the log has changed since.")
   }
@@ -185,12 +204,12 @@ pub action end_practice() {
 }
 
 pub fn add_batch(name: Str) {
-  apply(:add(name, @on_show))
+  _ = apply(:add(name, @on_show))
   choose(@shed.under_way.last()?.id)
   Window.scroll_into_view("batch-name")
 }
 
-pub fn rename_batch(id: Id, name: Str) { apply(:rename(id, name)) }
+pub fn rename_batch(id: Id, name: Str) { _ = apply(:rename(id, name)) }
 
 pub action delete_batch(id: Id, name: Text) {
   skip if running
@@ -202,20 +221,20 @@ pub action delete_batch(id: Id, name: Text) {
     is_destructive: true,
   )
   if not is_sure { return }
-  apply(:delete(id)) catch refusal { return warn(refusal) }
+  _ = apply(:delete(id)) catch refusal { return warn(refusal) }
   if @on_show == id { choose(none) }
 }
 
 pub fn mark_sown() {
   Lot { id, name, .. } = lot_on_show()
-  apply(:sow(id, @now)) catch refusal { return warn(refusal) }
+  _ = apply(:sow(id, @now)) catch refusal { return warn(refusal) }
   toasts.show("{name} is sown, and has moved to Past batches.", kind: :success)
   choose(none)
   Window.scroll_to("top")
 }
 
 pub fn reopen(id: Id) {
-  apply(:reopen(id)) catch refusal { return warn(refusal) }
+  _ = apply(:reopen(id)) catch refusal { return warn(refusal) }
   choose(id)
   Window.scroll_to("top")
 }

@@ -283,6 +283,7 @@ proof fn sheds_stay_alike(one: Shed, other: Shed, id: Id, change: Change) {
   match change {
     :enter(to, entry) => prove stay_alike(id, one, other, :enter(to, entry))
     :measure_together(ids, reading) => prove stay_alike(id, one, other, :measure_together(ids, reading))
+    :restore_reading(to, ids, reading) => prove stay_alike(id, one, other, :restore_reading(to, ids, reading))
     :add(name, on_show) => {
       prove may_be_named(one, one.next_id, name) == may_be_named(other, one.next_id, name)
       prove stay_alike(id, one, other, :add(name, on_show))

@@ -2,9 +2,14 @@
 // correction leaves no trace of the mistake.
 import json { Json }
 import ./refusal { Refusal }
+import ./shed { Id }
 import ./units { Celsius, Minute }
 
-pub data Reading is Json { at: Minute, celsius: Celsius }
+// The mark on each copy of a reading that was entered for several batches. `number` tells it from
+// any other such reading, and `ids` are the only batches that can share it.
+pub data Share is Json { number: Int, ids: List<Id> }
+
+pub data Reading is Json { at: Minute, celsius: Celsius, share: Share? = none }
 
 // The readings are in the order that they were typed. The first is from when the seed went in.
 pub type Readings { pub readonly all: List<Reading> } where all.size >= 1

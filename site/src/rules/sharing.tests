@@ -14,6 +14,7 @@ type Deed =
   | measure(tubs: List<Id>, at: Minute, celsius: Celsius)
   | correct(id: Id, pick: Int, at: Minute, celsius: Celsius)
   | remove(id: Id, pick: Int)
+  | undo
   | sow(Id)
   | reopen(Id)
 
@@ -23,7 +24,13 @@ data Note { at: Minute, celsius: Celsius, press: Int }
 // Each tub's soak starts at the minute of its id.
 data Tub { id: Id, notes: List<Note> = [], is_sown: Bool = false }
 
-data Yard { tubs: List<Tub> = ids.map(id => Tub { id }), presses: Int = 0 }
+data Removal { from: Id, tubs: List<Id>, note: Note }
+
+data Yard {
+  tubs: List<Tub> = ids.map(id => Tub { id }),
+  presses: Int = 0,
+  removal: Removal? = none,
+}
 
 fn Yard.note(self, id: Id, pick: Int) -> Note? {
   notes = @tubs[id - 1].notes
@@ -65,7 +72,16 @@ fn Yard.record(edit self, deed: Deed) -> Id? {
     }
     :remove(from, pick) => {
       note = try @note(from, pick)
-      for id in @holders(note) { @tubs[id - 1].notes.retain(other => other != note) }
+      tubs = @holders(note)
+      for id in tubs { @tubs[id - 1].notes.retain(other => other != note) }
+      @removal = Removal { from, tubs, note }
+    }
+    :undo => {
+      removal = try @removal.take()
+      if @tubs[removal.from - 1].is_sown { return removal.from }
+      tubs = removal.tubs.filter(id => not @tubs[id - 1].is_sown)
+      if @objector(tubs, removal.note.at) is some(id) { return id }
+      for id in tubs { @tubs[id - 1].notes.push(removal.note) }
     }
     :sow(id) => @tubs[id - 1].is_sown = true
     :reopen(id) => @tubs[id - 1].is_sown = false
@@ -79,10 +95,11 @@ fn Yard.draw(self, edit rng: random.Rng) -> Deed {
   at = 2 + rng.below(6)
   celsius: Celsius = if rng.below(2) == 0 { 20.0 } else { 30.0 }
   if @tubs[id - 1].is_sown { return :reopen(id) }
-  match rng.below(8) {
+  match rng.below(9) {
     0 | 1 | 2 if @note(id, 0) is not none => :correct(id, rng.below(9), at, celsius)
     3 | 4 if @note(id, 0) is not none => :remove(id, rng.below(9))
     5 => :sow(id)
+    6 if @removal is not none => :undo
     else => {
       others = @tubs.filter(tub => tub.id != id and not tub.is_sown and rng.below(3) > 0)
       :measure([id] + others.map(tub => tub.id), at, celsius)
@@ -96,13 +113,14 @@ fn logged(shed: Shed, id: Id) -> List<Reading> {
   (lot?.batch.soak else panic("every tub is soaking")).readings.all[1..]
 }
 
-fn change_for(shed: Shed, deed: Deed) -> Change {
+fn change_for(shed: Shed, deed: Deed, undo: Change?) -> Change {
   match deed {
     :measure([id], at, celsius) => :enter(id, :measure(Reading { at, celsius }))
     :measure(tubs, at, celsius) => :measure_together(tubs, Reading { at, celsius })
     :correct(id, pick, at, celsius) =>
       :enter(id, :correct(picked(shed, id, pick), Reading { at, celsius }))
     :remove(id, pick) => :enter(id, :remove_reading(picked(shed, id, pick)))
+    :undo => undo else panic("an Undo is only drawn after a removal")
     :sow(id) => :sow(id, 20 * day)
     :reopen(id) => :reopen(id)
   }
@@ -126,11 +144,16 @@ fn four_tubs() -> Shed {
 }
 
 test "every tub's log agrees with a plain model in which a shared reading is one" (seed: u32) {
-  var rng = random.new(seed), shed = four_tubs(), yard = Yard {}
+  var rng = random.new(seed), shed = four_tubs(), yard = Yard {}, undo: Change? = none
   for _ in 0..80 {
     deed = yard.draw(edit rng)
+    change = change_for(shed, deed, undo)
+    if change is :enter(id, :remove_reading(reading)) {
+      undo = :restore_reading(id, shed.subjects(change).map(lot => lot.id), reading)
+    }
+
     var refusal: Refusal? = none
-    shed.apply(change_for(shed, deed)) catch why { refusal = why }
+    shed.apply(change) catch why { refusal = why }
     objector = yard.record(deed)
     expect (refusal is none) == (objector is none)
     if refusal?.reason() is some(reason) and objector is some(id) and reason.contains("Tub") {

@@ -2,7 +2,7 @@
 import json { Json }
 import unicode
 import ./batch { Batch, Entry, after }
-import ./readings { Reading }
+import ./readings { Reading, Share }
 import ./refusal { Refusal }
 import ./targets { Targets }
 import ./units { Minute }
@@ -21,11 +21,12 @@ pub data Lot is Json { key id: Id, name: Text, batch: Batch }
 
 pub data Sown is Json { lot: Lot, at: Minute }
 
-// `past` has the last sown first.
+// `past` has the last sown first. `next_share` is the number for the next shared reading.
 pub type Shed {
   pub readonly under_way: List<Lot>,
   pub readonly past: List<Sown>,
   pub readonly next_id: Id,
+  pub readonly next_share: Int = 1,
 }
   claim @under_way.size <= 6
   // Those under way are in the order added.
@@ -85,10 +86,35 @@ pub fn Shed.others_in_water(self, id: Id) -> List<Lot> {
   )
 }
 
-// Everything that she can do to her batches.
+// The batch is under way, and has this shared reading just as it is.
+pub fn Shed.has_part_in(self, id: Id, reading: Reading) -> Bool {
+  reading.share is some(share)
+    and share.ids.has(id)
+    and @lot(id) is some(lot)
+    and is_logged(lot.batch, reading)
+}
+
+pub fn Shed.shares(self, id: Id, other: Id, reading: Reading) -> Bool {
+  @has_part_in(id, reading) and @has_part_in(other, reading)
+}
+
+// The other batches that a change to this reading of `id` would reach, in the round's order.
+pub fn Shed.others_sharing(self, id: Id, reading: Reading) -> List<Lot> {
+  claim every lot: Lot {
+    result.has(lot)
+      == (@under_way.has(lot)
+        and lot.id != id
+        and @is_subject(:enter(id, :remove_reading(reading)), lot.id))
+  }
+
+  @under_way.filter(lot => lot.id != id and @shares(id, lot.id, reading))
+}
+
+// Everything that she can do to her batches. `restore_reading` undoes a removal from `ids`.
 pub type Change =
   | enter(id: Id, entry: Entry)
   | measure_together(ids: List<Id>, reading: Reading)
+  | restore_reading(id: Id, ids: List<Id>, reading: Reading)
   | add(name: Text, on_show: Id?)
   | rename(id: Id, name: Text)
   | sow(id: Id, at: Minute)
@@ -98,10 +124,16 @@ pub type Change =
 // Whether a change is made for this batch.
 pub fn Shed.is_subject(self, change: Change, id: Id) -> Bool {
   match change {
-    :measure_together(ids, _) => ids.has(id)
+    :enter(one, :correct(seen, _) | :remove_reading(seen)) => id == one or @shares(one, id, seen)
+    :measure_together(ids, _) | :restore_reading(_, ids, _) => ids.has(id)
     :add(_, _) => id == @next_id
     :enter(one, _) | :rename(one, _) | :sow(one, _) | :reopen(one) | :delete(one) => id == one
   }
+}
+
+// The batches under way that a change is made for, in the round's order.
+pub fn Shed.subjects(self, change: Change) -> List<Lot> {
+  @under_way.filter(lot => @is_subject(change, lot.id))
 }
 
 pub spec fn may_be_named(shed: Shed, id: Id, typed: Str) -> Bool {
@@ -132,6 +164,7 @@ pub fn Shed.apply(edit self, change: Change) {
   match change {
     :enter(id, entry) => @enter(id, entry)
     :measure_together(ids, reading) => @measure_together(ids, reading)
+    :restore_reading(id, ids, reading) => @restore_reading(id, ids, reading)
     :add(name, on_show) => @add(name, on_show)
     :rename(id, name) => @rename(id, name)
     :sow(id, at) => @sow(id, at)
@@ -141,17 +174,32 @@ pub fn Shed.apply(edit self, change: Change) {
 }
 
 fn Shed.enter(edit self, id: Id, entry: Entry) {
-  claim if old @lot(id) is some(was) and after(was.batch, entry) is some(batch) {
-    succeeds and @lot(id) == Lot { ..was, batch }
-  } else {
-    fails
-  }
-
   position = @locate(id)
-  @under_way[position].batch.enter(entry)
+  ids = @subjects(:enter(id, entry)).map(lot => lot.id)
+  kept = @as_kept(entry)
+  if ids.any(other => other != id) {
+    @enter_together(ids, kept)
+  } else {
+    @under_way[position].batch.enter(kept)
+  }
 }
 
-pub spec fn is_logged(batch: Batch, reading: Reading) -> Bool {
+// The entry as a batch is given it. A corrected reading keeps the mark of the one that it replaces.
+pub fn Shed.as_kept(self, entry: Entry) -> Entry {
+  :correct(wrong, typed) = entry else return entry
+  right = Reading { ..typed, share: wrong.share }
+  share = wrong.share else return :correct(wrong, right)
+  if right == wrong or share.ids.all(id => not @has_part_in(id, right)) {
+    return :correct(wrong, right)
+  }
+
+  // Copies part when one is sown and misses a correction. Making them equal doesn't join them
+  // again.
+  ids = share.ids.filter(id => @has_part_in(id, wrong))
+  :correct(wrong, Reading { ..right, share: Share { ..share, ids } })
+}
+
+pub fn is_logged(batch: Batch, reading: Reading) -> Bool {
   batch.soak is some(soak) and soak.readings.all.has(reading)
 }
 
@@ -168,21 +216,16 @@ pub spec fn all_have_room(shed: Shed, ids: [Id], at: Minute) -> Bool {
   every id in ids { shed.lot(id) is some(lot) and has_room_at(lot.batch, at) }
 }
 
-// A batch goes from `was` to `now` when a reading is accepted for the batches `ids`.
-spec fn is_shared_with(was: Lot, ids: [Id], reading: Reading, now: Lot) -> Bool {
-  if not ids.has(was.id) { return now == was }
-  now.id == was.id
-    and now.name == was.name
-    and has_room_at(was.batch, reading.at)
-    and after(was.batch, :measure(reading)) returns _
-    and after(was.batch, :measure(reading)) == now.batch
-    and is_logged(now.batch, reading)
+// The reading, as the next one to be shared by these batches.
+pub fn Shed.marked(self, ids: [Id], reading: Reading) -> Reading {
+  Reading { ..reading, share: Share { number: @next_share, ids } }
 }
 
-fn Shed.measure_together(edit self, ids: [Id], reading: Reading) {
+fn Shed.measure_together(edit self, ids: [Id], typed: Reading) {
+  spec reading = old @marked(ids, typed)
   claim succeeds == all_have_room(old self, ids, reading.at)
 
-  // Each that she chose is just as if she had typed the reading there, and nothing else changes.
+  // Each that she chose is just as if she had typed the reading there, and no other changes.
   claim identical(@past, old @past)
     and @next_id == old @next_id
     and @under_way.size == old @under_way.size
@@ -216,25 +259,50 @@ fn Shed.measure_together(edit self, ids: [Id], reading: Reading) {
   }
 
   if ids.any(id => @lot(id) is none) { fail Refusal.one_has_gone }
+  @enter_together(ids, :measure(@marked(ids, typed)))
+  @next_share += 1
+}
 
+// It's refused if `id`, where she removed it, is no longer under way. Any other is just left out.
+fn Shed.restore_reading(edit self, id: Id, ids: [Id], reading: Reading) {
+  _ = @locate(id)
+  @enter_together(ids, :measure(reading))
+}
+
+// A batch goes from `was` to `now` when an entry is accepted for the batches `ids`.
+spec fn is_shared_with(was: Lot, ids: [Id], entry: Entry, now: Lot) -> Bool {
+  if not ids.has(was.id) { return now == was }
+  now.id == was.id
+    and now.name == was.name
+    and was.batch.soak is not none
+    and after(was.batch, entry) returns _
+    and after(was.batch, entry) == now.batch
+}
+
+fn Shed.enter_together(edit self, ids: [Id], entry: Entry) {
   // The round is replaced only once every batch has agreed.
   var lots = List<Lot>()
   for i, lot in @under_way {
     invariant lots.size == i
-      and every j in 0..i { is_shared_with(@under_way[j], ids, reading, lots[j]) }
+      and every j in 0..i { is_shared_with(@under_way[j], ids, entry, lots[j]) }
 
-    lots.push(if ids.has(lot.id) { measured(lot, reading) } else { lot })
+    lots.push(if ids.has(lot.id) { entered(lot, entry) } else { lot })
   }
 
   @under_way = lots
 }
 
-fn measured(take lot: Lot, reading: Reading) -> Lot {
-  // A batch that isn't soaking yet would ignore the reading, while the others took it.
+fn entered(take lot: Lot, entry: Entry) -> Lot {
+  // A batch that isn't soaking yet would ignore the entry, while the others took it.
   if lot.batch.soak is none { fail Refusal.before_start_of(lot.name) }
-  lot.batch.enter(:measure(reading)) catch refusal {
-    if refusal is :time_taken { fail Refusal.time_taken_in(lot.name) }
-    fail Refusal.before_start_of(lot.name)
+  lot.batch.enter(entry) catch refusal {
+    fail match (entry, refusal) {
+      (:measure(_), :time_taken) => Refusal.time_taken_in(lot.name)
+      (:measure(_), _) => Refusal.before_start_of(lot.name)
+      (_, :time_taken) => Refusal.new_time_taken_in(lot.name)
+      (_, :before_start) => Refusal.new_time_before(lot.name)
+      else => refusal
+    }
   }
 
   lot

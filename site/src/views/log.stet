@@ -10,7 +10,7 @@ import ../rules/readings { Reading }
 import ../rules/soak { Soak }
 import ../rules/units { Degrees, in_degree_days }
 import ../state
-import ./reading_form { ReadingForm }
+import ./reading_form { Purpose, ReadingForm }
 
 pub data Row { taken: Moment, reading: Reading, added: Degrees }
 pub Row is fields.Fields
@@ -84,6 +84,8 @@ pub view ReadingsLog(soak: Soak) {
 
 // `position` is 0 for the reading that starts the soak, and none if another tab has removed it.
 view Correction(reading: Reading, position: Size?, on.close) {
+  live purpose = Purpose.correct(reading)
+
   fn remove() {
     state.enter_with_undo(:remove_reading(reading), "Reading removed.", :measure(reading))
     on.close()
@@ -94,7 +96,10 @@ view Correction(reading: Reading, position: Size?, on.close) {
     if position == 0 {
       <p>"This one's time is when the seed went in, so changing it moves the start."</p>
     }
-    <ReadingForm purpose={:correct(reading)} on.saved={on.close()}>
+    if state.sharing(reading) is some(names) {
+      <p>"It's shared with {names}, and will be corrected or removed there too."</p>
+    }
+    <ReadingForm purpose={@purpose} on.saved={on.close()}>
       <button type="button" on.click={on.close()}>"Cancel"</button>
       if position is some(i) and i > 0 {
         <button type="button" class="ghost danger" on.click={remove()}>"Remove"</button>

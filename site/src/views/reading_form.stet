@@ -142,9 +142,11 @@ fn logged_at(at: Minute) -> Reading? {
 }
 
 fn asks_to_replace(logged: Reading) -> Bool {
+  elsewhere =
+    state.sharing(logged).map(names => " It's shared with {names}, and will be replaced there too.")
   await dialog.confirm(
     "Replace the reading of {logged.celsius} °C?",
-    detail: "It's logged for the same minute, {calendar.date_and_time(logged.at)}.",
+    detail: "It's logged for the same minute, {calendar.date_and_time(logged.at)}.{elsewhere else ""}",
     accept: "Replace it",
   )
 }

@@ -28,7 +28,7 @@ test "a reading goes to the batch on show and the ticked one, and not to the thi
   expect listed(come_back(tab, 12h)) == "Main 11.0 of 100 | Sticky 13.0 of 100 | Late 8.0 of 100"
 }
 
-test "an earlier reading is shared too, and is then corrected one batch at a time" {
+test "an earlier reading is shared too, and is then corrected in all of its batches" {
   tab = come_back(start_three("10", "14", "8"), 24h)
   choose(tab, "Late")
   for name in ["Sticky", "Main"] { tab.click(name) }
@@ -43,7 +43,7 @@ test "an earlier reading is shared too, and is then corrected one batch at a tim
   expect tab.count(css("dialog fieldset")) == 0
   tab.type(css("dialog .temperature input"), "10")
   tab.click("Save correction")
-  expect listed(tab) == "Main 13.0 of 100 | Sticky 15.0 of 100 | Late 9.0 of 100"
+  expect listed(tab) == "Main 10.0 of 100 | Sticky 12.0 of 100 | Late 9.0 of 100"
 }
 
 test "a time before one soak's start is refused for all, and the form keeps what she entered" {
