@@ -1,9 +1,11 @@
 // Correcting, replacing and removing a reading that was entered with "Also for".
-import test_tabs { BrowserTab, css }
+import json
+import test_tabs { BrowserTab, css, open_tab }
 import ../helpers {
-  add_batch, add_reading, choose, come_back, go, listed, rename, shown, start, start_both,
-  start_soak, start_three, steps_marked,
+  add_batch, add_reading, choose, come_back, delete, go, listed, log_of, rename, shown, start,
+  start_both, start_soak, start_three, steps_marked,
 }
+import ../rules/notebook { Saved }
 
 with test_tabs
 
@@ -112,4 +114,115 @@ test "a correction reaches a drained batch, but not a sown one, which then keeps
   open_evening(tab, "Late")
   save_as(tab, "28")
   expect figures(tab) == "Main 75.0 | Sticky 75.0 | Late 103.0"
+}
+
+test "a reopened batch shares a reading only if it still matches, and a parted one stays apart" {
+  tab = three_at_their_target()
+  sow(tab, "Late")
+  is_put_back = each(true, false)
+  for celsius in ["20", if is_put_back { "30" } else { "22" }] {
+    open_evening(tab, "Main")
+    save_as(tab, celsius)
+  }
+
+  tab.click("Reopen Late")
+  for celsius in ["22", "24"] {
+    open_evening(tab, "Late")
+    expect shown(tab, "dialog").contains("It's shared with Main and Sticky,") == is_put_back
+    save_as(tab, celsius)
+  }
+
+  others = if is_put_back { "89.0" } else { "82.0" }
+  expect figures(tab) == "Main {others} | Sticky {others} | Late 89.0"
+}
+
+test "a minute that another tub has a reading for is refused, naming the first in the round" {
+  var tab = come_back(start_three("10", "10", "10"), 12h)
+  share(tab, "20", ["Late", "Sticky"])
+  tab = come_back(tab, 12h)
+  for name in ["Late", "Sticky"] {
+    choose(tab, name)
+    add_reading(tab, "12")
+  }
+
+  open_evening(tab, each("Main", "Late"))
+  move_to(tab, "2027-03-02T09:00")
+  expect shown(tab, "dialog .problem")
+    == "Sticky already has a reading for that minute, so no batch was changed."
+  expect figures(tab) == "Main 15.0 | Sticky 15.0 | Late 15.0"
+}
+
+test "Undo reaches no tub if another reading has taken the minute in one" {
+  tab = come_back(start_both("10", "10"), 12h)
+  share(tab, "20", ["Sticky"])
+  for step in [evening, "Remove"] { tab.click(step) }
+  expect tab.is_visible("Main and Sticky: Reading removed.")
+  choose(tab, "Sticky")
+  add_reading(tab, "12")
+  tab.click("Undo")
+  expect tab.is_visible("That can't be undone, as the log has changed since.")
+  expect log_of(tab, "Main") == "10.0" and log_of(tab, "Sticky") == "12.0 | 10.0"
+}
+
+test "Undo leaves out a tub that another tab has deleted, and goes if it enters for one" {
+  tab = three_at_their_target()
+  other = open_tab("/")
+  open_evening(tab, "Main")
+  tab.click("Remove")
+  if each(true, false) {
+    delete(other, "Late")
+    tab.click("Undo")
+    expect figures(tab) == "Main 110.0 | Sticky 110.0"
+  } else {
+    choose(other, "Late")
+    other.click("I changed the water")
+    expect not tab.is_visible("Undo")
+  }
+}
+
+test "two tabs can't both correct one reading, even from different tubs" {
+  tab = three_at_their_target()
+  other = open_tab("/")
+  open_evening(tab, "Main")
+  open_evening(other, "Late")
+  save_as(other, "20")
+  tab.click(each("Save correction", "Remove"))
+  expect tab.is_visible("That reading has been changed in another tab. Check it in the log.")
+  expect figures(tab) == "Main 75.0 | Sticky 75.0 | Late 75.0"
+}
+
+test "a tab that has missed a reopening removes the reading there too, and brings it back" {
+  tab = three_at_their_target()
+  sow(tab, "Late")
+  open_evening(tab, "Main")
+  var saved = json.decode<Saved>(tab.stored(:unsent, "rice-notebook") else panic("no save"))
+  saved.real.apply(:reopen(3))
+  tab.store(:unsent, "rice-notebook", json.encode(saved), is_heard: false)
+  tab.click("Remove")
+  expect figures(tab) == "Main 40.0 | Sticky 40.0 | Late 40.0"
+  tab.click("Undo")
+  expect figures(tab) == "Main 110.0 | Sticky 110.0 | Late 110.0"
+}
+
+test "a correction in practice reaches the practice copies alone" {
+  tab = three_at_their_target()
+  tab.click("+1 day")
+  open_evening(tab, "Sticky")
+  save_as(tab, "20")
+  expect figures(tab) == "Main 95.0 | Sticky 95.0 | Late 95.0"
+  for step in ["Back to real time", "Leave practice"] { tab.click(step) }
+  expect figures(tab) == "Main 110.0 | Sticky 110.0 | Late 110.0"
+}
+
+test "equal readings that the last version saved stay separate" {
+  log =
+    `{"soak":{"readings":{"all":[{"at":30064860,"celsius":10.0},{"at":30065580,"celsius":21.0}]}}}`
+  lots = `{"stet_version":2,"real":{"under_way":[{"id":1,"name":"Main","batch":LOG},{"id":2,"name":"Sticky","batch":LOG}],"past":[],"next_id":3}}`
+  var tab = open_tab("/")
+  tab.store(:unsent, "rice-notebook", lots.replace("LOG", log))
+  tab = come_back(tab, 24h)
+  open_evening(tab, "Main")
+  expect not shown(tab, "dialog").contains("Sticky")
+  save_as(tab, "12")
+  expect figures(tab) == "Main 11.0 | Sticky 15.5"
 }
