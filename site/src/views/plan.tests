@@ -174,3 +174,23 @@ test "seed has to be expected by noon on the sowing day, but a good count can co
   expect shown(tab, ".sprouted") == "Sprouted Fri, Mar 12 3:00 PM"
   expect shown(tab, ".verdict.on_time") == "Ready right on your sowing day."
 }
+
+test "water that's already warm enough to catch up is to be kept so, and not warmed" {
+  var tab = start_soak("6")
+  tab.type("Sowing day", "2027-03-10")
+  tab.press("enter")
+  tab = come_back(tab, 12h)
+  expect shown(tab, ".verdict").ends_with("your sowing day. Water at 13.7 °C would catch up.")
+  keep = "Your water is warm enough now. Keep it at 13.7 °C or more to catch up."
+  add_reading(tab, "20")
+  expect shown(tab, ".verdict.late") == "Ready after noon on your sowing day. {keep}"
+  for (celsius, advice) in [
+    ("13.7", "Ready 2 days after your sowing day. {keep}"),
+    ("13.6", "Ready 3 days after your sowing day. Water at 13.7 °C would catch up."),
+  ] {
+    tab.click("Correct Mon, Mar 1, 9:00 PM")
+    tab.type(css("dialog .temperature input"), celsius)
+    tab.click("Save correction")
+    expect shown(tab, ".verdict.late") == advice
+  }
+}
