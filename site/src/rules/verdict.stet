@@ -7,6 +7,9 @@ import ./units { Degrees, Minute }
 // A day in her own time zone, in minutes. It `ends` at the first minute of the next.
 pub data Day { begins: Int, noon: Int, ends: Int }
 
+// What she can do about seed that's late.
+pub type Remedy = warm_to(Degrees) | keep_at(Degrees) | sow_later
+
 pub type Verdict =
   | start_by(minute: Int)
   | too_late_to_start
@@ -14,7 +17,7 @@ pub type Verdict =
   | needs_count(is_day_past: Bool)
   | early(sprouted: Int)
   | on_the_day
-  | late(sprouted: Int, catch_up: Degrees?)
+  | late(sprouted: Int, remedy: Remedy)
 
 pub fn judge(batch: Batch, now: Minute, sowing: Day) -> Verdict {
   spec last_start = schedule.latest_start(batch, sowing.noon)
@@ -50,12 +53,21 @@ pub fn judge(batch: Batch, now: Minute, sowing: Day) -> Verdict {
   // Water that she's told to use is never hot enough to harm the seed, and does make up the missing
   // warmth in time to sprout by noon.
   spec minutes_left = sowing.noon - batch.targets.sprout_hours * 60 - now
-  claim if result is :late(_, some(water)) {
+  claim if result is :late(_, :warm_to(water) | :keep_at(water)) {
     0.0 < water <= 35.0 and batch.warmth(now) + water.units * minutes_left >= batch.targets.warmth()
   }
 
+  // She's never told to warm water that's warm enough, or that it's warm enough when it isn't.
+  claim if result is :late(_, remedy) and batch.soak is some(soak) {
+    match remedy {
+      :warm_to(water) => soak.readings.in_force(now).celsius < water
+      :keep_at(water) => soak.readings.in_force(now).celsius >= water
+      :sow_later => true
+    }
+  }
+
   // She's only told to sow later if no such water would do.
-  claim if result is :late(_, none) and not batch.is_warm_enough(now) {
+  claim if result is :late(_, :sow_later) and not batch.is_warm_enough(now) {
     batch.warmth(now) + 350 * minutes_left < batch.targets.warmth()
   }
 
@@ -72,7 +84,7 @@ pub fn judge(batch: Batch, now: Minute, sowing: Day) -> Verdict {
   }
 
   match schedule.catch_up_temperature(batch, now, sowing.noon) {
-    some(celsius) if comfort_at(celsius) != :hot => :late(sprouted, celsius)
-    else => :late(sprouted, none)
+    some(celsius) if comfort_at(celsius) != :hot => :late(sprouted, :warm_to(celsius))
+    else => :late(sprouted, :sow_later)
   }
 }

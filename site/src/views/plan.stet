@@ -5,8 +5,7 @@ import ../calendar
 import ../rules/forecast
 import ../rules/schedule
 import ../rules/soak { Soak }
-import ../rules/units { Degrees }
-import ../rules/verdict { Verdict, judge }
+import ../rules/verdict { Remedy, Verdict, judge }
 import ../state
 
 live expected = schedule.expected(state.batch, state.now)
@@ -100,7 +99,7 @@ fn words(verdict: Verdict, sowing_day: Date) -> Text {
     :needs_count(is_day_past) => call_to_count(is_day_past, state.batch.is_count_short())
     :early(at) => "Ready {days_apart(at, sowing_day)} before your sowing day."
     :on_the_day => "Ready right on your sowing day."
-    :late(at, catch_up) => "Ready {how_late(at, sowing_day)} your sowing day. {remedy(catch_up)}"
+    :late(at, remedy) => "Ready {how_late(at, sowing_day)} your sowing day. {remedy_text(remedy)}"
   }
 }
 
@@ -123,7 +122,8 @@ fn days_apart(minute: Int, date: Date) -> Text {
   time.days_between(calendar.date_of(minute), date).abs().with_noun("day", "days")
 }
 
-fn remedy(catch_up: Degrees?) -> Text {
-  celsius = catch_up else return "Plan to sow later."
-  "Water at {celsius} °C would catch up."
+table remedy_text(remedy: Remedy) -> Text {
+  :warm_to(celsius) => "Water at {celsius} °C would catch up."
+  :keep_at(celsius) => "Your water is warm enough now. Keep it at {celsius} °C or more to catch up."
+  :sow_later        => "Plan to sow later."
 }
