@@ -17,7 +17,7 @@ A web page that takes rice seed through floating, rinsing, soaking, sprouting an
 
 The **targets** start at 100 degree-days, fresh water every 24 hours, 36 hours of sprouting and 80% sprouted. These and the page's tips are common rules of thumb, so adjust them to your variety.
 
-**Noon on the sowing day** is the one deadline. Seed that's expected on that day by noon exactly is right on it. Any later is late, and the plan says to use warmer water or sow later. But a count that meets your goal at any hour of that day is right on it too.
+**Noon on the sowing day** is the one deadline. Seed that's expected on that day by noon exactly is right on it. Any later is late, and the plan says to use warmer water or sow later, or to keep the water as warm if her latest reading is already enough to catch up. But a count that meets your goal at any hour of that day is right on it too.
 
 The bar at the bottom **skips ahead in time** on a practice copy, and is purple until you go back to real time. **Peek at an example soak** opens one that's half done. A practice run belongs to the tab that began it, and ends when that's closed or reloaded, so the page always opens on your real batches in real time. It never undoes real entries that you make in another tab, and its copy doesn't follow them. A note beside the reading form says that entries won't be kept.
 
@@ -83,6 +83,7 @@ These are proved, of the code in site/src/rules. The proofs stop short of the pa
 - The plan is early, on the day or late according to when the seed is expected to have sprouted. Until a count says to sow, noon is the deadline.
 - Until sprouting is open and a count says to sow, the seed is never shown as already sprouted, or as in time for a day that has gone by.
 - When the plan calls an unfinished soak late, it suggests a water temperature exactly when one of at most 35 °C would have the seed sprouted by noon on the sowing day. A soak with no finish in sight, as in water that stays at 0 °C, gets no such figure.
+- She's told that her water is warm enough exactly when her latest reading is at or above that figure. A reading that's dated in the future doesn't count yet.
 
 **Batches**
 

@@ -71,7 +71,7 @@ pub fn judge(batch: Batch, now: Minute, sowing: Day) -> Verdict {
     batch.warmth(now) + 350 * minutes_left < batch.targets.warmth()
   }
 
-  if batch.soak is none {
+  soak = batch.soak else {
     start = schedule.latest_start(batch, sowing.noon)
     return if start < now { :too_late_to_start } else { :start_by(start) }
   }
@@ -84,7 +84,10 @@ pub fn judge(batch: Batch, now: Minute, sowing: Day) -> Verdict {
   }
 
   match schedule.catch_up_temperature(batch, now, sowing.noon) {
-    some(celsius) if comfort_at(celsius) != :hot => :late(sprouted, :warm_to(celsius))
+    some(celsius) if comfort_at(celsius) != :hot => {
+      is_enough = soak.readings.in_force(now).celsius >= celsius
+      :late(sprouted, if is_enough { :keep_at(celsius) } else { :warm_to(celsius) })
+    }
     else => :late(sprouted, :sow_later)
   }
 }
