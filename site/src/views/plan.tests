@@ -194,3 +194,36 @@ test "water that's already warm enough to catch up is to be kept so, and not war
     expect shown(tab, ".verdict.late") == advice
   }
 }
+
+fn planned_for_april_20() -> BrowserTab {
+  tab = start_soak("10")
+  tab.type("Sowing day", "2027-04-20")
+  tab.press("enter")
+  leave_field(tab)
+  tab
+}
+
+fn leave_field(tab: BrowserTab) { tab.click(css("#plan h3")) }
+
+fn type_over(tab: BrowserTab, keys: Str) {
+  tab.focus("Sowing day")
+  for key in keys.words() { tab.press(key) }
+}
+
+const unchanged = "That isn't a real date in full, so your sowing day wasn't changed."
+
+test "an impossible sowing day keeps the one that she had, and a real one is taken" {
+  set_time_limit(2m)
+  tab = planned_for_april_20()
+  type_over(tab, "0 4 3 1")
+  leave_field(tab)
+  plan = "Tue, Apr 20 | Ready 39 days before your sowing day."
+  expect shown(tab, ".sowing strong, .verdict") == plan and tab.is_visible(unchanged)
+  tab.reload()
+  expect shown(tab, ".sowing strong, .verdict") == plan
+  type_over(tab, "0 4 3 0")
+  leave_field(tab)
+  expect shown(tab, ".sowing strong, .verdict")
+    == "Fri, Apr 30 | Ready 49 days before your sowing day."
+  expect not tab.is_visible(unchanged)
+}
