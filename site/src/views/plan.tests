@@ -1,5 +1,8 @@
-import test_tabs { BrowserTab, css, open_blank_tab, open_tab }
+import json
+import random
+import test_tabs { BrowserTab, css, open_blank_tab, open_tab, wait }
 import ../helpers { add_reading, come_back, drained_batch, go, shown, start_soak }
+import ../rules/notebook { Saved }
 
 with test_tabs
 
@@ -226,4 +229,76 @@ test "an impossible sowing day keeps the one that she had, and a real one is tak
   expect shown(tab, ".sowing strong, .verdict")
     == "Fri, Apr 30 | Ready 49 days before your sowing day."
   expect not tab.is_visible(unchanged)
+}
+
+// What she does to the month, the day or the year.
+type Retyping = leave | erase | type_in(Text)
+
+fn Retyping.keys(self) -> Text {
+  match self {
+    :leave => "right"
+    :erase => "backspace right"
+    // Two digits move on by themselves.
+    :type_in(digits) => digits.chars.map(it => "{it}").join(" ")
+      + if digits.size == 1 { " right" } else { "" }
+  }
+}
+
+fn Retyping.over(self, was: Int?) -> Int? {
+  match self {
+    :leave => was
+    :erase => none
+    :type_in(digits) => digits.to_int()
+  }
+}
+
+fn saved_day(tab: BrowserTab) -> Date? {
+  saved = json.decode<Saved>(tab.stored(:unsent, "rice-notebook") else panic("no save"))
+  saved.real.under_way[0].batch.sowing_day
+}
+
+fn any_retyping(edit rng: random.Rng, numbers: [Text]) -> Retyping {
+  match rng.below(6) {
+    0 => :erase
+    1 => :leave
+    else => :type_in(numbers[rng.below(numbers.size)])
+  }
+}
+
+test "whatever she types over it, the sowing day is only ever one that she left in the field" {
+  set_time_limit(3m)
+  var rng = random.new(each(0..3)), chosen = Date.parse("2027-04-20")
+  tab = planned_for_april_20()
+  for turn in 0..12 {
+    // Random parts would seldom empty the whole field.
+    (month, day, year) = if turn == 6 {
+      (Retyping.erase, Retyping.erase, Retyping.erase)
+    } else {
+      (
+        any_retyping(edit rng, ["0", "02", "04", "12"]),
+        any_retyping(edit rng, ["3", "15", "29", "31"]),
+        any_retyping(edit rng, ["27", "2027", "2028"]),
+      )
+    }
+
+    type_over(tab, "left left")
+    for key in "{month.keys()} {day.keys()} {year.keys()}".words() {
+      tab.press(key)
+      expect saved_day(tab) == chosen
+    }
+
+    leave_field(tab)
+    parts = [
+      year.over(chosen.map(it => it.year)),
+      month.over(chosen.map(it => it.month)),
+      day.over(chosen.map(it => it.day)),
+    ]
+    typed = Date.parse(parts.map(part => (part else 0).zero_pad(2)).join("-"))
+    is_taken = typed is not none or parts.all(part => part is none)
+    if is_taken { chosen = typed }
+    expect saved_day(tab) == chosen
+      and tab.value("Sowing day") == (chosen.map(it => "{it}") else "")
+    expect shown(tab, ".toast, #notices").contains(unchanged) == not is_taken
+    wait(1m)
+  }
 }
