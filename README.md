@@ -19,6 +19,8 @@ The **targets** start at 100 degree-days, fresh water every 24 hours, 36 hours o
 
 **Noon on the sowing day** is the one deadline. Seed that's expected on that day by noon exactly is right on it. Any later is late, and the plan says to use warmer water or sow later, or to keep the water as warm if her latest reading is already enough to catch up. But a count that meets your goal at any hour of that day is right on it too.
 
+**The sowing day is always one that you chose.** A day from the calendar is taken at once, and one that you type when you leave the field or press Enter. An impossible or half-typed date keeps the day that you had, and the page says so. Emptying the field clears the day.
+
 The bar at the bottom **skips ahead in time** on a practice copy, and is purple until you go back to real time. **Peek at an example soak** opens one that's half done. A practice run belongs to the tab that began it, and ends when that's closed or reloaded, so the page always opens on your real batches in real time. It never undoes real entries that you make in another tab, and its copy doesn't follow them. A note beside the reading form says that entries won't be kept.
 
 ## Several batches
@@ -109,6 +111,7 @@ The proofs don't rule out a panic. They trust the device's clock, and the time t
 - Which entry each control or Undo makes, and for which batch. That includes sending a shared reading to the batches that are ticked, and clearing those ticks.
 - Refusing a reading in the future, and the reason that a refusal gives, unless it's for a shared reading.
 - Which batch the page opens on, a new batch's targets, opening in real time, and the question before leaving practice.
+- When the sowing day's field takes, keeps or clears the day.
 - Saving, time zones, and the use of two tabs. REVIEWS.md has a known bug with two tabs and practice.
 
 app.tests also plays whole soaks on the page beside a plain model, and shed.tests does the same for the list of batches and their shared readings.

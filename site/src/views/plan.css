@@ -1,5 +1,5 @@
 .leaves { display: grid; grid-template-columns: repeat(3, minmax(0, 1fr)); gap: .6rem }
-.leaf { display: grid; grid-template-rows: auto auto 2.2rem; place-items: center; overflow: hidden; padding-bottom: .35rem; border: 2px solid var(--binding); border-radius: 14px; background: white }
+.leaf { display: grid; grid-template-rows: auto auto 2.2rem; place-items: center; gap: 0; max-width: none; overflow: hidden; padding-bottom: .35rem; border: 2px solid var(--binding); border-radius: 14px; background: white }
 .binding { display: block; width: 100%; max-width: none; margin: 0; padding: .15rem; background: var(--binding); color: white; font-size: .85rem; font-weight: 700; line-height: 1.4; text-align: center }
 .soaked { --binding: var(--water) }
 .sprouted { --binding: var(--leaf) }

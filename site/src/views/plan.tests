@@ -1,7 +1,9 @@
 import json
 import random
 import test_tabs { BrowserTab, css, open_blank_tab, open_tab, wait }
-import ../helpers { add_reading, come_back, drained_batch, go, shown, start_soak }
+import ../helpers {
+  add_reading, choose, come_back, drained_batch, go, shown, start_both, start_soak,
+}
 import ../rules/notebook { Saved }
 
 with test_tabs
@@ -298,7 +300,69 @@ test "whatever she types over it, the sowing day is only ever one that she left 
     if is_taken { chosen = typed }
     expect saved_day(tab) == chosen
       and tab.value("Sowing day") == (chosen.map(it => "{it}") else "")
-    expect shown(tab, ".toast, #notices").contains(unchanged) == not is_taken
+    expect shown(tab, ".toast, #notices") == if is_taken { "" } else { "{unchanged} ×" }
     wait(1m)
   }
+}
+
+test "half a date in an empty field isn't left there, and she's told" {
+  tab = start_soak("10")
+  type_over(tab, "0 4")
+  if each(true, false) { tab.press("enter") }
+  leave_field(tab)
+  expect shown(tab, ".toast, #notices") == "{unchanged} ×" and saved_day(tab) is none
+  wait(1m)
+  tab.focus("Sowing day")
+  leave_field(tab)
+  expect shown(tab, ".toast, #notices") == ""
+}
+
+test "a day from the calendar is taken at once, even after she has begun to type" {
+  set_time_limit(2m)
+  tab = planned_for_april_20()
+  type_over(tab, "0 4 3")
+  expect shown(tab, ".sowing strong") == "Tue, Apr 20"
+
+  // A test can't click in the calendar, so this stands for that.
+  tab.fire_event("Sowing day", "change")
+  expect shown(tab, ".sowing strong") == "Sat, Apr 3"
+  for key in ["space", "right", "enter"] {
+    tab.press(key)
+    wait(1s)
+  }
+
+  expect shown(tab, ".sowing strong") == "Sun, Apr 4" and tab.is_focused("Sowing day")
+}
+
+test "leaving the field untouched doesn't undo another tab's sowing day" {
+  tab = planned_for_april_20()
+  tab.focus("Sowing day")
+  other = open_tab("/")
+  other.type("Sowing day", "2027-04-25")
+  other.press("enter")
+  leave_field(tab)
+  expect tab.value("Sowing day") == "2027-04-25" and saved_day(tab) == Date.parse("2027-04-25")
+}
+
+test "a day that's typed goes to its own batch, when she leaves it for another or for practice" {
+  tab = start_both("10", "10")
+  tab.type("Sowing day", "2027-04-20")
+  choose(tab, "Main")
+  expect tab.value("Sowing day") == "" and saved_day(tab) is none
+  tab.type("Sowing day", "2027-04-25")
+  tab.click("+1 h")
+  expect saved_day(tab) == Date.parse("2027-04-25")
+  choose(tab, "Sticky")
+  expect shown(tab, ".sowing strong") == "Tue, Apr 20"
+}
+
+test "the click that leaves the field still lands, though the advice gets longer" {
+  set_time_limit(2m)
+  tab = come_back(start_soak("6"), 12h)
+  tab.resize(900, 900)
+  add_reading(tab, "20")
+  height = tab.bounding_box(css(".verdict")).height
+  tab.type("Sowing day", "2027-03-10")
+  tab.click("I changed the water")
+  expect tab.bounding_box(css(".verdict")).height > height and tab.is_visible("Undo")
 }
