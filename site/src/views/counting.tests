@@ -1,5 +1,7 @@
 import test_tabs { BrowserTab, css }
-import ../helpers { come_back, drained_batch, go, really_drained_batch, shown, steps_marked }
+import ../helpers {
+  add_reading, come_back, drained_batch, go, really_drained_batch, shown, start_soak, steps_marked,
+}
 
 with test_tabs
 
@@ -78,4 +80,21 @@ test "only a count that meets the goal turns the advice green, and gives the big
   count(tab, sprouted, "100")
   expect tab.count(css("#advice.sow")) == expected
   expect tab.count(css(".first-leaves")) == expected
+}
+
+const sample_limits = "Count from 10 to 400 whole grains."
+
+test "a sample that's too large or too small gets the limits" {
+  var tab = come_back(start_soak("10"), 12h)
+  add_reading(tab, "45")
+  tab = come_back(tab, 60h)
+  tab.click("I've drained the tub")
+  go(tab, "Count")
+  for (sprouted, grains) in [("450", "500"), ("9", "9")] {
+    count(tab, sprouted, grains)
+    expect shown(tab, "form .problem") == sample_limits and shown(tab, "#counts") == ""
+  }
+
+  count(tab, "360", "400")
+  expect shown(tab, "#advice .figure") == "Time to sow!" and shown(tab, ".problem") == ""
 }

@@ -219,3 +219,20 @@ test "on a phone, a reading in the round leads to a form whose five boxes are al
   expect shown(tab, ".problem").starts_with(longest)
   expect not tab.overflows_horizontally(css("html, #take-reading, .problem"))
 }
+
+const limits = "Enter a temperature from 0 to 45 °C, with one decimal place at most."
+
+test "a temperature that's refused gets the limits, and the form keeps the typing and the tick" {
+  tab = come_back(start_both("10", "10"), 12h)
+  tab.click("Sticky")
+  saved = tab.stored(:unsent, "rice-notebook")
+  for typed in ["54", "-1", "12.25"] {
+    add_reading(tab, typed)
+    expect shown(tab, "#take-reading form .problem") == limits
+    expect tab.value("Water temperature in °C") == typed and ticked(tab) == ["Sticky"]
+    expect tab.stored(:unsent, "rice-notebook") == saved
+  }
+
+  add_reading(tab, "45")
+  expect listed(come_back(tab, 12h)) == "Main 27.5 of 100 | Sticky 27.5 of 100"
+}
