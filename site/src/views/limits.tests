@@ -1,0 +1,63 @@
+// Every field that takes a number either takes what she typed, or keeps it and says what's allowed.
+import test_tabs { BrowserTab, css, open_tab }
+import ../helpers { come_back, go, really_drained_batch, shown, start_soak }
+
+with test_tabs
+
+// The ends of each range, their neighbors, and text that's no number of the right kind.
+const typings: List<Text> = [
+  "", "warm", "-1", "-0.1", "0", "0.05", "9", "10", "12.25", "12.5", "45", "45.1", "54", "100",
+  "101", "400", "401", "99999999999999999999",
+]
+
+fn fits(typed: Str, low: F64, high: F64, places: Int) -> Bool {
+  typed.to_float() is some(number)
+    and low <= number <= high
+    and (typed.cut('.').1?.size else 0) <= places
+}
+
+// Types each text that doesn't fit, and then one that does.
+fn try_all(
+  tab: BrowserTab,
+  field: Str,
+  button: Str,
+  low: F64,
+  high: F64,
+  places: Int,
+  limits: Str,
+) {
+  saved = tab.stored(:unsent, "rice-notebook")
+  for typed in typings.filter(it => not fits(it, low, high, places)) {
+    tab.type(field, typed)
+    tab.click(button)
+    expect shown(tab, "form :is(.problem, .field-error)").contains(limits)
+    expect tab.value(field) == typed and tab.stored(:unsent, "rice-notebook") == saved
+  }
+
+  tab.type(field, each(low, high).to_fixed(places))
+  tab.click(button)
+  expect shown(tab, ".problem, .field-error") == ""
+    and tab.stored(:unsent, "rice-notebook") != saved
+}
+
+test "each form for a temperature gives its limits" {
+  set_time_limit(2m)
+  button = each("Start the soak", "Add reading", "Save correction")
+  tab = if button == "Start the soak" { open_tab("/") } else { come_back(start_soak("10"), 12h) }
+  go(tab, "Soak")
+  if button == "Save correction" { tab.click("Correct Mon, Mar 1, 9:00 AM") }
+  field = css(if button == "Save correction" { "#corrected-reading" } else { "#new-reading" })
+  try_all(tab, field, button, 0.0, 45.0, 1, "from 0 to 45 °C, with one decimal place at most")
+}
+
+test "each field of a count gives its limits" {
+  set_time_limit(2m)
+  tab = really_drained_batch()
+  go(tab, "Count")
+  tab.type("Sprouted grains", "5")
+  (field, low, high, limits) = each(
+    ("Grains in the sample", 10.0, 400.0, "from 10 to 400 whole grains"),
+    ("Sprouted grains", 0.0, 100.0, "a whole number from 0 up to the sample"),
+  )
+  try_all(tab, field, "Check the count", low, high, 0, limits)
+}
