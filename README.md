@@ -130,7 +130,8 @@ Typed numbers are checked to be in range as the page runs. So is a save, which m
 
 ## What the brief left open
 
-- A reading holds until the next one, and degree-days count from 0 °C. Readings run from 0 to 45 °C, one to a minute, and can't be in the future. The first one's time is the start of the soak.
+- A reading holds until the next one, and degree-days count from 0 °C. Readings run from 0 to 45 °C with one decimal place at most, one to a minute, and can't be in the future. The first one's time is the start of the soak.
+- A sample has 10 to 400 whole grains, and a whole number of them have sprouted, from 0 up to the sample. A form that refuses a temperature or a count says what's allowed, and keeps what she typed and ticked.
 - The forecast trusts the latest reading for 12 hours, and then uses the average of the last two, so a cold morning doesn't swing it by days. **To the target** adds no readings, so it may land earlier or later than the forecast.
 - Draining stops the timer, and can be ticked at any time. Seed that's drained early stays short until it goes back in, the record is mended or the target is lowered. Unticking later asks whether it really left the water.
 - A correction or a higher target can close sprouting again. Ticks and counts are kept for when it reopens.

@@ -15,15 +15,16 @@ live latest = state.batch.latest_sample()
 pub view CountStep() {
   var grains: SampleSize? = @latest?.grains else usual_size
   var sprouted: Sprouted? = none
-  var is_left_blank = false
+  var is_refused = false
 
   live is_too_many = @grains is some(grains) and @sprouted is some(sprouted) and sprouted > grains
 
   fn record() {
-    @is_left_blank = @sprouted is none
     if @grains is some(grains) and @sprouted is some(sprouted) and not @is_too_many {
       state.enter_or_warn(:count(Sample { at: state.now, grains, sprouted }))
-      @sprouted = none
+      (@sprouted, @is_refused) = (none, false)
+    } else {
+      @is_refused = true
     }
   }
 
@@ -42,7 +43,8 @@ pub view CountStep() {
         "Take a pinch from the middle of the bag without choosing, and count the grains that show a "
         "white tip. Your goal is {@goal}%."
       </StepTitle>
-      <form class="panel" on.submit={record()} on.input={@is_left_blank = false}>
+      // Without `novalidate`, the browser would stop a bad number before the form could say why.
+      <form class="panel" novalidate on.submit={record()} on.input={@is_refused = false}>
         <label>
           "Grains in the sample" <input inputmode="numeric" required value={edit @grains}/>
         </label>
@@ -50,11 +52,16 @@ pub view CountStep() {
           "Sprouted grains" <input id="sprouted" inputmode="numeric" value={edit @sprouted}/>
         </label>
         <button class="primary">"Check the count"</button>
-        if @is_left_blank {
-          <p class="problem" role="alert">"Enter how many have sprouted."</p>
+        if @is_refused and @grains is none {
+          <p class="problem" role="alert">"Count from 10 to 400 whole grains."</p>
         }
         if @is_too_many {
           <p class="problem" role="alert">"That's more sprouts than there are grains."</p>
+        }
+        if @is_refused and (@sprouted is none or @is_too_many) {
+          <p class="problem" role="alert">
+            "Enter how many have sprouted, as a whole number from 0 up to the sample."
+          </p>
         }
       </form>
       <div role="status">

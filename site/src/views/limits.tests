@@ -1,6 +1,6 @@
 // Every field that takes a number either takes what she typed, or keeps it and says what's allowed.
-import test_tabs { BrowserTab, css, open_tab }
-import ../helpers { come_back, go, really_drained_batch, shown, start_soak }
+import test_tabs { BrowserTab, css, open_blank_tab, open_tab }
+import ../helpers { come_back, go, really_drained_batch, shown, start, start_soak }
 
 with test_tabs
 
@@ -30,14 +30,13 @@ fn try_all(
   for typed in typings.filter(it => not fits(it, low, high, places)) {
     tab.type(field, typed)
     tab.click(button)
-    expect shown(tab, "form :is(.problem, .field-error)").contains(limits)
+    expect shown(tab, "form .problem").contains(limits)
     expect tab.value(field) == typed and tab.stored(:unsent, "rice-notebook") == saved
   }
 
   tab.type(field, each(low, high).to_fixed(places))
   tab.click(button)
-  expect shown(tab, ".problem, .field-error") == ""
-    and tab.stored(:unsent, "rice-notebook") != saved
+  expect shown(tab, "form .problem") == "" and tab.stored(:unsent, "rice-notebook") != saved
 }
 
 test "each form for a temperature gives its limits" {
@@ -60,4 +59,14 @@ test "each field of a count gives its limits" {
     ("Sprouted grains", 0.0, 100.0, "a whole number from 0 up to the sample"),
   )
   try_all(tab, field, "Check the count", low, high, 0, limits)
+}
+
+test "a temperature is read in her own digits and decimal mark, and can be corrected in them" {
+  (language, typed) = each(("de", "12,5"), ("ar-EG", "١٢٫٥"), ("de", "12.5"))
+  tab = open_blank_tab()
+  tab.set_language(language)
+  tab.visit("/")
+  start(tab, typed)
+  for step in [css("#log tbody button"), "Save correction"] { tab.click(step) }
+  expect shown(tab, ".thermometer") == "12.5 °C" and not tab.is_visible("Save correction")
 }

@@ -1,4 +1,5 @@
 // The one form for a water temperature, whether it starts the soak, adds to it or corrects it.
+import editing { Draft }
 import widgets/dialog
 import ../calendar
 import ../rules/batch { Entry }
@@ -24,7 +25,13 @@ fn entry_for(purpose: Purpose, reading: Reading) -> Entry {
 }
 
 pub view ReadingForm(purpose: Purpose, on.saved, children: view()) {
-  var celsius: Celsius? = if purpose is :correct(wrong) { wrong.celsius } else { none }
+  // A plain var would lose a refused number at her next click, as on "Earlier…".
+  var celsius = if purpose is :correct(wrong) {
+    Draft<Celsius>.of(wrong.celsius)
+  } else {
+    Draft<Celsius>.blank()
+  }
+
   var taken: Moment? = if purpose is :correct(wrong) { calendar.moment_of(wrong.at) } else { none }
   var is_earlier = purpose is :correct(_)
   var ticked: List<Id> = []
@@ -50,8 +57,8 @@ pub view ReadingForm(purpose: Purpose, on.saved, children: view()) {
   }
 
   fn submit() {
-    temperature = @celsius else {
-      @problem = "Enter the water's temperature."
+    temperature = @celsius.value() else {
+      @problem = "Enter a temperature from 0 to 45 °C, with one decimal place at most."
       return
     }
 
@@ -76,11 +83,12 @@ pub view ReadingForm(purpose: Purpose, on.saved, children: view()) {
       return
     }
 
-    (@celsius, @is_earlier, @ticked, @problem) = (none, false, [], "")
+    (@celsius, @is_earlier, @ticked, @problem) = (Draft<Celsius>.blank(), false, [], "")
     await on.saved()
   }
 
-  <form on.submit={await submit()} on.input={@problem = ""}>
+  // Without `novalidate`, the browser would stop a bad number before `submit` could say why.
+  <form novalidate on.submit={await submit()} on.input={@problem = ""}>
     if state.is_practice {
       <p class="practice-note">"This is a practice run, so entries won't be kept."</p>
     }

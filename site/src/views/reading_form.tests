@@ -236,3 +236,16 @@ test "a temperature that's refused gets the limits, and the form keeps the typin
   add_reading(tab, "45")
   expect listed(come_back(tab, 12h)) == "Main 27.5 of 100 | Sticky 27.5 of 100"
 }
+
+test "a refused temperature stays while she ticks a box, and an impossible time is refused too" {
+  set_time_limit(2m)
+  tab = come_back(start_both("10", "10"), 12h)
+  add_reading(tab, "54")
+  for step in ["Sticky", "Earlier…", "Add reading"] { tab.click(step) }
+  expect tab.value("Water temperature in °C") == "54" and shown(tab, ".problem") == limits
+  tab.focus("Date and time")
+  for key in ["0", "2", "3", "0"] { tab.press(key) }
+  add_reading(tab, "12")
+  expect shown(tab, ".problem").starts_with("Check the date and time.")
+  expect ticked(tab) == ["Sticky"] and shown(tab, "#log tbody strong") == "10.0"
+}
