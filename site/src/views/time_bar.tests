@@ -1,5 +1,7 @@
 import test_tabs { css, open_tab, wait }
-import ../helpers { add_batch, add_reading, come_back, go, shown, start_soak }
+import ../helpers {
+  add_batch, add_reading, choose, come_back, delete, go, shown, start_both, start_soak,
+}
 
 with test_tabs
 
@@ -106,4 +108,23 @@ test "in practice, each reading form says that entries won't be kept, on a phone
   add_batch(tab, "Sticky")
   go(tab, "Soak")
   expect tab.is_visible("Start the soak") and tab.is_visible(note)
+}
+
+test "leaving practice says that another tab has deleted her batch, and waits for her to choose" {
+  tab = start_both("10", "10")
+  tab.click("+1 h")
+  deleted = each("Sticky", "Main")
+  delete(open_tab("/"), deleted)
+  tab.click("Back to real time")
+  question = shown(tab, "dialog")
+  tab.click("Leave practice")
+  if deleted == "Sticky" {
+    expect shown(tab, ".alert").contains("Sticky, was deleted in another tab")
+    expect shown(tab, "[role=tab], #batch-name") == "" and not tab.is_visible("Add reading")
+    choose(tab, "Main")
+  }
+
+  expect shown(tab, "#batch-name") == if deleted == "Sticky" { "Main" } else { "Sticky" }
+  expect shown(tab, ".alert") == "" and tab.is_visible("Add reading")
+  expect question.contains("will go. Practice hasn't changed your real batches.")
 }
