@@ -1,6 +1,6 @@
-import test_tabs { css, open_tab, wait }
+import test_tabs { BrowserTab, css, open_tab, wait }
 import ../helpers {
-  add_batch, add_reading, choose, come_back, delete, go, shown, start_both, start_soak,
+  add_batch, add_reading, choose, come_back, delete, go, rename, shown, start_both, start_soak,
 }
 
 with test_tabs
@@ -127,4 +127,44 @@ test "leaving practice says that another tab has deleted her batch, and waits fo
   expect shown(tab, "#batch-name") == if deleted == "Sticky" { "Main" } else { "Sticky" }
   expect shown(tab, ".alert") == "" and tab.is_visible("Add reading")
   expect question.contains("will go. Practice hasn't changed your real batches.")
+}
+
+// What another tab can do to a batch that's drained at its target.
+type Deed = delete | sow | sow_and_reopen | rename_and_delete
+
+fn Deed.do_to(self, tab: BrowserTab, name: Str) {
+  choose(tab, name)
+  match self {
+    :delete => delete(tab, name)
+    :sow => tab.click("I've sown it")
+    :sow_and_reopen => for step in ["I've sown it", "Reopen {name}"] { tab.click(step) }
+    :rename_and_delete => {
+      rename(tab, "Red")
+      delete(tab, "Red")
+    }
+  }
+}
+
+type Run = after_the_deed | on_her_batch | on_the_other | example
+
+test "after any practice run, she's where a tab that stayed in real time is" {
+  set_time_limit(3m)
+  tab = come_back(start_both("20", "20"), 120h)
+  for name in ["Main", "Sticky"] {
+    choose(tab, name)
+    tab.click("I've drained the tub")
+  }
+
+  (stayed, other) = (open_tab("/"), open_tab("/"))
+  choose(stayed, "Sticky")
+  run = each(Run.all)
+  deed = each(Deed.all)
+  if run == :after_the_deed { deed.do_to(other, "Sticky") }
+  if run == :example { go(tab, "Float") }
+  tab.click(if run == :example { "Peek at an example soak" } else { "+1 h" })
+  if run == :on_the_other { choose(tab, "Main") }
+  if run != :after_the_deed { deed.do_to(other, "Sticky") }
+  tab.click("Back to real time")
+  if tab.is_visible("Leave practice") { tab.click("Leave practice") }
+  expect shown(tab, ".alert, #batch-name, h2") == shown(stayed, ".alert, #batch-name, h2")
 }
