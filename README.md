@@ -38,7 +38,7 @@ The bar at the bottom **skips ahead in time** on a practice copy, and is purple 
 - **I've sown it** is on the Sprout and Count steps, and needs no count. It moves the batch to **Past batches**, where the last that she marked comes first. A sown batch calls for nothing, takes no entries, and frees its place and name. She can delete it, or reopen it as it was, unless six are under way or its name is taken.
 - A half-typed form or an open dialog never carries over to another batch, and Undo acts on the batches that it names. An entry or Undo for a batch that's now sown or deleted is refused, and says why.
 - If another tab sows or deletes the batch on show, this one says so in place of its steps, and waits for her to choose another. If another tab makes an entry for a batch, an Undo for that batch is withdrawn.
-- Skipping ahead copies all the batches, on one clock, and **To the target** goes by the one on show. Adding, renaming, sowing, reopening and deleting are then practice too. The example's practice run begins with no other batch. Leaving practice goes back to the real batch that was on show.
+- Skipping ahead copies all the batches, on one clock, and **To the target** goes by the one on show. Adding, renaming, sowing, reopening and deleting are then practice too. The example's practice run begins with no other batch. Leaving practice goes back to the real batch that was on show. If another tab has sown or deleted that, the page says so and waits for her to choose.
 
 ## One reading for several tubs
 
@@ -112,7 +112,7 @@ The proofs don't rule out a panic. They trust the device's clock, and the time t
 - Refusing a reading in the future, and the reason that a refusal gives, unless it's for a shared reading.
 - Which batch the page opens on, a new batch's targets, opening in real time, and the question before leaving practice.
 - When the sowing day's field takes, keeps or clears the day.
-- Saving, time zones, and the use of two tabs. REVIEWS.md has a known bug with two tabs and practice.
+- Saving, time zones, and the use of two tabs.
 
 app.tests also plays whole soaks on the page beside a plain model, and shed.tests does the same for the list of batches and their shared readings.
 

@@ -41,7 +41,7 @@ var chosen = lot_for(most_pressing(@shed.under_way, @now))
 pub live on_show = @chosen?.id
 
 // A batch that's added in practice can have the same id as a real one, so this is kept apart.
-var on_show_before_practice: Id? = none
+var chosen_before_practice: Lot? = none
 
 var undo_offered_for: List<Id> = []
 
@@ -58,7 +58,13 @@ fn lot_for(id: Id?) -> Lot? { @shed.lot(try id) }
 
 fn hear_other_tab() {
   before = replace(edit @last_heard, @saved.value.real)
-  if @is_practice { return }
+  if @is_practice {
+    if @chosen_before_practice is some(hers) and before.lot(hers.id) is some(seen) {
+      @chosen_before_practice = seen
+    }
+
+    return
+  }
 
   // An Undo mustn't erase the other tab's work on any of its batches.
   for id in @undo_offered_for {
@@ -86,7 +92,7 @@ task tick {
 }
 
 fn change_practice<E: Copy>(change: fn(edit Notebook) fails E) fails E {
-  if not @is_practice { @on_show_before_practice = @on_show }
+  if not @is_practice { @chosen_before_practice = @lot }
   var changed = copy @open_notebook
   change(edit changed)
   @practice = changed.practice
@@ -193,14 +199,17 @@ pub action end_practice() {
   if @shed != @saved.value.real {
     is_sure = await dialog.confirm(
       "Leave the practice run?",
-      detail: "What you entered while practicing will go. Your real batches are just as you left them.",
+      detail: "What you entered while practicing will go. Practice hasn't changed your real batches.",
       accept: "Leave practice",
     )
     if not is_sure { return }
   }
 
   change_practice(it => it.end_practice())
-  choose(@on_show_before_practice)
+
+  // If another tab has sown or deleted her batch, the page says so, and she chooses the next.
+  @chosen = @chosen_before_practice
+  if @chosen is none { choose(none) } else { @step = @batch.current_step(@now) }
 }
 
 pub fn add_batch(name: Str) {
