@@ -61,11 +61,12 @@ These are proved, of the code in site/src/rules. The proofs stop short of the pa
 
 **Corrections**
 
-- **Correcting a reading is the same as typing it right.** Get its temperature or its time wrong, make other entries, and correct it: the batch is just what typing it right would have given. She may work on other batches, share readings or skip ahead in between. A mistyped correction can be put right in the same way. A shared reading has to be corrected in each batch, and the proof takes each by itself.
+- **Correcting a reading is the same as typing it right.** Get its temperature or its time wrong, make other entries, and correct it: the batch is just what typing it right would have given. She may work on other batches, share readings or skip ahead in between. A mistyped correction can be put right in the same way.
+- **Correcting a shared reading, from any of its batches, leaves every batch as if she'd typed it right.** Correcting one that was typed for one batch changes no other, even if that has an equal reading.
 - **Correcting when the seed was drained or put back is the same as ticking on time.** After any such correction, the minutes that she has called dry add no warmth.
-- Those two comparisons leave out some things that could happen before she corrects the slip:
+- Those comparisons leave out some things that could happen before she corrects the slip:
   - She changes or takes back that same entry.
-  - She sows or deletes the batch, opens the example or leaves practice.
+  - She sows or deletes a batch that has the slip, opens the example or leaves practice.
   - The wrong time changes which other entries are refused.
   - A wrong clock records the same spell out of the water twice.
 - She can't correct or remove a reading, or a time out of the water, that has changed since she saw it. A correction to a time out of the water is refused exactly as "Mending the record" says.
@@ -89,9 +90,11 @@ These are proved, of the code in site/src/rules. The proofs stop short of the pa
 
 **Batches**
 
-- **A shared reading reaches all of the batches that it's for, or none, and leaves every other as it was.** Each that gets it is just as if she had typed it there.
+- **A shared reading reaches all of the batches that it's for, or none, and leaves every other as it was.** Each that gets it is just as if she had typed it there, but for a mark that says which batches it's for.
 - It's accepted exactly when each of those batches is under way, had started its soak by that minute, and has no reading for that minute. If they're all under way, a refusal names the first in the round that can't take it, with the right reason. The list for "Also for" has just the other batches in the water, in the round's order.
-- **An entry changes only the batch that it was made for,** and so do adding, renaming, sowing, reopening and deleting. All that one batch can do to another's record is to block a reading that they were to share. A batch that's sown or deleted takes no entry, and an entry for it can't reach a new batch of the same name.
+- **A correction or a removal reaches every batch under way that shares the reading, or none, and no other.** Batches share a reading if it was entered for them together, and each still has it with the same time, temperature and mark. The change is accepted exactly when each would accept it alone. A correction leaves the same batches sharing it, and neither touches a sown batch.
+- An Undo of a removal reaches all of its batches that are still under way, or none, and no other. That those are the ones that lost the reading is only tested.
+- **Any other entry changes only the batch that it was made for,** and so do adding, renaming, sowing, reopening and deleting. All that one batch can do to another's record is to share a reading with it, or to block such a reading or a change to it. A batch that's sown or deleted takes no entry, and an entry for it can't reach a new batch of the same name.
 - A batch that's under way records each entry that fits its soak, and the rest of the batch is left alone. A refusal changes nothing. A few entries are ignored without a refusal: one about a soak that hasn't started, a second start, and a second tick for draining.
 - **The round has a job as due exactly when it's due** by that batch's own timers, plan and count. A batch has no job exactly when it's unstarted or drained short. The earliest job comes first, and one that isn't due stands alone, but the times that decide this are only tested.
 - At most six are under way, in the order added, and no change gives two of them the same name. Adding, renaming, sowing and reopening are refused exactly as "Several batches" says. That names are compared ignoring case is only tested.
@@ -109,12 +112,13 @@ The proofs don't rule out a panic. They trust the device's clock, and the time t
 
 - All that the page draws and says. That includes locking its steps, the log's lines, the time beside each job, how early or late the seed is, the reading form's call for a reading, and the marks for floating and rinsing.
 - Which entry each control or Undo makes, and for which batch. That includes sending a shared reading to the batches that are ticked, and clearing those ticks.
-- Refusing a reading in the future, and the reason that a refusal gives, unless it's for a shared reading.
-- Which batch the page opens on, a new batch's targets, opening in real time, and the question before leaving practice.
+- That no two shared readings get the same mark.
+- Refusing a reading in the future, and the reason that a refusal gives, unless it's for adding a shared reading.
+- Which batch the page opens on, a new batch's targets, opening in real time, the question before leaving practice, and which batch she's then shown.
 - When the sowing day's field takes, keeps or clears the day.
 - Saving, time zones, and the use of two tabs.
 
-app.tests also plays whole soaks on the page beside a plain model, and shed.tests does the same for the list of batches and their shared readings.
+app.tests also plays whole soaks on the page beside a plain model, shed.tests does the same for the list of batches, and sharing.tests for shared readings that are corrected, removed and brought back while batches are sown and reopened.
 
 Typed numbers are checked to be in range as the page runs. So is a save, which must also have valid logs of readings, no batch twice and at most six under way. A save that fails is replaced, with all its batches, by one new batch, and she's warned. The version that kept one batch can't read this one's save, and would replace it in that way, so reload any tab that was open before the upgrade.
 

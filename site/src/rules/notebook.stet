@@ -1,8 +1,8 @@
 // What one tab has open. Skipping ahead in time works on a practice copy of the batches, so that
 // seed in a real tub is never credited with warmth that it hasn't had.
 import json { Json }
-import ./batch { Batch, after }
-import ./shed { Change, Id, Shed, first_id, is_logged }
+import ./batch { Batch }
+import ./shed { Change, Id, Shed, first_id, is_accepted, is_logged, reaches_just_its_own }
 import ./units { Minute, last_minute }
 
 const first_name = "Batch 1"
@@ -84,13 +84,10 @@ pub fn Notebook.apply(edit self, change: Change) {
   claim (@practice is none) == (old @practice is none) and @minutes_ahead() == old @minutes_ahead()
   claim if fails { identical(self, old self) }
 
-  // A batch that's under way takes an entry by its own rules, and any other refuses it.
-  claim if change is :enter(id, entry) {
-    if old @batch(id) is some(was) {
-      after(was, entry) == if succeeds { @batch(id) } else { none }
-    } else {
-      fails
-    }
+  // Each batch that an entry is made for takes it by its own rules, or else none does.
+  claim if old @shed().entry_in(change) is some(entry) {
+    succeeds == is_accepted(old @shed(), change, entry)
+      and (fails or reaches_just_its_own(old @shed(), change, entry, @shed()))
   }
 
   // A shared reading is in the log of every batch that she chose, unless it's refused and nothing
@@ -98,7 +95,7 @@ pub fn Notebook.apply(edit self, change: Change) {
   claim if change is :measure_together(ids, reading) {
     every id: Id {
       if succeeds and ids.has(id) {
-        @batch(id) is some(batch) and is_logged(batch, reading)
+        @batch(id) is some(batch) and is_logged(batch, old @shed().marked(ids, reading))
       } else {
         @shed().lot(id) == old @shed().lot(id)
       }

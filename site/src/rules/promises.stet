@@ -2,7 +2,7 @@
 import ./batch { Batch, Entry, after }
 import ./notebook { Notebook }
 import ./readings { Reading }
-import ./shed { Change, Id, Shed, all_have_room, has_room_at, may_be_named }
+import ./shed { Change, Id, Lot, Shed, all_have_room, is_accepted, may_be_named }
 import ./soak { drained_seed_gathers_nothing, same_pace_same_warmth }
 import ./units { Minute }
 
@@ -121,28 +121,36 @@ spec fn played_all(notebook: Notebook, moves: [Move]) -> Notebook? {
   played_all(try played(notebook, first), moves[1..])
 }
 
-// The entry that a move makes for this batch, if any.
-fn entry_for(id: Id, move: Move) -> Entry? {
-  match move {
-    :apply(:enter(entered, entry)) if entered == id => entry
-    :apply(:measure_together(ids, reading)) if ids.has(id) => Entry.measure(reading)
-    else => none
-  }
+// The entry that a move gives to this batch, if any.
+spec fn entry_for(id: Id, notebook: Notebook, move: Move) -> Entry? {
+  :apply(change) = move else return none
+  if notebook.shed().is_subject(change, id) { notebook.shed().entry_in(change) } else { none }
 }
 
-// The move is a shared reading that one of its batches can't take, so that none of them gets it.
+// The reading that a change corrects or removes, if any.
+spec fn mended_by(change: Change) -> Reading? {
+  if change is :enter(_, :correct(seen, _) | :remove_reading(seen)) { seen } else { none }
+}
+
+spec fn is_refused(shed: Shed, change: Change) -> Bool {
+  shed.entry_in(change) is some(entry) and not is_accepted(shed, change, entry)
+}
+
+// The move is about a shared reading, and one of its batches can't take it, so that none does.
 spec fn is_blocked(notebook: Notebook, move: Move) -> Bool {
-  move is :apply(:measure_together(ids, reading))
-    and not all_have_room(notebook.shed(), ids, reading.at)
+  move is :apply(change)
+    and (change is not :enter(_, _) or mended_by(change)?.share is not none)
+    and is_refused(notebook.shed(), change)
 }
 
 fn puts_away(id: Id, move: Move) -> Bool {
   move is :apply(:sow(gone, _) | :delete(gone)) and gone == id
 }
 
-// What a move does to a batch if it's the only one. The notebook only says whether it's blocked.
+// What a move does to a batch if it's the only one. The notebook only says whether the move is made
+// for it, and whether it's blocked.
 spec fn stepped(batch: Batch, id: Id, notebook: Notebook, move: Move) -> Batch {
-  entry = entry_for(id, move) else return batch
+  entry = entry_for(id, notebook, move) else return batch
   if is_blocked(notebook, move) { batch } else { after(batch, entry) else batch }
 }
 
@@ -153,21 +161,14 @@ proof fn feels_only_its_own_entry(notebook: Notebook, id: Id, move: Move) {
   }
 
   if notebook.batch(id) is some(batch) and played(notebook, move) is some(next) {
-    match move {
-      :apply(:measure_together(ids, reading)) if ids.has(id) => {
-        prove entry_for(id, move) == Entry.measure(reading)
-        prove if is_blocked(notebook, move) { next.batch(id) == batch }
-        prove if not is_blocked(notebook, move) {
-          next.batch(id) == after(batch, :measure(reading))
-        }
-
-        prove next.batch(id) == stepped(batch, id, notebook, move)
+    if move is :apply(change) and entry_for(id, notebook, move) is some(entry) {
+      prove if is_refused(notebook.shed(), change) { next.batch(id) == batch }
+      prove if not is_refused(notebook.shed(), change) { next.batch(id) == after(batch, entry) }
+      prove if is_refused(notebook.shed(), change) and not is_blocked(notebook, move) {
+        after(batch, entry) is none
       }
-      :apply(:enter(to, entry)) if to == id => {
-        prove entry_for(id, move) == entry
-        prove next.batch(id) == (after(batch, entry) else batch)
-      }
-      else => prove next.batch(id) == batch
+    } else {
+      prove next.batch(id) == batch
     }
   }
 }
@@ -179,7 +180,7 @@ spec fn alone(batch: Batch, id: Id, notebook: Notebook, moves: [Move]) -> Batch?
 }
 
 // Whatever she does with her other batches, one that stays under way is just as it would be alone.
-// All that they can do to it is to block a reading that they were to share with it.
+// All that they can do to it is to share a reading with it, or to block a change to such a reading.
 pub proof fn each_batch_is_as_if_alone(notebook: Notebook, id: Id, moves: [Move]) {
   require every move in moves { not puts_away(id, move) }
   claim if notebook.batch(id) is some(batch)
@@ -194,22 +195,26 @@ pub proof fn each_batch_is_as_if_alone(notebook: Notebook, id: Id, moves: [Move]
   }
 }
 
-// The move leaves the batch under way, and doesn't mend this reading of it.
-fn spares(id: Id, reading: Reading, move: Move) -> Bool {
-  not puts_away(id, move) and not (entry_for(id, move) is some(entry) and is_about(entry, reading))
+// The move leaves these batches under way, and doesn't mend this reading, from any batch.
+spec fn spares(ids: [Id], reading: Reading, move: Move) -> Bool {
+  (every id in ids { not puts_away(id, move) })
+    and if move is :apply(:enter(to, :correct(seen, _) | :remove_reading(seen))) {
+      not (ids.has(to) and seen.at == reading.at)
+        and (seen.share is none or seen.share?.number != reading.share?.number)
+    } else {
+      true
+    }
 }
 
-spec fn is_refused(notebook: Notebook, id: Id, move: Move) -> Bool {
-  entry = entry_for(id, move) else return false
-  if move is :apply(:measure_together(_, _)) { return is_blocked(notebook, move) }
-  notebook.batch(id) is some(batch) and after(batch, entry) is none
+spec fn refuses_alike(one: Notebook, other: Notebook, move: Move) -> Bool {
+  :apply(change) = move else return true
+  is_refused(one.shed(), change) == is_refused(other.shed(), change)
 }
 
-spec fn refuse_alike(one: Notebook, other: Notebook, id: Id, moves: [Move]) -> Bool {
+spec fn refuse_alike(one: Notebook, other: Notebook, moves: [Move]) -> Bool {
   first = moves.first() else return true
   (some(one_next), some(other_next)) = (played(one, first), played(other, first)) else return true
-  is_refused(one, id, first) == is_refused(other, id, first)
-    and refuse_alike(one_next, other_next, id, moves[1..])
+  refuses_alike(one, other, first) and refuse_alike(one_next, other_next, moves[1..])
 }
 
 spec fn keep_same_time(one: Notebook, other: Notebook) -> Bool {
@@ -217,105 +222,33 @@ spec fn keep_same_time(one: Notebook, other: Notebook) -> Bool {
     and (one.practice is none) == (other.practice is none)
 }
 
-// Any batch can block a shared reading, so the two histories have to agree on the others too.
-spec fn differ_only_in(id: Id, one: Shed, other: Shed) -> Bool {
-  one.past == other.past
+// Both have the same batches, under way and sown, at the same time.
+spec fn are_alike(one: Notebook, other: Notebook) -> Bool {
+  keep_same_time(one, other)
+    and one.shed().past == other.shed().past
+    and every id: Id { one.shed().lot(id) == other.shed().lot(id) }
+}
+
+spec fn is_slip(slipped: Lot, wrong: Reading, right: Reading, careful: Lot) -> Bool {
+  slipped.name == careful.name
+    and slipped.batch.soak is not none
+    and after(slipped.batch, :correct(wrong, right)) == careful.batch
+}
+
+// The sheds are the same, but that the batches `ids` have `wrong` in one and `right` in the other.
+spec fn differ_in(ids: [Id], wrong: Reading, right: Reading, one: Shed, other: Shed) -> Bool {
+  wrong.share == right.share
+    and one.past == other.past
     and one.next_id == other.next_id
+    and one.next_share == other.next_share
     and one.under_way.size == other.under_way.size
-    and one.lot(id) is some(a)
-    and other.lot(id) is some(b)
-    and a.name == b.name
-    and a.batch.targets == b.batch.targets
-    and every each: Id { each == id or one.lot(each) == other.lot(each) }
-}
-
-proof fn entry_changes_no_other(notebook: Notebook, id: Id, entry: Entry) {
-  require notebook.batch(id) is not none and entry is not :set_targets(_)
-  claim if played(notebook, :apply(:enter(id, entry))) is some(next) {
-    differ_only_in(id, notebook.shed(), next.shed())
-  }
-}
-
-proof fn have_room_alike(one: Notebook, other: Notebook, id: Id, move: Move) {
-  require differ_only_in(id, one.shed(), other.shed())
-  require one.batch(id) is some(a)
-    and other.batch(id) is some(b)
-    and if entry_for(id, move) is some(:measure(reading)) {
-      has_room_at(a, reading.at) == has_room_at(b, reading.at)
+    and every id: Id {
+      if ids.has(id) {
+        one.lot(id) is some(a) and other.lot(id) is some(b) and is_slip(a, wrong, right, b)
+      } else {
+        one.lot(id) == other.lot(id)
+      }
     }
-
-  claim is_blocked(one, move) == is_blocked(other, move)
-}
-
-fn applied(take shed: Shed, change: Change) -> Shed? {
-  _ = shed.apply(change) catch _ {}
-  shed
-}
-
-spec fn stay_alike(id: Id, one: Shed, other: Shed, change: Change) -> Bool {
-  if applied(one, change) is some(a) and applied(other, change) is some(b) {
-    differ_only_in(id, a, b)
-  } else {
-    true
-  }
-}
-
-proof fn names_alike(one: Shed, other: Shed, id: Id) {
-  require differ_only_in(id, one, other)
-  claim every lot in one.under_way {
-    any twin in other.under_way { twin.id == lot.id and twin.name == lot.name }
-  }
-
-  prove every lot in one.under_way { one.lot(lot.id) == lot }
-}
-
-// Each kind of change is accepted in both sheds or in neither, unless it's an entry for `id`.
-proof fn sheds_stay_alike(one: Shed, other: Shed, id: Id, change: Change) {
-  require differ_only_in(id, one, other) and not puts_away(id, :apply(change))
-  require if change is :measure_together(ids, reading) {
-    all_have_room(one, ids, reading.at) == all_have_room(other, ids, reading.at)
-  }
-
-  claim stay_alike(id, one, other, change)
-
-  names_alike(one, other, id)
-  names_alike(other, one, id)
-  match change {
-    :enter(to, entry) => prove stay_alike(id, one, other, :enter(to, entry))
-    :measure_together(ids, reading) => prove stay_alike(id, one, other, :measure_together(ids, reading))
-    :restore_reading(to, ids, reading) => prove stay_alike(id, one, other, :restore_reading(to, ids, reading))
-    :add(name, on_show) => {
-      prove may_be_named(one, one.next_id, name) == may_be_named(other, one.next_id, name)
-      prove stay_alike(id, one, other, :add(name, on_show))
-    }
-    :rename(to, name) => {
-      prove may_be_named(one, to, name) == may_be_named(other, to, name)
-      prove stay_alike(id, one, other, :rename(to, name))
-    }
-    :sow(to, at) => prove stay_alike(id, one, other, :sow(to, at))
-    :reopen(to) => prove stay_alike(id, one, other, :reopen(to))
-    :delete(to) => prove stay_alike(id, one, other, :delete(to))
-  }
-}
-
-proof fn others_stay_alike(one: Notebook, other: Notebook, id: Id, move: Move) {
-  require differ_only_in(id, one.shed(), other.shed()) and not puts_away(id, move)
-  require one.batch(id) is not none and is_blocked(one, move) == is_blocked(other, move)
-  claim if played(one, move) is some(one_next) and played(other, move) is some(other_next) {
-    differ_only_in(id, one_next.shed(), other_next.shed())
-  }
-
-  if move is :apply(change) { sheds_stay_alike(one.shed(), other.shed(), id, change) }
-}
-
-// The correction is accepted, and then both have the same batches at the same time.
-spec fn is_put_right(mistaken: Notebook, id: Id, correction: Entry, ideal: Notebook) -> Bool {
-  mistaken.batch(id) is some(slipped)
-    and slipped.soak is not none
-    and ideal.batch(id) is some(careful)
-    and after(slipped, correction) == careful
-    and differ_only_in(id, mistaken.shed(), ideal.shed())
-    and keep_same_time(mistaken, ideal)
 }
 
 // The same promise, of any batch in the notebook that the page uses, and with skips, refused
@@ -329,82 +262,298 @@ pub proof fn correcting_on_the_page_is_typing_it_right(
   right: Reading,
   later: [Move],
 ) {
-  require notebook.batch(id) == batch
+  require notebook.batch(id) == batch and wrong.share is none and right.share is none
   require after(batch, typing(batch, wrong)) is not none
   require after(batch, typing(batch, right)) is not none
-  require every move in later { spares(id, wrong, move) }
+  require every move in later { spares([id], wrong, move) }
   claim if played(notebook, :apply(:enter(id, typing(batch, wrong)))) is some(slipped)
       and played_all(slipped, later) is some(mistaken)
       and played(notebook, :apply(:enter(id, typing(batch, right)))) is some(careful)
       and played_all(careful, later) is some(ideal)
-      and (wrong.at == right.at or refuse_alike(slipped, careful, id, later)) {
-    played(mistaken, :apply(:enter(id, :correct(wrong, right)))) is some(corrected)
-      and corrected.batch(id) is some(mended)
-      and ideal.batch(id) == mended
-      and keep_same_time(corrected, ideal)
+      and (wrong.at == right.at or refuse_alike(slipped, careful, later))
+      and played(mistaken, :apply(:enter(id, :correct(wrong, right)))) is some(corrected) {
+    are_alike(corrected, ideal)
   }
 
   if played(notebook, :apply(:enter(id, typing(batch, wrong)))) is some(slipped)
       and played(notebook, :apply(:enter(id, typing(batch, right)))) is some(careful)
-      and (wrong.at == right.at or refuse_alike(slipped, careful, id, later)) {
-    entry_changes_no_other(notebook, id, typing(batch, wrong))
-    entry_changes_no_other(notebook, id, typing(batch, right))
-    survives_moves(slipped, careful, id, wrong, right, later)
+      and (wrong.at == right.at or refuse_alike(slipped, careful, later)) {
+    correcting_is_typing_it_right(batch, wrong, right, [])
+    survives_moves(slipped, careful, [id], wrong, right, later)
+    if played_all(slipped, later) is some(mistaken) and played_all(careful, later) is some(ideal) {
+      is_put_right(mistaken, ideal, [id], id, wrong, right, right)
+    }
   }
+}
+
+// The same again, of a reading that she enters for several batches, and corrects from any one of
+// them. Every batch is then as if she had typed it right, whether it shares the reading or not.
+pub proof fn correcting_a_shared_reading_is_typing_it_right(
+  notebook: Notebook,
+  ids: [Id],
+  from: Id,
+  wrong: Reading,
+  right: Reading,
+  logged: Reading,
+  later: [Move],
+) {
+  require ids.has(from) and logged == notebook.shed().marked(ids, wrong)
+  require all_have_room(notebook.shed(), ids, wrong.at)
+  require all_have_room(notebook.shed(), ids, right.at)
+  require every move in later { spares(ids, logged, move) }
+  claim if played(notebook, :apply(:measure_together(ids, wrong))) is some(slipped)
+      and played_all(slipped, later) is some(mistaken)
+      and played(notebook, :apply(:measure_together(ids, right))) is some(careful)
+      and played_all(careful, later) is some(ideal)
+      and (wrong.at == right.at or refuse_alike(slipped, careful, later))
+      and played(mistaken, :apply(:enter(from, :correct(logged, right)))) is some(corrected) {
+    are_alike(corrected, ideal)
+  }
+
+  meant = notebook.shed().marked(ids, right)
+  if played(notebook, :apply(:measure_together(ids, wrong))) is some(slipped)
+      and played(notebook, :apply(:measure_together(ids, right))) is some(careful)
+      and (wrong.at == right.at or refuse_alike(slipped, careful, later)) {
+    prove every id: Id {
+      if ids.has(id)
+          and notebook.batch(id) is some(batch)
+          and after(batch, :measure(logged)) is some(a)
+          and after(batch, :measure(meant)) is some(b) {
+        after(a, :correct(logged, meant)) == b
+      }
+    } by {
+      if notebook.batch(id) is some(batch) {
+        correcting_is_typing_it_right(batch, logged, meant, [])
+      }
+    }
+
+    survives_moves(slipped, careful, ids, logged, meant, later)
+    if played_all(slipped, later) is some(mistaken) and played_all(careful, later) is some(ideal) {
+      is_put_right(mistaken, ideal, ids, from, logged, meant, right)
+    }
+  }
+}
+
+// The correction is made for just those batches, and each accepts it.
+proof fn is_put_right(
+  mistaken: Notebook,
+  ideal: Notebook,
+  ids: [Id],
+  from: Id,
+  wrong: Reading,
+  right: Reading,
+  typed: Reading,
+) {
+  require differ_in(ids, wrong, right, mistaken.shed(), ideal.shed())
+  require keep_same_time(mistaken, ideal) and ids.has(from)
+  require typed.at == right.at and typed.celsius == right.celsius
+  require if wrong.share is some(share) { share.ids == ids } else { ids == [from] }
+  claim if played(mistaken, :apply(:enter(from, :correct(wrong, typed)))) is some(corrected) {
+    are_alike(corrected, ideal)
+  }
+
+  shed = mistaken.shed()
+  change = Change.enter(from, :correct(wrong, typed))
+  prove every id: Id { shed.is_subject(change, id) == ids.has(id) }
+  prove right == wrong or every id: Id { not shed.has_part_in(id, right) }
+  prove shed.entry_in(change) == Entry.correct(wrong, right)
+  prove is_accepted(shed, change, :correct(wrong, right))
 }
 
 proof fn survives_moves(
   slipped: Notebook,
   careful: Notebook,
-  id: Id,
+  ids: [Id],
   wrong: Reading,
   right: Reading,
   later: [Move],
 ) {
-  require is_put_right(slipped, id, :correct(wrong, right), careful)
-  require every move in later { spares(id, wrong, move) }
-  require wrong.at == right.at or refuse_alike(slipped, careful, id, later)
+  require differ_in(ids, wrong, right, slipped.shed(), careful.shed())
+  require keep_same_time(slipped, careful)
+  require every move in later { spares(ids, wrong, move) }
+  require wrong.at == right.at or refuse_alike(slipped, careful, later)
   claim if played_all(slipped, later) is some(mistaken)
       and played_all(careful, later) is some(ideal) {
-    is_put_right(mistaken, id, :correct(wrong, right), ideal)
+    differ_in(ids, wrong, right, mistaken.shed(), ideal.shed()) and keep_same_time(mistaken, ideal)
   }
 
   if later.first() is some(move)
       and played(slipped, move) is some(mistaken)
       and played(careful, move) is some(ideal) {
-    survives_move(slipped, careful, id, wrong, right, move)
-    survives_moves(mistaken, ideal, id, wrong, right, later[1..])
+    survives_move(slipped, careful, ids, wrong, right, move)
+    survives_moves(mistaken, ideal, ids, wrong, right, later[1..])
   }
 }
 
 proof fn survives_move(
   slipped: Notebook,
   careful: Notebook,
-  id: Id,
+  ids: [Id],
   wrong: Reading,
   right: Reading,
   move: Move,
 ) {
-  require is_put_right(slipped, id, :correct(wrong, right), careful) and spares(id, wrong, move)
-  require wrong.at == right.at or is_refused(slipped, id, move) == is_refused(careful, id, move)
+  require differ_in(ids, wrong, right, slipped.shed(), careful.shed())
+  require keep_same_time(slipped, careful) and spares(ids, wrong, move)
+  require wrong.at == right.at or refuses_alike(slipped, careful, move)
   claim if played(slipped, move) is some(mistaken) and played(careful, move) is some(ideal) {
-    is_put_right(mistaken, id, :correct(wrong, right), ideal)
+    differ_in(ids, wrong, right, mistaken.shed(), ideal.shed()) and keep_same_time(mistaken, ideal)
   }
 
-  feels_only_its_own_entry(slipped, id, move)
-  feels_only_its_own_entry(careful, id, move)
-  if entry_for(id, move) is some(entry)
-      and slipped.batch(id) is some(one)
-      and careful.batch(id) is some(other) {
-    survives_entry(one, other, wrong, right, entry)
-    if wrong.at == right.at { temperature_refuses_nothing(one, other, wrong, right, entry) }
+  if move is :apply(change) {
+    if change is :enter(_, _) | :measure_together(_, _) | :restore_reading(_, _, _) {
+      survives_an_entry(slipped.shed(), careful.shed(), ids, wrong, right, change)
+    } else {
+      survives_other_change(slipped.shed(), careful.shed(), ids, wrong, right, change)
+    }
+  }
+}
+
+fn applied(take shed: Shed, change: Change) -> Shed? {
+  _ = shed.apply(change) catch _ {}
+  shed
+}
+
+spec fn survives(
+  one: Shed,
+  other: Shed,
+  ids: [Id],
+  wrong: Reading,
+  right: Reading,
+  change: Change,
+) -> Bool {
+  if applied(one, change) is some(a) and applied(other, change) is some(b) {
+    differ_in(ids, wrong, right, a, b)
+  } else {
+    true
+  }
+}
+
+// Any other shared reading is shared by the same batches in both.
+proof fn shared_alike(
+  one: Shed,
+  other: Shed,
+  ids: [Id],
+  wrong: Reading,
+  right: Reading,
+  reading: Reading,
+) {
+  require differ_in(ids, wrong, right, one, other)
+  require reading.share is none or reading.share?.number != wrong.share?.number
+  claim every id: Id {
+    one.has_part_in(id, reading) == other.has_part_in(id, reading)
+  }
+}
+
+// So a change gives the same entry to the same batches in both.
+proof fn reaches_alike(
+  one: Shed,
+  other: Shed,
+  ids: [Id],
+  wrong: Reading,
+  right: Reading,
+  change: Change,
+) {
+  require differ_in(ids, wrong, right, one, other) and spares(ids, wrong, :apply(change))
+  claim one.entry_in(change) == other.entry_in(change)
+  claim every id: Id { one.is_subject(change, id) == other.is_subject(change, id) }
+  claim every id: Id {
+    if ids.has(id) and one.is_subject(change, id) and one.entry_in(change) is some(entry) {
+      not is_about(entry, wrong)
+    }
   }
 
-  if wrong.at == right.at or entry_for(id, move) is none {
-    have_room_alike(slipped, careful, id, move)
+  if mended_by(change) is some(seen) { shared_alike(one, other, ids, wrong, right, seen) }
+  if change is :enter(_, :correct(seen, typed)) {
+    shared_alike(one, other, ids, wrong, right, Reading { ..typed, share: seen.share })
+    if seen.share is some(share) {
+      prove share.ids.filter(id => one.has_part_in(id, seen))
+        == share.ids.filter(id => other.has_part_in(id, seen))
+    }
+
+    prove one.as_kept(:correct(seen, typed)) == other.as_kept(:correct(seen, typed))
+  }
+}
+
+proof fn survives_an_entry(
+  one: Shed,
+  other: Shed,
+  ids: [Id],
+  wrong: Reading,
+  right: Reading,
+  change: Change,
+) {
+  require differ_in(ids, wrong, right, one, other) and spares(ids, wrong, :apply(change))
+  require change is :enter(_, _) | :measure_together(_, _) | :restore_reading(_, _, _)
+  require wrong.at == right.at or is_refused(one, change) == is_refused(other, change)
+  claim survives(one, other, ids, wrong, right, change)
+
+  reaches_alike(one, other, ids, wrong, right, change)
+  if one.entry_in(change) is some(entry) {
+    prove every id: Id {
+      if ids.has(id)
+          and one.is_subject(change, id)
+          and one.lot(id) is some(a)
+          and other.lot(id) is some(b) {
+        (wrong.at != right.at or (after(a.batch, entry) is none) == (after(b.batch, entry) is none))
+          and if after(a.batch, entry) is some(mistaken) and after(b.batch, entry) is some(ideal) {
+            mistaken.soak is not none and after(mistaken, :correct(wrong, right)) == ideal
+          }
+      }
+    } by {
+      if ids.has(id)
+          and one.is_subject(change, id)
+          and one.lot(id) is some(a)
+          and other.lot(id) is some(b) {
+        survives_entry(a.batch, b.batch, wrong, right, entry)
+        if wrong.at == right.at {
+          temperature_refuses_nothing(a.batch, b.batch, wrong, right, entry)
+        }
+      }
+    }
+
+    prove is_accepted(one, change, entry) == is_accepted(other, change, entry)
+  }
+}
+
+proof fn names_alike(one: Shed, other: Shed) {
+  require every id: Id { one.lot(id)?.name == other.lot(id)?.name }
+  claim every lot in one.under_way {
+    any twin in other.under_way { twin.id == lot.id and twin.name == lot.name }
   }
 
-  others_stay_alike(slipped, careful, id, move)
+  prove every lot in one.under_way { one.lot(lot.id) == lot }
+}
+
+// Each other kind of change is accepted in both sheds or in neither.
+proof fn survives_other_change(
+  one: Shed,
+  other: Shed,
+  ids: [Id],
+  wrong: Reading,
+  right: Reading,
+  change: Change,
+) {
+  require differ_in(ids, wrong, right, one, other) and spares(ids, wrong, :apply(change))
+  require change is not :enter(_, _) | :measure_together(_, _) | :restore_reading(_, _, _)
+  claim survives(one, other, ids, wrong, right, change)
+
+  names_alike(one, other)
+  names_alike(other, one)
+  match change {
+    :add(name, on_show) => {
+      prove may_be_named(one, one.next_id, name) == may_be_named(other, one.next_id, name)
+      prove survives(one, other, ids, wrong, right, :add(name, on_show))
+    }
+    :rename(to, name) => {
+      prove may_be_named(one, to, name) == may_be_named(other, to, name)
+      prove survives(one, other, ids, wrong, right, :rename(to, name))
+    }
+    :sow(to, at) => prove survives(one, other, ids, wrong, right, :sow(to, at))
+    :reopen(to) => prove survives(one, other, ids, wrong, right, :reopen(to))
+    :delete(to) => prove survives(one, other, ids, wrong, right, :delete(to))
+    else => {}
+  }
 }
 
 proof fn temperature_refuses_nothing(

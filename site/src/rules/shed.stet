@@ -90,11 +90,11 @@ pub fn Shed.others_in_water(self, id: Id) -> List<Lot> {
 pub fn Shed.has_part_in(self, id: Id, reading: Reading) -> Bool {
   reading.share is some(share)
     and share.ids.has(id)
-    and @lot(id) is some(lot)
-    and is_logged(lot.batch, reading)
+    and @lot(id)?.batch.soak is some(soak)
+    and soak.readings.all.has(reading)
 }
 
-pub fn Shed.shares(self, id: Id, other: Id, reading: Reading) -> Bool {
+fn Shed.shares(self, id: Id, other: Id, reading: Reading) -> Bool {
   @has_part_in(id, reading) and @has_part_in(other, reading)
 }
 
@@ -123,6 +123,18 @@ pub type Change =
 
 // Whether a change is made for this batch.
 pub fn Shed.is_subject(self, change: Change, id: Id) -> Bool {
+  // An entry is made for another batch only if it mends a reading that was entered for both, and
+  // that both are under way and still have.
+  claim if change is :enter(one, entry) {
+    result
+      == (id == one
+        or (entry is :correct(seen, _) | :remove_reading(seen)
+          and seen.share is some(share)
+          and every each in [one, id] {
+            share.ids.has(each) and @lot(each) is some(lot) and is_logged(lot.batch, seen)
+          }))
+  }
+
   match change {
     :enter(one, :correct(seen, _) | :remove_reading(seen)) => id == one or @shares(one, id, seen)
     :measure_together(ids, _) | :restore_reading(_, ids, _) => ids.has(id)
@@ -142,6 +154,45 @@ pub spec fn may_be_named(shed: Shed, id: Id, typed: Str) -> Bool {
   }
 }
 
+// The entry that a change gives to each batch that it's made for, if it's that kind of change.
+pub fn Shed.entry_in(self, change: Change) -> Entry? {
+  match change {
+    :enter(_, entry) => @as_kept(entry)
+    :measure_together(ids, reading) => Entry.measure(@marked(ids, reading))
+    :restore_reading(_, _, reading) => Entry.measure(reading)
+    else => none
+  }
+}
+
+// The batch that she's at, and any that she ticked, is under way, and none that the change is made
+// for refuses its entry.
+pub spec fn is_accepted(shed: Shed, change: Change, entry: Entry) -> Bool {
+  is_under_way = match change {
+    :measure_together(ids, _) => every id in ids { shed.lot(id) is not none }
+    :enter(id, _) | :restore_reading(id, _, _) => shed.lot(id) is not none
+    else => false
+  }
+
+  is_under_way and every id: Id {
+    if shed.is_subject(change, id) and shed.lot(id) is some(lot) {
+      after(lot.batch, entry) is not none and (lot.batch.soak is not none or change is :enter(_, _))
+    }
+  }
+}
+
+// Each batch under way that the change is made for has taken its entry, and no other has changed.
+pub spec fn reaches_just_its_own(was: Shed, change: Change, entry: Entry, now: Shed) -> Bool {
+  now.past == was.past and every id: Id {
+    if was.is_subject(change, id) and was.lot(id) is some(lot) {
+      after(lot.batch, entry) returns _
+        and after(lot.batch, entry) is some(batch)
+        and now.lot(id) == Lot { ..lot, batch }
+    } else {
+      now.lot(id) == was.lot(id)
+    }
+  }
+}
+
 pub fn Shed.apply(edit self, change: Change) {
   claim if fails { identical(self, old self) }
   claim if names_differ(old self) { names_differ(self) }
@@ -150,6 +201,12 @@ pub fn Shed.apply(edit self, change: Change) {
   claim every id: Id { old @is_subject(change, id) or @lot(id) == old @lot(id) }
   claim every sown: Sown {
     old @is_subject(change, sown.lot.id) or @past.has(sown) == old @past.has(sown)
+  }
+
+  // An entry reaches all of those batches or none.
+  claim if old @entry_in(change) is some(entry) {
+    succeeds == is_accepted(old self, change, entry)
+      and (fails or reaches_just_its_own(old self, change, entry, self))
   }
 
   // Only deleting loses a batch, and no new batch ever gets an old one's id.
@@ -174,6 +231,30 @@ pub fn Shed.apply(edit self, change: Change) {
 }
 
 fn Shed.enter(edit self, id: Id, entry: Entry) {
+  claim if fails { identical(self, old self) }
+  claim if names_differ(old self) { names_differ(self) }
+  claim succeeds == is_accepted(old self, :enter(id, entry), old @as_kept(entry))
+  claim fails or reaches_just_its_own(old self, :enter(id, entry), old @as_kept(entry), self)
+  claim @next_id == old @next_id
+    and @next_share == old @next_share
+    and @under_way.size == old @under_way.size
+
+  // No batch under way is left with a shared reading that she has removed or put right.
+  claim if succeeds and entry is :remove_reading(seen) and old @has_part_in(id, seen) {
+    every other: Id { not @has_part_in(other, seen) }
+  }
+
+  // The batches that shared the wrong reading now share the right one, and no others do.
+  claim if succeeds
+      and entry is :correct(wrong, typed)
+      and old @has_part_in(id, wrong)
+      and old @as_kept(entry) is :correct(_, right) {
+    right.at == typed.at and right.celsius == typed.celsius and every other: Id {
+      @has_part_in(other, right) == old @has_part_in(other, wrong)
+        and (right == wrong or not @has_part_in(other, wrong))
+    }
+  }
+
   position = @locate(id)
   ids = @subjects(:enter(id, entry)).map(lot => lot.id)
   kept = @as_kept(entry)
@@ -186,6 +267,26 @@ fn Shed.enter(edit self, id: Id, entry: Entry) {
 
 // The entry as a batch is given it. A corrected reading keeps the mark of the one that it replaces.
 pub fn Shed.as_kept(self, entry: Entry) -> Entry {
+  claim if entry is :correct(seen, meant) {
+    result is :correct(replaced, kept)
+      and replaced == seen
+      and kept == Reading { ..meant, share: kept.share }
+      and kept.share?.number == seen.share?.number
+  } else {
+    result == entry
+  }
+
+  // Its mark covers each batch that shared the wrong one, and no other already has a part in it.
+  claim if result is :correct(seen, kept) {
+    every id: Id {
+      if @has_part_in(id, seen) {
+        kept.share is some(share) and share.ids.has(id)
+      } else {
+        not @has_part_in(id, kept)
+      }
+    }
+  }
+
   :correct(wrong, typed) = entry else return entry
   right = Reading { ..typed, share: wrong.share }
   share = wrong.share else return :correct(wrong, right)
@@ -199,7 +300,7 @@ pub fn Shed.as_kept(self, entry: Entry) -> Entry {
   :correct(wrong, Reading { ..right, share: Share { ..share, ids } })
 }
 
-pub fn is_logged(batch: Batch, reading: Reading) -> Bool {
+pub spec fn is_logged(batch: Batch, reading: Reading) -> Bool {
   batch.soak is some(soak) and soak.readings.all.has(reading)
 }
 
@@ -218,6 +319,8 @@ pub spec fn all_have_room(shed: Shed, ids: [Id], at: Minute) -> Bool {
 
 // The reading, as the next one to be shared by these batches.
 pub fn Shed.marked(self, ids: [Id], reading: Reading) -> Reading {
+  claim result.at == reading.at and result.celsius == reading.celsius
+
   Reading { ..reading, share: Share { number: @next_share, ids } }
 }
 
@@ -230,6 +333,7 @@ fn Shed.measure_together(edit self, ids: [Id], typed: Reading) {
     and @next_id == old @next_id
     and @under_way.size == old @under_way.size
   claim if fails { identical(self, old self) }
+  claim if names_differ(old self) { names_differ(self) }
   claim every id: Id { ids.has(id) or @lot(id) == old @lot(id) }
   claim if succeeds {
     every id: Id {
@@ -265,6 +369,12 @@ fn Shed.measure_together(edit self, ids: [Id], typed: Reading) {
 
 // It's refused if `id`, where she removed it, is no longer under way. Any other is just left out.
 fn Shed.restore_reading(edit self, id: Id, ids: [Id], reading: Reading) {
+  spec change = Change.restore_reading(id, ids, reading)
+  claim if fails { identical(self, old self) }
+  claim if names_differ(old self) { names_differ(self) }
+  claim succeeds == is_accepted(old self, change, :measure(reading))
+  claim fails or reaches_just_its_own(old self, change, :measure(reading), self)
+
   _ = @locate(id)
   @enter_together(ids, :measure(reading))
 }
@@ -280,6 +390,40 @@ spec fn is_shared_with(was: Lot, ids: [Id], entry: Entry, now: Lot) -> Bool {
 }
 
 fn Shed.enter_together(edit self, ids: [Id], entry: Entry) {
+  claim succeeds == every id: Id {
+    if ids.has(id) and old @lot(id) is some(was) {
+      was.batch.soak is not none and after(was.batch, entry) is not none
+    }
+  }
+
+  claim if fails { identical(self, old self) }
+  claim if names_differ(old self) { names_differ(self) }
+  claim identical(@past, old @past)
+    and @next_id == old @next_id
+    and @next_share == old @next_share
+    and @under_way.size == old @under_way.size
+  claim if succeeds {
+    every id: Id {
+      if old @lot(id) is some(was) {
+        @lot(id) is some(now) and is_shared_with(was, ids, entry, now)
+      } else {
+        @lot(id) is none
+      }
+    }
+  }
+
+  // A new reading is refused by the first in the round that has no room for it.
+  claim if entry is :measure(reading)
+      and (old @under_way).first_where(
+        lot => ids.has(lot.id) and not has_room_at(lot.batch, reading.at)
+      ) is some(first) {
+    if has_reading_at(first.batch, reading.at) {
+      fails Refusal.time_taken_in(name) and name == first.name
+    } else {
+      fails Refusal.before_start_of(name) and name == first.name
+    }
+  }
+
   // The round is replaced only once every batch has agreed.
   var lots = List<Lot>()
   for i, lot in @under_way {
