@@ -257,6 +257,12 @@ fn Shed.enter(edit self, id: Id, entry: Entry) {
 
   position = @locate(id)
   ids = @subjects(:enter(id, entry)).map(lot => lot.id)
+
+  // The proof is much quicker for knowing this.
+  prove every other: Id {
+    ids.has(other) == (@is_subject(:enter(id, entry), other) and @lot(other) is not none)
+  }
+
   kept = @as_kept(entry)
   if ids.any(other => other != id) {
     @enter_together(ids, kept)
