@@ -93,6 +93,7 @@ test "a sample that's too large or too small gets the limits" {
   for (sprouted, grains) in [("450", "500"), ("9", "9")] {
     count(tab, sprouted, grains)
     expect shown(tab, "form .problem") == sample_limits and shown(tab, "#counts") == ""
+    expect tab.value("Grains in the sample") == grains and tab.value("Sprouted grains") == sprouted
   }
 
   count(tab, "360", "400")
