@@ -21,7 +21,7 @@ The **targets** start at 100 degree-days, fresh water every 24 hours, 36 hours o
 
 **The sowing day is always one that you chose.** A day from the calendar is taken at once, and one that you type when you leave the field or press Enter. An impossible or half-typed date keeps the day that you had, and the page says so. Emptying the field clears the day.
 
-The bar at the bottom **skips ahead in time** on a practice copy, and is purple until you go back to real time. **Peek at an example soak** opens one that's half done. A practice run belongs to the tab that began it, and ends when that's closed or reloaded, so the page always opens on your real batches in real time. It never undoes real entries that you make in another tab, and its copy doesn't follow them. A note beside the reading form says that entries won't be kept.
+The bar at the bottom **skips ahead in time** on a practice copy, and is purple until you go back to real time. **Peek at an example soak** opens one that's half done. A practice run belongs to the tab that began it, and ends when that's closed or reloaded, so the page always opens on your real batches in real time. It never undoes real entries that you make in another tab, and its copy doesn't follow them. A note beside the reading form says that entries won't be kept. Only your real seed's call for water gets through practice, so nothing tells you there that it's due to be drained, measured or counted.
 
 ## Several batches
 
@@ -35,7 +35,7 @@ The bar at the bottom **skips ahead in time** on a practice copy, and is purple 
   - Sow, while sprouting is open, from the count that says to.
 - Choosing a batch opens its current step, and choosing a job goes to its control. The tab's title names each batch that needs fresh water.
 - Each tab has its own batch on show. The page opens on the one with the earliest job, and the first added of those that tie, or of all if none has a job. It chooses in the same way after she sows or deletes the one on show.
-- **I've sown it** is on the Sprout and Count steps, and needs no count. It moves the batch to **Past batches**, where the last that she marked comes first. A sown batch calls for nothing, takes no entries, and frees its place and name. She can delete it, or reopen it as it was, unless six are under way or its name is taken.
+- **I've sown it** is on the Sprout and Count steps, and needs no count. It moves the batch to **Past batches**, where the last that she marked comes first. A sown batch calls for nothing, takes no entries, and frees its place and name. She can delete it, or reopen it as it was, unless six are under way or its name is taken. Sowing a reopened batch dates it afresh, so the first date is lost.
 - A half-typed form or an open dialog never carries over to another batch, and Undo acts on the batches that it names. An entry or Undo for a batch that's now sown or deleted is refused, and says why.
 - If another tab sows or deletes the batch on show, this one says so in place of its steps, and waits for her to choose another. If another tab makes an entry for a batch, an Undo for that batch is withdrawn.
 - Skipping ahead copies all the batches, on one clock, and **To the target** goes by the one on show. Adding, renaming, sowing, reopening and deleting are then practice too. The example's practice run begins with no other batch. Leaving practice goes back to the real batch that was on show. If another tab has sown or deleted that, the page says so and waits for her to choose.
@@ -120,7 +120,7 @@ The proofs don't rule out a panic. They trust the device's clock, and the time t
 
 app.tests also plays whole soaks on the page beside a plain model, shed.tests does the same for the list of batches, and sharing.tests for shared readings that are corrected, removed and brought back while batches are sown and reopened.
 
-Typed numbers are checked to be in range as the page runs. So is a save, which must also have valid logs of readings, no batch twice and at most six under way. A save that fails is replaced, with all its batches, by one new batch, and she's warned. The version that kept one batch can't read this one's save, and would replace it in that way, so reload any tab that was open before the upgrade.
+Typed numbers are checked to be in range as the page runs. So is a save, which must also have valid logs of readings, no batch twice and at most six under way. A save that fails is replaced, with all its batches, by one new batch, and she's warned. Reload any tab that was open before an upgrade. The version that kept one batch can't read this one's save, and one that corrects a batch at a time would save shared readings as separate ones.
 
 ## Mending the record
 

@@ -1,5 +1,7 @@
 # Reviews
 
+The bugs below are fixed. The owner has since had shared readings corrected together and the advice on warm water reworded, and has settled the other questions as the page behaves.
+
 ## 2027-01-08, of 347d60c
 
 I found one small bug, and no wrong timer, lost entry or panic in ordinary use. Times below are in 2027, with the starting targets.
