@@ -2,7 +2,8 @@ import json
 import random
 import test_tabs { BrowserTab, css, open_tab }
 import ./helpers {
-  add_reading, come_back, go, listed, practice_and_leave, shown, start_soak, steps_marked,
+  add_earlier, add_reading, come_back, correct_to, go, listed, practice_and_leave, shown,
+  start_soak, steps_marked,
 }
 import ./rules/batch { Batch }
 import ./rules/notebook { Saved }
@@ -112,9 +113,7 @@ fn Tub.attend(edit self, tab: BrowserTab, visit: Visit) {
       @readings.push((@half_days, celsius))
     }
     :remember(celsius) => if @readings.all(reading => reading.0 < @half_days - 1) {
-      tab.click("Earlier…")
-      tab.type("Date and time", @last_visit())
-      add_reading(tab, "{celsius}")
+      add_earlier(tab, "{celsius}", @last_visit())
       @readings.push((@half_days - 1, celsius))
     }
     :correct(back, right) => {
@@ -122,8 +121,7 @@ fn Tub.attend(edit self, tab: BrowserTab, visit: Visit) {
       edit reading = @readings[@readings.size - 1 - Int(back) % min(6, @readings.size)]
       half = if reading.0 % 2 == 0 { "AM" } else { "PM" }
       tab.click(css("#log button[aria-label*='Mar {1 + reading.0 / 2},'][aria-label$={half}]"))
-      tab.type(css("dialog .temperature input"), "{right}")
-      tab.click("Save correction")
+      correct_to(tab, "{right}")
       reading.1 = right
     }
     :change_water => if not @is_drained {

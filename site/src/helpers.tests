@@ -86,6 +86,43 @@ pub fn add_earlier(tab: BrowserTab, celsius: Str, taken: Str) {
   add_reading(tab, celsius)
 }
 
+// Types over the temperature in the open dialog for correcting a reading, and doesn't save it.
+pub fn retype(tab: BrowserTab, celsius: Str) { tab.type(css("#corrected-reading"), celsius) }
+
+// The same, and saves it.
+pub fn correct_to(tab: BrowserTab, celsius: Str) {
+  retype(tab, celsius)
+  tab.click("Save correction")
+}
+
+// `taken` is the reading's time as the log shows it.
+pub fn correct_reading(tab: BrowserTab, taken: Str, celsius: Str) {
+  tab.click("Correct {taken}")
+  correct_to(tab, celsius)
+}
+
+pub fn set_sowing_day(tab: BrowserTab, date: Str) {
+  tab.type("Sowing day", date)
+  tab.press("enter")
+}
+
+pub fn drain(tab: BrowserTab, name: Str) {
+  choose(tab, name)
+  tab.click("I've drained the tub")
+}
+
+// Without `out_of`, the sample has the size that the form offers.
+pub fn count(tab: BrowserTab, sprouted: Str, out_of: Str? = none) {
+  if out_of is some(grains) { tab.type("Grains in the sample", grains) }
+  tab.type("Sprouted grains", sprouted)
+  tab.click("Check the count")
+}
+
+// Goes back to real time, and says yes to losing what was entered in practice.
+pub fn leave_practice(tab: BrowserTab) {
+  for step in ["Back to real time", "Leave practice"] { tab.click(step) }
+}
+
 // Closes the page, and opens it again after this much real time.
 pub fn come_back(tab: BrowserTab, later: Duration) -> BrowserTab {
   tab.close()

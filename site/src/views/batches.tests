@@ -1,7 +1,7 @@
 import test_tabs { css, open_tab, wait }
 import ../helpers {
-  add_batch, choose, come_back, delete, go, jobs_shown, listed, rename, set_target, shown, start,
-  start_both, start_earlier, start_soak,
+  add_batch, choose, come_back, correct_to, delete, drain, go, jobs_shown, leave_practice, listed,
+  rename, set_target, shown, start, start_both, start_earlier, start_soak,
 }
 
 with test_tabs
@@ -121,8 +121,7 @@ test "a correction for a deleted batch can't reach a new one of that name" {
   delete(other, "Sticky")
   add_batch(other, "Sticky")
   start_earlier(other, "10")
-  tab.type(css("dialog .temperature input"), "12")
-  tab.click("Save correction")
+  correct_to(tab, "12")
   expect shown(tab, "dialog .problem") == "That batch has been deleted."
   tab.click("Cancel")
   expect shown(tab, ".alert").contains("Sticky, was deleted in another tab")
@@ -153,8 +152,7 @@ test "another tab's entry withdraws an Undo for that batch alone" {
   tab.click("I changed the water")
   other = open_tab("/")
   name = each("Main", "Sticky")
-  choose(other, name)
-  other.click("I've drained the tub")
+  drain(other, name)
   expect tab.is_visible("Undo") == (name == "Main")
 }
 
@@ -171,6 +169,6 @@ test "practice copies every batch, and the real ones still call by name" {
   wait(24h)
   expect shown(tab, ".alert").starts_with("Your real seed needs fresh water: Main and Sticky.")
   expect tab.title().starts_with("Fresh water for Main, Sticky and Glutinous (practice)!")
-  for step in ["Back to real time", "Leave practice"] { tab.click(step) }
+  leave_practice(tab)
   expect listed(tab) == "Main 10.0 of 100 | Sticky 20.0 of 100"
 }

@@ -1,5 +1,5 @@
 import test_tabs { css }
-import ../helpers { add_reading, shown, start_soak }
+import ../helpers { add_reading, set_sowing_day, shown, start_soak }
 
 with test_tabs
 
@@ -8,8 +8,7 @@ test "the graph draws the warmth, the forecast and the sowing day to scale" {
   tab.click("+12 h")
   add_reading(tab, "15")
   tab.click("+12 h")
-  tab.type("Sowing day", "2027-03-12")
-  tab.press("enter")
+  set_sowing_day(tab, "2027-03-12")
 
   // It shows 12.5 days, so a day is 40 across from 44. A degree-day is 2 up from 234.
   expect tab.attribute(css("polyline"), "points") == "44,234 64,229 84,214"

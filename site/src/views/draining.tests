@@ -1,5 +1,5 @@
-import test_tabs { BrowserTab, css }
-import ../helpers { come_back, go, shown, start_soak, steps_marked }
+import test_tabs { BrowserTab }
+import ../helpers { come_back, correct_reading, go, shown, start_soak, steps_marked }
 
 with test_tabs
 
@@ -58,9 +58,7 @@ test "a correction after draining closes sprouting, and another opens it again" 
   tab.click("To the target")
   tab.click("I've drained the tub")
   for (celsius, locked) in [("9.9", "Sprout | Count"), ("10", "")] {
-    tab.click("Correct Mon, Mar 1, 9:00 AM")
-    tab.type(css("dialog .temperature input"), celsius)
-    tab.click("Save correction")
+    correct_reading(tab, "Mon, Mar 1, 9:00 AM", celsius)
     expect steps_marked(tab, "Locked") == locked
   }
 }

@@ -1,5 +1,5 @@
 import test_tabs { BrowserTab, css, open_tab }
-import ../helpers { come_back, go, shown, start_soak, steps_marked }
+import ../helpers { come_back, count, go, shown, start_soak, steps_marked }
 
 with test_tabs
 
@@ -69,8 +69,7 @@ test "a count applies only while it's from after the draining, and is kept eithe
   tab.click("I've drained the tub")
   tab = come_back(tab, 24h)
   go(tab, "Count")
-  tab.type("Sprouted grains", "85")
-  tab.click("Check the count")
+  count(tab, "85")
   tab = come_back(tab, 1h)
   for (time, advice) in [("2027-03-07T09:01", ""), ("2027-03-07T09:00", "Time to sow!")] {
     go(tab, "Soak")

@@ -1,5 +1,7 @@
 import test_tabs { css, open_tab, wait }
-import ../helpers { add_batch, choose_job, come_back, listed, shown, start, start_soak }
+import ../helpers {
+  add_batch, choose_job, come_back, leave_practice, listed, shown, start, start_soak,
+}
 
 with test_tabs
 
@@ -69,7 +71,7 @@ test "a practice run that's left open doesn't silence the real tub" {
   wait(1m)
   expect tab.title() == "Fresh water for Batch 1! · Rice Seed Soaking Guide"
   expect shown(tab, ".alert").starts_with("Your real seed needs fresh water: Batch 1.")
-  for step in ["Back to real time", "Leave practice"] { tab.click(step) }
+  leave_practice(tab)
   expect shown(tab, "#fresh-water h3") == "Time for fresh water!" and shown(tab, ".alert") == ""
 }
 

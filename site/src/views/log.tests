@@ -1,6 +1,7 @@
 import test_tabs { BrowserTab, css, open_blank_tab, open_tab }
 import ../helpers {
-  add_batch, add_reading, come_back, go, listed, practice_and_leave, shown, start, start_soak,
+  add_batch, add_reading, come_back, correct_reading, correct_to, go, listed, practice_and_leave,
+  retype, shown, start, start_soak,
 }
 
 with test_tabs
@@ -34,8 +35,6 @@ fn written_up(second_reading: Str) -> BrowserTab {
   tab
 }
 
-fn retype(tab: BrowserTab, celsius: Str) { tab.type(css("dialog .temperature input"), celsius) }
-
 test "the log lists each reading and what it added, newest first" {
   tab = soak_with("14")
   expect shown(tab, "#log tbody tr:has(button)").split_text(" | ").list() == [
@@ -49,9 +48,7 @@ test "after a correction, the whole page is as if she'd typed it right" {
   hasty = soak_with("41")
   careful = written_up("14")
   expect shown(hasty, "#warmth") == "36.5 of 100 degree-days"
-  hasty.click("Correct Mon, Mar 1, 9:00 PM")
-  retype(hasty, "14")
-  hasty.click("Save correction")
+  correct_reading(hasty, "Mon, Mar 1, 9:00 PM", "14")
   expect shown(hasty, "#warmth") == "23.0 of 100 degree-days"
   expect hasty.screen() == careful.screen()
   saved = careful.stored(:unsent, "rice-notebook")
@@ -125,9 +122,7 @@ test "an old reading can be reached on the log's second page" {
   tab = open_tab("/")
   tab.click("Peek at an example soak")
   tab.click(css("#log nav button", text: "2"))
-  tab.click("Correct Wed, Feb 24, 7:00 PM")
-  retype(tab, "12")
-  tab.click("Save correction")
+  correct_reading(tab, "Wed, Feb 24, 7:00 PM", "12")
   expect shown(tab, "#warmth") == "54.7 of 100 degree-days"
 }
 
@@ -143,9 +138,7 @@ test "a reading from the hour that the clocks repeat keeps its time when it's co
     `{"real":{"soak":{"readings":{"all":[{"at":29891910,"celsius":1.0}]}}}}`,
   )
   go(tab, "Soak")
-  tab.click("Correct Sun, Nov 1, 1:30 AM")
-  retype(tab, "2")
-  tab.click("Save correction")
+  correct_reading(tab, "Sun, Nov 1, 1:30 AM", "2")
   expect (tab.stored(:unsent, "rice-notebook") else "").contains(`{"at":29891910,"celsius":2.0}`)
 }
 
@@ -165,8 +158,7 @@ test "a dialog that was left open can't bring back a typo that another tab has c
   tab = soak_with("41")
   other = open_tab("/")
   for it in [tab, other] { it.click("Correct Mon, Mar 1, 9:00 PM") }
-  retype(other, "14")
-  other.click("Save correction")
+  correct_to(other, "14")
   tab.click(each("Save correction", "Remove"))
   expect shown(tab, "#log tbody strong") == "11.0 | 14.0 | 10.0"
   expect tab.is_visible("That reading has been changed in another tab. Check it in the log.")

@@ -1,23 +1,15 @@
 import test_tabs { BrowserTab, css, open_tab }
 import ../helpers {
-  add_batch, choose, choose_job, come_back, delete, go, jobs_shown, listed, rename, set_target,
-  shown, start_both, steps_marked,
+  add_batch, choose, choose_job, come_back, count, delete, drain, go, jobs_shown, leave_practice,
+  listed, rename, set_target, shown, start_both, steps_marked,
 }
 
 with test_tabs
 
 fn past(tab: BrowserTab) -> Text { shown(tab, "#past tbody tr:has(button)") }
 
-fn count(tab: BrowserTab, sprouted: Str) {
-  tab.type("Sprouted grains", sprouted)
-  tab.click("Check the count")
-}
-
 fn drain_both(tab: BrowserTab) {
-  for name in ["Main", "Sticky"] {
-    choose(tab, name)
-    tab.click("I've drained the tub")
-  }
+  for name in ["Main", "Sticky"] { drain(tab, name) }
 }
 
 // Both are drained at their target on March 6 at 9:00 AM, and Sticky's count is on show.
@@ -112,7 +104,7 @@ test "sowing and reopening in practice leave the real batches alone" {
   for step in ["I've sown it", "+1 day", "I've sown it", "Reopen Sticky"] { tab.click(step) }
   expect listed(tab) == "Sticky 100.0 of 100"
   expect past(tab) == "Main Mar 1, 2027, 9:00 AM 100.0 No count Mar 7, 2027, 9:00 AM Reopen"
-  for step in ["Back to real time", "Leave practice"] { tab.click(step) }
+  leave_practice(tab)
   expect listed(tab) == "Main 100.0 of 100" and shown(tab, "#past tbody strong") == "Sticky"
 }
 

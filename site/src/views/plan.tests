@@ -2,7 +2,8 @@ import json
 import random
 import test_tabs { BrowserTab, css, open_blank_tab, open_tab, wait }
 import ../helpers {
-  add_reading, choose, come_back, drained_batch, go, shown, start_both, start_soak,
+  add_reading, choose, come_back, correct_reading, count, drained_batch, go, set_sowing_day,
+  set_target, shown, start_both, start_soak,
 }
 import ../rules/notebook { Saved }
 
@@ -13,8 +14,7 @@ test "the expected finish shifts beside the sowing day" {
   expect shown(tab, "#plan h3") == "About 10 days of soaking to go"
   expect shown(tab, ".soaked") == "Soaked Thu, Mar 11 9:00 AM"
   expect shown(tab, ".sprouted") == "Sprouted Fri, Mar 12 9:00 PM"
-  tab.type("Sowing day", "2027-03-12")
-  tab.press("enter")
+  set_sowing_day(tab, "2027-03-12")
   expect shown(tab, ".verdict.late")
     == "Ready after noon on your sowing day. Water at 10.4 °C would catch up."
 
@@ -30,15 +30,12 @@ test "a late batch is told what would catch up, unless that would harm the seed"
   tab = start_soak("10")
 
   // To sow at noon, the soak has to end in 7 days and 15 hours.
-  tab.type("Sowing day", "2027-03-10")
-  tab.press("enter")
+  set_sowing_day(tab, "2027-03-10")
   expect shown(tab, ".verdict.late")
     == "Ready 2 days after your sowing day. Water at 13.2 °C would catch up."
-  tab.type("Sowing day", "2027-03-05")
-  tab.press("enter")
+  set_sowing_day(tab, "2027-03-05")
   expect shown(tab, ".verdict.late") == "Ready 7 days after your sowing day. Plan to sow later."
-  tab.type("Sowing day", "")
-  tab.press("enter")
+  set_sowing_day(tab, "")
   expect shown(tab, ".verdict.unknown").starts_with("Pick your sowing day")
 }
 
@@ -47,45 +44,35 @@ test "before the soak, the sowing day says when to start, in her own time zone" 
   tab.set_time_zone("Asia/Tokyo")
   tab.visit("/")
   go(tab, "Soak")
-  tab.type("Sowing day", "2027-03-20")
-  tab.press("enter")
+  set_sowing_day(tab, "2027-03-20")
   expect shown(tab, "#now") == "Mon, Mar 1, 6:00 PM"
   expect shown(tab, ".verdict.on_time")
     == "In 12.0 °C water, start soaking by Wed, Mar 10, 4:00 PM."
-  tab.type("Sowing day", "2027-03-11")
-  tab.press("enter")
+  set_sowing_day(tab, "2027-03-11")
   expect shown(tab, ".verdict.late")
     == "In 12.0 °C water, the seed wouldn't be ready by noon that day."
 }
 
 test "freezing water has no finish, whatever the sowing day" {
   tab = start_soak("0")
-  tab.type("Sowing day", each("1000-01-01", "9999-12-31"))
-  tab.press("enter")
+  set_sowing_day(tab, each("1000-01-01", "9999-12-31"))
   expect shown(tab, "#plan h3") == "No finish in sight"
   expect shown(tab, ".verdict.late") == "The seed won't be ready until it gets more warmth."
 }
 
 test "a half-typed year isn't taken for the sowing day" {
   tab = start_soak("10")
-  tab.type("Sowing day", "0002-03-20")
-  tab.press("enter")
+  set_sowing_day(tab, "0002-03-20")
   expect shown(tab, ".sowing strong") == "Pick a day"
-}
-
-fn count(tab: BrowserTab, sprouted: Str) {
-  go(tab, "Count")
-  tab.type("Sprouted grains", sprouted)
-  tab.click("Check the count")
-  go(tab, "Sprout")
 }
 
 test "the plan doesn't call the seed ready while the count says to wait" {
   tab = drained_batch()
-  tab.type("Sowing day", "2027-03-14")
-  tab.press("enter")
+  set_sowing_day(tab, "2027-03-14")
   for skip in ["+1 day", "+12 h"] { tab.click(skip) }
+  go(tab, "Count")
   count(tab, "20")
+  go(tab, "Sprout")
   expect shown(tab, ".sprouted") == "Sprouted Sat, Mar 13 9:00 AM"
   expect shown(tab, ".verdict.on_time") == "Ready 1 day before your sowing day."
 
@@ -108,13 +95,13 @@ test "the plan doesn't call the seed ready while the count says to wait" {
   go(tab, "Count")
   expect shown(tab, "#advice .figure") == "Wait a little"
   count(tab, "85")
+  go(tab, "Sprout")
   expect shown(tab, ".verdict.late") == "Ready 3 days after your sowing day. Plan to sow later."
 }
 
 test "the plan doesn't call the seed ready before she has counted it" {
   tab = drained_batch()
-  tab.type("Sowing day", "2027-03-14")
-  tab.press("enter")
+  set_sowing_day(tab, "2027-03-14")
   tab.click("+1 day")
   expect shown(tab, ".sprouted") == "Sprouted Fri, Mar 12 9:00 PM"
 
@@ -144,8 +131,7 @@ test "the sowing day has her own midnights and noon, even when the clocks go for
   tab.visit("/")
   for _ in 0..3 { tab.click("+1 day") }
   go(tab, "Soak")
-  tab.type("Sowing day", "2027-03-14")
-  tab.press("enter")
+  set_sowing_day(tab, "2027-03-14")
   tab.type("Water temperature in °C", "10")
   tab.click("Earlier…")
   tab.type("Date and time", start)
@@ -154,36 +140,30 @@ test "the sowing day has her own midnights and noon, even when the clocks go for
   expect shown(tab, ".verdict").starts_with(advice)
 }
 
-fn set_sprouting_hours(tab: BrowserTab, hours: Str) {
-  tab.click("Targets")
-  tab.type(css("#sprout_hours"), hours)
-  tab.click("Save targets")
-}
-
 test "seed has to be expected by noon on the sowing day, but a good count can come at any hour" {
   var tab = start_soak("10")
-  tab.type("Sowing day", "2027-03-12")
-  tab.press("enter")
+  set_sowing_day(tab, "2027-03-12")
   expect shown(tab, ".sprouted") == "Sprouted Fri, Mar 12 9:00 PM"
   expect shown(tab, ".verdict.late")
     == "Ready after noon on your sowing day. Water at 10.4 °C would catch up."
-  set_sprouting_hours(tab, "27")
+  set_target(tab, "sprout_hours", "27")
   expect shown(tab, ".sprouted") == "Sprouted Fri, Mar 12 12:00 PM"
   expect shown(tab, ".verdict.on_time") == "Ready right on your sowing day."
-  set_sprouting_hours(tab, "36")
+  set_target(tab, "sprout_hours", "36")
   tab = come_back(tab, 240h)
   tab.click("I've drained the tub")
   expect shown(tab, ".verdict.late") == "Ready after noon on your sowing day. Plan to sow later."
   tab = come_back(tab, 30h)
+  go(tab, "Count")
   count(tab, "85")
+  go(tab, "Sprout")
   expect shown(tab, ".sprouted") == "Sprouted Fri, Mar 12 3:00 PM"
   expect shown(tab, ".verdict.on_time") == "Ready right on your sowing day."
 }
 
 test "water that's already warm enough to catch up is to be kept so, and not warmed" {
   var tab = start_soak("6")
-  tab.type("Sowing day", "2027-03-10")
-  tab.press("enter")
+  set_sowing_day(tab, "2027-03-10")
   tab = come_back(tab, 12h)
   expect shown(tab, ".verdict").ends_with("your sowing day. Water at 13.7 °C would catch up.")
   keep = "Your water is warm enough now. Keep it at 13.7 °C or more to catch up."
@@ -193,17 +173,14 @@ test "water that's already warm enough to catch up is to be kept so, and not war
     ("13.7", "Ready 2 days after your sowing day. {keep}"),
     ("13.6", "Ready 3 days after your sowing day. Water at 13.7 °C would catch up."),
   ] {
-    tab.click("Correct Mon, Mar 1, 9:00 PM")
-    tab.type(css("dialog .temperature input"), celsius)
-    tab.click("Save correction")
+    correct_reading(tab, "Mon, Mar 1, 9:00 PM", celsius)
     expect shown(tab, ".verdict.late") == advice
   }
 }
 
 fn planned_for_april_20() -> BrowserTab {
   tab = start_soak("10")
-  tab.type("Sowing day", "2027-04-20")
-  tab.press("enter")
+  set_sowing_day(tab, "2027-04-20")
   leave_field(tab)
   tab
 }
@@ -338,8 +315,7 @@ test "leaving the field untouched doesn't undo another tab's sowing day" {
   tab = planned_for_april_20()
   tab.focus("Sowing day")
   other = open_tab("/")
-  other.type("Sowing day", "2027-04-25")
-  other.press("enter")
+  set_sowing_day(other, "2027-04-25")
   leave_field(tab)
   expect tab.value("Sowing day") == "2027-04-25" and saved_day(tab) == Date.parse("2027-04-25")
 }

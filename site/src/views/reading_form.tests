@@ -1,8 +1,8 @@
 import json
 import test_tabs { BrowserTab, css, open_tab, wait }
 import ../helpers {
-  add_batch, add_earlier, add_reading, choose, choose_job, come_back, delete, go, is_in_view,
-  jobs_shown, listed, log_of, rename, shown, start, start_both, start_soak, start_three,
+  add_batch, add_earlier, add_reading, choose, choose_job, come_back, correct_to, delete, drain, go,
+  is_in_view, jobs_shown, listed, log_of, rename, shown, start, start_both, start_soak, start_three,
 }
 import ../rules/notebook { Saved }
 
@@ -41,8 +41,7 @@ test "an earlier reading is shared too, and is then corrected in all of its batc
   expect jobs_shown(tab) == [due, due, due]
   tab.click("Correct Mon, Mar 1, 9:00 PM")
   expect tab.count(css("dialog fieldset")) == 0
-  tab.type(css("dialog .temperature input"), "10")
-  tab.click("Save correction")
+  correct_to(tab, "10")
   expect listed(tab) == "Main 10.0 of 100 | Sticky 12.0 of 100 | Late 9.0 of 100"
 }
 
@@ -105,8 +104,7 @@ test "only another batch that's in the water has a box, and a tick stays with it
   tab.click("Sticky")
   for name in ["Sticky", "Main"] { choose(tab, name) }
   expect boxes(tab) == "Sticky" and ticked(tab) == []
-  choose(tab, "Sticky")
-  tab.click("I've drained the tub")
+  drain(tab, "Sticky")
   expect boxes(tab) == "Main"
   choose(tab, "Main")
   expect tab.is_visible("Add reading") and not tab.is_visible("Also for")
@@ -141,8 +139,7 @@ test "a batch that another tab drains or sows loses its tick, even if it goes ba
   tab = come_back(start_both("10", "10"), 240h)
   tab.click("Sticky")
   other = open_tab("/")
-  choose(other, "Sticky")
-  other.click("I've drained the tub")
+  drain(other, "Sticky")
   if each(false, true) {
     go(other, "Sprout")
     other.click("I've sown it")

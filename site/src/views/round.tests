@@ -1,7 +1,7 @@
-import test_tabs { BrowserTab, css, open_tab, wait }
+import test_tabs { css, open_tab, wait }
 import ../helpers {
-  add_batch, add_reading, choose, choose_job, come_back, go, is_in_view, jobs_shown, listed,
-  set_target, shown, start, start_earlier, start_soak,
+  add_batch, add_reading, choose, choose_job, come_back, correct_reading, go, is_in_view,
+  jobs_shown, listed, set_sowing_day, set_target, shown, start, start_earlier, start_soak,
 }
 
 with test_tabs
@@ -11,13 +11,10 @@ test "each batch has its own targets and readings" {
   add_batch(tab, "Sticky")
   set_target(tab, "degree_days", "60")
   start(tab, "15")
-  tab.type("Sowing day", "2027-03-13")
-  tab.press("enter")
+  set_sowing_day(tab, "2027-03-13")
   tab = come_back(tab, 24h)
   expect listed(tab) == "Batch 1 20.0 of 100 | Sticky 15.0 of 60"
-  tab.click("Correct Mon, Mar 1, 9:00 AM")
-  tab.type(css("dialog .temperature input"), "12")
-  tab.click("Save correction")
+  correct_reading(tab, "Mon, Mar 1, 9:00 AM", "12")
   choose(tab, "Sticky")
   expect tab.value("Sowing day") == "2027-03-13"
   add_batch(tab, "Late")

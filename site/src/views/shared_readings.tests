@@ -1,9 +1,9 @@
 // Correcting, replacing and removing a reading that was entered with "Also for".
 import json
-import test_tabs { BrowserTab, css, open_tab }
+import test_tabs { BrowserTab, open_tab }
 import ../helpers {
-  add_batch, add_reading, choose, come_back, delete, go, listed, log_of, rename, shown, start,
-  start_both, start_soak, start_three, steps_marked,
+  add_batch, add_reading, choose, come_back, correct_to, delete, drain, go, leave_practice, listed,
+  log_of, rename, shown, start, start_both, start_soak, start_three, steps_marked,
 }
 import ../rules/notebook { Saved }
 
@@ -23,19 +23,13 @@ fn open_evening(tab: BrowserTab, name: Str) {
   tab.click(evening)
 }
 
-fn save_as(tab: BrowserTab, celsius: Str) {
-  tab.type(css("dialog .temperature input"), celsius)
-  tab.click("Save correction")
-}
-
 fn move_to(tab: BrowserTab, taken: Str) {
   tab.type("Date and time", taken)
   tab.click("Save correction")
 }
 
 fn sow(tab: BrowserTab, name: Str) {
-  choose(tab, name)
-  tab.click("I've drained the tub")
+  drain(tab, name)
   go(tab, "Sprout")
   tab.click("I've sown it")
 }
@@ -50,7 +44,7 @@ test "a shared reading is corrected, removed and brought back in both tubs, and 
   tab = come_back(tab, 12h)
   open_evening(tab, "Sticky")
   named = shown(tab, "dialog")
-  save_as(tab, "12")
+  correct_to(tab, "12")
   expect figures(tab) == "Main 11.0 | Sticky 13.0 | Late 14.5"
   expect named.contains("Main") and not named.contains("Late")
   open_evening(tab, "Main")
@@ -60,7 +54,7 @@ test "a shared reading is corrected, removed and brought back in both tubs, and 
   expect figures(tab) == "Main 11.0 | Sticky 13.0 | Late 14.5"
   tab.reload()
   open_evening(tab, "Main")
-  save_as(tab, "16")
+  correct_to(tab, "16")
   expect figures(tab) == "Main 13.0 | Sticky 15.0 | Late 14.5"
 }
 
@@ -101,18 +95,17 @@ fn three_at_their_target() -> BrowserTab {
 test "a correction reaches a drained batch, but not a sown one, which then keeps its own" {
   tab = three_at_their_target()
   expect figures(tab) == "Main 110.0 | Sticky 110.0 | Late 110.0"
-  choose(tab, "Sticky")
-  tab.click("I've drained the tub")
+  drain(tab, "Sticky")
   sow(tab, "Late")
   open_evening(tab, "Main")
-  save_as(tab, "20")
+  correct_to(tab, "20")
   expect figures(tab) == "Main 75.0 | Sticky 75.0"
   choose(tab, "Sticky")
   expect steps_marked(tab, "Locked") == "Sprout | Count"
   expect shown(tab, "#past tbody tr:has(button)").starts_with("Late Mar 1, 2027, 9:00 AM 110.0")
   tab.click("Reopen Late")
   open_evening(tab, "Late")
-  save_as(tab, "28")
+  correct_to(tab, "28")
   expect figures(tab) == "Main 75.0 | Sticky 75.0 | Late 103.0"
 }
 
@@ -122,14 +115,14 @@ test "a reopened batch shares a reading only if it still matches, and a parted o
   is_put_back = each(true, false)
   for celsius in ["20", if is_put_back { "30" } else { "22" }] {
     open_evening(tab, "Main")
-    save_as(tab, celsius)
+    correct_to(tab, celsius)
   }
 
   tab.click("Reopen Late")
   for celsius in ["22", "24"] {
     open_evening(tab, "Late")
     expect shown(tab, "dialog").contains("It's shared with Main and Sticky,") == is_put_back
-    save_as(tab, celsius)
+    correct_to(tab, celsius)
   }
 
   others = if is_put_back { "89.0" } else { "82.0" }
@@ -185,7 +178,7 @@ test "two tabs can't both correct one reading, even from different tubs" {
   other = open_tab("/")
   open_evening(tab, "Main")
   open_evening(other, "Late")
-  save_as(other, "20")
+  correct_to(other, "20")
   tab.click(each("Save correction", "Remove"))
   expect tab.is_visible("That reading has been changed in another tab. Check it in the log.")
   expect figures(tab) == "Main 75.0 | Sticky 75.0 | Late 75.0"
@@ -208,9 +201,9 @@ test "a correction in practice reaches the practice copies alone" {
   tab = three_at_their_target()
   tab.click("+1 day")
   open_evening(tab, "Sticky")
-  save_as(tab, "20")
+  correct_to(tab, "20")
   expect figures(tab) == "Main 95.0 | Sticky 95.0 | Late 95.0"
-  for step in ["Back to real time", "Leave practice"] { tab.click(step) }
+  leave_practice(tab)
   expect figures(tab) == "Main 110.0 | Sticky 110.0 | Late 110.0"
 }
 
@@ -223,6 +216,6 @@ test "equal readings that the last version saved stay separate" {
   tab = come_back(tab, 24h)
   open_evening(tab, "Main")
   expect not shown(tab, "dialog").contains("Sticky")
-  save_as(tab, "12")
+  correct_to(tab, "12")
   expect figures(tab) == "Main 11.0 | Sticky 15.5"
 }

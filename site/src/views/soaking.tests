@@ -1,6 +1,6 @@
 import test_tabs { css, open_tab, wait }
 import ../helpers {
-  add_reading, come_back, go, practice_and_leave, shown, start_soak, steps_marked,
+  add_earlier, add_reading, come_back, go, practice_and_leave, shown, start_soak, steps_marked,
 }
 
 with test_tabs
@@ -39,9 +39,7 @@ test "a soak can have started earlier, but not in the future" {
 
 test "a forgotten reading counts from when it was taken" {
   tab = come_back(start_soak("10"), 24h)
-  tab.click("Earlier…")
-  tab.type("Date and time", "2027-03-01T08:00")
-  add_reading(tab, "14")
+  add_earlier(tab, "14", "2027-03-01T08:00")
   expect shown(tab, ".problem") == "That's before the seed went in the water."
   tab.type("Date and time", "2027-03-01T21:00")
   tab.click("Add reading")
@@ -60,9 +58,7 @@ test "a forgotten reading can be added after draining, which keeps its time" {
     ("10", "2027-03-05T21:00", "96.0", "– not known yet", "Sprout | Count"),
     ("30", "2027-03-06T09:30", "96.0", "– not known yet", "Sprout | Count"),
   ] {
-    tab.click("Earlier…")
-    tab.type("Date and time", taken)
-    add_reading(tab, celsius)
+    add_earlier(tab, celsius, taken)
     expect shown(tab, "#warmth .figure") == warmth and steps_marked(tab, "Locked") == locked
     expect shown(tab, ".sprouted") == "Sprouted {sprouted}"
     expect tab.is_checked("I've drained the tub")
@@ -99,9 +95,7 @@ test "she's warned about soaking seed that's still salty" {
 test "a question about a practice reading can't replace a real one" {
   tab = start_soak("10")
   tab.click("+1 h")
-  tab.click("Earlier…")
-  tab.type("Date and time", "2027-03-01T09:00")
-  add_reading(tab, "30")
+  add_earlier(tab, "30", "2027-03-01T09:00")
   expect tab.screen().contains("[Back to real time, disabled]")
   other = practice_and_leave()
   tab.click("Replace it")

@@ -1,5 +1,5 @@
 import test_tabs { css }
-import ../helpers { come_back, drained_batch, go, really_drained_batch, shown }
+import ../helpers { come_back, count, drained_batch, go, really_drained_batch, shown }
 
 with test_tabs
 
@@ -21,8 +21,7 @@ test "a count that falls short puts the finish back, and a good one settles it" 
   tab = drained_batch()
   for _ in 0..2 { tab.click("+1 day") }
   go(tab, "Count")
-  tab.type("Sprouted grains", sprouted)
-  tab.click("Check the count")
+  count(tab, sprouted)
   go(tab, "Sprout")
   expect shown(tab, ".sprouted") == "Sprouted {finish}"
 }

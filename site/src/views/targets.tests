@@ -1,5 +1,5 @@
 import test_tabs { css, open_tab }
-import ../helpers { drained_batch, go, practice_and_leave, set_target, shown, start_soak }
+import ../helpers { count, drained_batch, go, practice_and_leave, set_target, shown, start_soak }
 
 with test_tabs
 
@@ -15,8 +15,7 @@ test "each target changes its own timer or verdict, in the middle of a batch" {
   tab.click("To the target")
   tab.click("I've drained the tub")
   go(tab, "Count")
-  tab.type("Sprouted grains", "85")
-  tab.click("Check the count")
+  count(tab, "85")
   expect shown(tab, "#advice").contains("5 grains short")
 }
 

@@ -1,6 +1,7 @@
-import test_tabs { BrowserTab, css, open_tab, wait }
+import test_tabs { BrowserTab, open_tab, wait }
 import ../helpers {
-  add_batch, add_reading, choose, come_back, delete, go, rename, shown, start_both, start_soak,
+  add_batch, add_reading, choose, come_back, correct_reading, delete, drain, go, leave_practice,
+  rename, shown, start_both, start_soak,
 }
 
 with test_tabs
@@ -27,8 +28,7 @@ test "the real soak goes on untouched behind a practice run" {
   tab.click("Back to real time")
   tab.click("Cancel")
   expect shown(tab, "#warmth") == "3.0 of 100 degree-days"
-  tab.click("Back to real time")
-  tab.click("Leave practice")
+  leave_practice(tab)
   expect shown(tab, ".clock small") == "Real time"
   expect shown(tab, "#warmth") == "1.0 of 100 degree-days"
 }
@@ -45,8 +45,7 @@ test "the example is a practice run, which leaves her own ticks alone" {
 
   // Ten half days come to 54.75, and two hours at 12.5 add 1.04.
   expect shown(tab, "#warmth") == "55.7 of 100 degree-days"
-  tab.click("Back to real time")
-  tab.click("Leave practice")
+  leave_practice(tab)
   expect tab.is_checked("Mix salt water") and not tab.is_checked("Stir in the seed")
 }
 
@@ -66,13 +65,11 @@ test "a practice run belongs to its tab, and doesn't undo what another enters" {
   second = open_tab("/")
   expect shown(second, ".clock small") == "Real time" and shown(second, "#warmth .figure") == "0.0"
   expect shown(first, ".clock small") == "Practice, 1 day ahead"
-  second.click("Correct Mon, Mar 1, 9:00 AM")
-  second.type(css("dialog .temperature input"), "12")
-  second.click("Save correction")
+  correct_reading(second, "Mon, Mar 1, 9:00 AM", "12")
   add_reading(first, "30")
   expect shown(first, "#log tbody strong") == "30.0 | 10.0"
   if each(false, true) {
-    for step in ["Back to real time", "Leave practice"] { first.click(step) }
+    leave_practice(first)
     expect shown(first, "#log tbody strong") == "12.0"
   }
 
@@ -150,10 +147,7 @@ type Run = after_the_deed | on_her_batch | on_the_other | example
 test "after any practice run, she's where a tab that stayed in real time is" {
   set_time_limit(3m)
   tab = come_back(start_both("20", "20"), 120h)
-  for name in ["Main", "Sticky"] {
-    choose(tab, name)
-    tab.click("I've drained the tub")
-  }
+  for name in ["Main", "Sticky"] { drain(tab, name) }
 
   (stayed, other) = (open_tab("/"), open_tab("/"))
   choose(stayed, "Sticky")
