@@ -1,4 +1,3 @@
-import json
 import random
 import test_tabs { BrowserTab, css, open_tab }
 import ./helpers {
@@ -6,9 +5,8 @@ import ./helpers {
   start_soak, steps_marked,
 }
 import ./rules/batch { Batch }
-import ./rules/notebook { Saved }
 import ./rules/readings { Reading }
-import ./rules/shed { Shed }
+import ./saves { minute, open_on, store }
 
 with test_tabs
 
@@ -26,7 +24,7 @@ test "a batch that's named in practice can't be added to the real ones" {
 
 test "she's told if her saved batches can't be read" {
   tab = open_tab("/")
-  tab.store(:unsent, "rice-notebook", `{"real": {"soak": {"readings": {"all": []}}}}`)
+  store(tab, `{"real": {"soak": {"readings": {"all": []}}}}`)
   tab.reload()
   expect shown(tab, ".alert").starts_with("Your saved batches couldn't be read")
 }
@@ -51,16 +49,14 @@ test "no amount of poking about breaks the page" {
 }
 
 test "two months of readings in cold water still add up" {
-  now = 30_064_860  // This is March 1, 2027, at 9:00 AM.
+  now = minute("2027-03-01T09:00")
   var batch = Batch {}
   for i in 0..120 {
     reading = Reading { at: now - (120 - i) * 12 * 60, celsius: 1.5 }
     batch.enter(if i == 0 { :start(reading) } else { :measure(reading) })
   }
 
-  tab = open_tab("/")
-  tab.store(:unsent, "rice-notebook", json.encode(Saved { real: Shed("Main", batch) }))
-  tab.reload()
+  tab = open_on(batch)
   expect shown(tab, "#warmth") == "90.0 of 100 degree-days"
   expect shown(tab, "#plan h3") == "About 6 days 16 h of soaking to go"
 }

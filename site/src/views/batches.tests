@@ -3,6 +3,7 @@ import ../helpers {
   add_batch, choose, come_back, correct_to, delete, drain, go, jobs_shown, leave_practice, listed,
   rename, set_target, shown, start, start_both, start_earlier, start_soak,
 }
+import ../saves { saved_text }
 
 with test_tabs
 
@@ -141,10 +142,10 @@ test "whatever else was begun for a deleted batch is refused, and says why" {
   tab = start_both("10", "10")
   tab.click(begin)
   delete(open_tab("/"), "Sticky")
-  saved = tab.stored(:unsent, "rice-notebook")
+  saved = saved_text(tab)
   tab.click(finish)
   expect tab.is_visible("That batch has been deleted.")
-  expect tab.stored(:unsent, "rice-notebook") == saved
+  expect saved_text(tab) == saved
 }
 
 test "another tab's entry withdraws an Undo for that batch alone" {

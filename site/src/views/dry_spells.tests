@@ -1,5 +1,7 @@
 import test_tabs { BrowserTab, css, open_tab }
 import ../helpers { come_back, count, go, shown, start_soak, steps_marked }
+import ../rules/batch { Batch }
+import ../saves { minute, open_on, soak_from }
 
 with test_tabs
 
@@ -47,16 +49,19 @@ test "the draining has to be between the soak's start and now" {
   expect shown(tab, ".sprouted") == "Sprouted Mon, Mar 8 3:00 AM"
 }
 
-// A soak at 12 °C, with entries that a wrong clock made. It's now March 4, at 9:00 AM.
-fn misdated(entries: Str) -> BrowserTab {
-  tab = open_tab("/")
-  log = `"readings":{"all":[{"at":30064860,"celsius":12.0}]},`
-  tab.store(:unsent, "rice-notebook", `{"real":{"soak":{` + log + entries + `}}}`)
-  come_back(tab, 72h)
+// A soak at 12 °C from March 1, with times that a wrong clock made. It's now March 4, at 9:00 AM.
+fn misdated(dry_spells: List<DrySpell> = [], drained_at: Minute? = none) -> BrowserTab {
+  soak = Soak { ..soak_from("2027-03-01T09:00", 12.0), dry_spells, drained_at }
+  come_back(open_on(Batch { soak }), 72h)
+}
+
+// It begins and ends at 9:00 AM.
+fn spell(from: Str, to: Str) -> DrySpell {
+  DrySpell { from: minute("{from}T09:00"), to: minute("{to}T09:00") }
 }
 
 test "a draining that a wrong clock dated ahead can be mended" {
-  tab = misdated(`"drained_at":30080700`)  // That's March 12.
+  tab = misdated(drained_at: minute("2027-03-12T09:00"))
   expect shown(tab, "#warmth") == "36.0 of 100 degree-days"
   expect shown(tab, "#pace").starts_with("Part of this soak is dated 8 days from now")
   correct_draining(tab, "2027-03-02T09:00")
@@ -162,8 +167,7 @@ test "the draining may meet an earlier spell, but neither may overlap the other"
 }
 
 test "spells that a wrong clock dated ahead can be mended, one at a time" {
-  // They're from March 12 to 13, and from March 14 to 15.
-  tab = misdated(`"dry_spells":[{"from":30080700,"to":30082140},{"from":30083580,"to":30085020}]`)
+  tab = misdated(dry_spells: [spell("2027-03-12", "2027-03-13"), spell("2027-03-14", "2027-03-15")])
   open_spell(tab, "Fri, Mar 12")
   save_spell(tab, "2027-03-02T09:00", "2027-03-03T09:00")
   expect shown(tab, "#warmth .figure") == "24.0" and tab.count(css("#pace.problem")) == 1
@@ -211,8 +215,10 @@ test "a removal can't be undone over a draining that has taken its place" {
 }
 
 test "Undo brings back even a spell that a wrong clock ran on past the draining" {
-  // The spell is from March 2 to 13, and the draining is on March 3.
-  tab = misdated(`"dry_spells":[{"from":30066300,"to":30082140}],"drained_at":30067740`)
+  tab = misdated(
+    dry_spells: [spell("2027-03-02", "2027-03-13")],
+    drained_at: minute("2027-03-03T09:00"),
+  )
   open_spell(tab)
   tab.click("Remove")
   expect shown(tab, "#warmth .figure") == "24.0" and tab.count(css("#pace.problem")) == 0

@@ -2,6 +2,8 @@ import test_tabs { css, open_tab, wait }
 import ../helpers {
   add_batch, choose_job, come_back, leave_practice, listed, shown, start, start_soak,
 }
+import ../rules/batch { Batch }
+import ../saves { minute, open_on, soak_from }
 
 with test_tabs
 
@@ -50,15 +52,8 @@ test "two tabs work on one soak, and neither loses what the other enters" {
 }
 
 test "a change that a wrong clock dated next year doesn't silence the timer" {
-  var tab = open_tab("/")
-
-  // The soak starts now, and the change is dated March 1, 2028.
-  tab.store(
-    :unsent,
-    "rice-notebook",
-    `{"real":{"soak":{"readings":{"all":[{"at":30064860,"celsius":12.0}]}},"water_changes":[30591900]}}`,
-  )
-  tab = come_back(tab, 24h)
+  soak = soak_from("2027-03-01T09:00", 12.0)
+  tab = come_back(open_on(Batch { soak, water_changes: [minute("2028-03-01T09:00")] }), 24h)
   expect shown(tab, "#fresh-water h3") == "Time for fresh water!"
   tab.click("I changed the water")
   expect shown(tab, "#fresh-water h3") == "Fresh water in 1 day"

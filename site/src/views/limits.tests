@@ -1,6 +1,7 @@
 // Every field that takes a number either takes what she typed, or keeps it and says what's allowed.
 import test_tabs { BrowserTab, css, open_blank_tab, open_tab }
 import ../helpers { come_back, go, really_drained_batch, shown, start, start_soak }
+import ../saves { saved_text }
 
 with test_tabs
 
@@ -26,17 +27,17 @@ fn try_all(
   places: Int,
   limits: Str,
 ) {
-  saved = tab.stored(:unsent, "rice-notebook")
+  saved = saved_text(tab)
   for typed in typings.filter(it => not fits(it, low, high, places)) {
     tab.type(field, typed)
     tab.click(button)
     expect shown(tab, "form .problem").contains(limits)
-    expect tab.value(field) == typed and tab.stored(:unsent, "rice-notebook") == saved
+    expect tab.value(field) == typed and saved_text(tab) == saved
   }
 
   tab.type(field, each(low, high).to_fixed(places))
   tab.click(button)
-  expect shown(tab, "form .problem") == "" and tab.stored(:unsent, "rice-notebook") != saved
+  expect shown(tab, "form .problem") == "" and saved_text(tab) != saved
 }
 
 test "each form for a temperature gives its limits" {

@@ -3,6 +3,9 @@ import ../helpers {
   add_batch, add_reading, come_back, correct_reading, correct_to, go, listed, practice_and_leave,
   retype, shown, start, start_soak,
 }
+import ../rules/batch { Batch }
+import ../rules/shed { Shed }
+import ../saves { save_of, saved_shed, saved_text, soak_from, store }
 
 with test_tabs
 
@@ -51,8 +54,8 @@ test "after a correction, the whole page is as if she'd typed it right" {
   correct_reading(hasty, "Mon, Mar 1, 9:00 PM", "14")
   expect shown(hasty, "#warmth") == "23.0 of 100 degree-days"
   expect hasty.screen() == careful.screen()
-  saved = careful.stored(:unsent, "rice-notebook")
-  expect saved is not none and hasty.stored(:unsent, "rice-notebook") == saved
+  saved = saved_text(careful)
+  expect saved is not none and saved_text(hasty) == saved
 }
 
 test "a correction that's abandoned changes nothing, and isn't there next time" {
@@ -131,15 +134,12 @@ test "a reading from the hour that the clocks repeat keeps its time when it's co
   tab.set_time_zone("America/New_York")
   tab.visit("/")
 
-  // This is the second 1:30 AM of November 1, 2026.
-  tab.store(
-    :unsent,
-    "rice-notebook",
-    `{"real":{"soak":{"readings":{"all":[{"at":29891910,"celsius":1.0}]}}}}`,
-  )
+  // In New York, this is the second 1:30 AM of that day.
+  taken = "2026-11-01T06:30"
+  store(tab, save_of(Shed("Batch 1", Batch { soak: soak_from(taken, 1.0) })))
   go(tab, "Soak")
   correct_reading(tab, "Sun, Nov 1, 1:30 AM", "2")
-  expect (tab.stored(:unsent, "rice-notebook") else "").contains(`{"at":29891910,"celsius":2.0}`)
+  expect saved_shed(tab).under_way[0].batch.soak == soak_from(taken, 2.0)
 }
 
 test "a removed reading can't be brought back into a new batch" {

@@ -1,11 +1,10 @@
-import json
 import random
 import test_tabs { BrowserTab, css, open_blank_tab, open_tab, wait }
 import ../helpers {
   add_reading, choose, come_back, correct_reading, count, drained_batch, go, set_sowing_day,
   set_target, shown, start_both, start_soak,
 }
-import ../rules/notebook { Saved }
+import ../saves { saved_shed }
 
 with test_tabs
 
@@ -231,10 +230,7 @@ fn Retyping.over(self, was: Int?) -> Int? {
   }
 }
 
-fn saved_day(tab: BrowserTab) -> Date? {
-  saved = json.decode<Saved>(tab.stored(:unsent, "rice-notebook") else panic("no save"))
-  saved.real.under_way[0].batch.sowing_day
-}
+fn saved_day(tab: BrowserTab) -> Date? { saved_shed(tab).under_way[0].batch.sowing_day }
 
 fn any_retyping(edit rng: random.Rng, numbers: [Text]) -> Retyping {
   match rng.below(6) {

@@ -1,10 +1,9 @@
-import json
 import test_tabs { BrowserTab, css, open_tab, wait }
 import ../helpers {
   add_batch, add_earlier, add_reading, choose, choose_job, come_back, correct_to, delete, drain, go,
   is_in_view, jobs_shown, listed, log_of, rename, shown, start, start_both, start_soak, start_three,
 }
-import ../rules/notebook { Saved }
+import ../saves { minute, save_of, saved_shed, saved_text, store }
 
 with test_tabs
 
@@ -171,11 +170,11 @@ test "two tabs that share a reading with the same batch in one minute can't both
 test "a tab that has missed another's save goes by that save, and enters nothing" {
   tab = come_back(start_three("10", "10", "10"), 12h)
   for name in ["Sticky", "Late"] { tab.click(name) }
-  var saved = json.decode<Saved>(tab.stored(:unsent, "rice-notebook") else panic("no save"))
+  var shed = saved_shed(tab)
   is_deleted = each(false, true)
-  reading = Reading { at: 30_064_860 + 12 * 60, celsius: 15.0 }
-  saved.real.apply(if is_deleted { :delete(2) } else { :enter(2, :measure(reading)) })
-  tab.store(:unsent, "rice-notebook", json.encode(saved), is_heard: false)
+  reading = Reading { at: minute("2027-03-01T21:00"), celsius: 15.0 }
+  shed.apply(if is_deleted { :delete(2) } else { :enter(2, :measure(reading)) })
+  store(tab, save_of(shed), is_heard: false)
   add_reading(tab, "12")
   expect shown(tab, ".problem")
     == if is_deleted {
@@ -184,7 +183,7 @@ test "a tab that has missed another's save goes by that save, and enters nothing
       "Sticky already has a reading for that minute, so no batch got this one."
     }
 
-  expect tab.stored(:unsent, "rice-notebook") == json.encode(saved)
+  expect saved_text(tab) == save_of(shed)
   expect ticked(tab) == if is_deleted { ["Late"] } else { ["Sticky", "Late"] }
 }
 
@@ -222,12 +221,12 @@ const limits = "Enter a temperature from 0 to 45 °C, with one decimal place at 
 test "a temperature that's refused gets the limits, and the form keeps the typing and the tick" {
   tab = come_back(start_both("10", "10"), 12h)
   tab.click("Sticky")
-  saved = tab.stored(:unsent, "rice-notebook")
+  saved = saved_text(tab)
   for typed in ["54", "-1", "12.25"] {
     add_reading(tab, typed)
     expect shown(tab, "#take-reading form .problem") == limits
     expect tab.value("Water temperature in °C") == typed and ticked(tab) == ["Sticky"]
-    expect tab.stored(:unsent, "rice-notebook") == saved
+    expect saved_text(tab) == saved
   }
 
   add_reading(tab, "45")

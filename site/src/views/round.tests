@@ -3,6 +3,7 @@ import ../helpers {
   add_batch, add_reading, choose, choose_job, come_back, correct_reading, go, is_in_view,
   jobs_shown, listed, set_sowing_day, set_target, shown, start, start_earlier, start_soak,
 }
+import ../saves { store }
 
 with test_tabs
 
@@ -62,9 +63,8 @@ test "the page opens on the first added if none has a job, and on the first of t
 test "an old save and two more batches fit a phone, where a job leads to its control" {
   set_time_limit(2m)
   var tab = open_tab("/")
-  tab.store(
-    :unsent,
-    "rice-notebook",
+  store(
+    tab,
     `{"real":{"targets":{"degree_days":120,"water_hours":24,"sprout_hours":36,"sprouted_percent":80},"sowing_day":"2027-03-13","ticked":[],"soak":{"readings":{"all":[{"at":30064860,"celsius":12.0}]},"dry_spells":[]},"water_changes":[],"samples":[]}}`,
   )
   tab = come_back(tab, 48h)

@@ -1,11 +1,10 @@
 // Correcting, replacing and removing a reading that was entered with "Also for".
-import json
 import test_tabs { BrowserTab, open_tab }
 import ../helpers {
   add_batch, add_reading, choose, come_back, correct_to, delete, drain, go, leave_practice, listed,
   log_of, rename, shown, start, start_both, start_soak, start_three, steps_marked,
 }
-import ../rules/notebook { Saved }
+import ../saves { save_of, saved_shed, store }
 
 with test_tabs
 
@@ -188,9 +187,9 @@ test "a tab that has missed a reopening removes the reading there too, and bring
   tab = three_at_their_target()
   sow(tab, "Late")
   open_evening(tab, "Main")
-  var saved = json.decode<Saved>(tab.stored(:unsent, "rice-notebook") else panic("no save"))
-  saved.real.apply(:reopen(3))
-  tab.store(:unsent, "rice-notebook", json.encode(saved), is_heard: false)
+  var shed = saved_shed(tab)
+  shed.apply(:reopen(3))
+  store(tab, save_of(shed), is_heard: false)
   tab.click("Remove")
   expect figures(tab) == "Main 40.0 | Sticky 40.0 | Late 40.0"
   tab.click("Undo")
@@ -207,12 +206,12 @@ test "a correction in practice reaches the practice copies alone" {
   expect figures(tab) == "Main 110.0 | Sticky 110.0 | Late 110.0"
 }
 
-test "equal readings that the last version saved stay separate" {
-  log =
-    `{"soak":{"readings":{"all":[{"at":30064860,"celsius":10.0},{"at":30065580,"celsius":21.0}]}}}`
-  lots = `{"stet_version":2,"real":{"under_way":[{"id":1,"name":"Main","batch":LOG},{"id":2,"name":"Sticky","batch":LOG}],"past":[],"next_id":3}}`
+test "equal readings in a save from before shared ones were marked stay separate" {
   var tab = open_tab("/")
-  tab.store(:unsent, "rice-notebook", lots.replace("LOG", log))
+  store(
+    tab,
+    `{"stet_version":2,"real":{"under_way":[{"id":1,"name":"Main","batch":{"soak":{"readings":{"all":[{"at":30064860,"celsius":10.0},{"at":30065580,"celsius":21.0}]}}}},{"id":2,"name":"Sticky","batch":{"soak":{"readings":{"all":[{"at":30064860,"celsius":10.0},{"at":30065580,"celsius":21.0}]}}}}],"past":[],"next_id":3}}`,
+  )
   tab = come_back(tab, 24h)
   open_evening(tab, "Main")
   expect not shown(tab, "dialog").contains("Sticky")

@@ -1,5 +1,8 @@
-import test_tabs { css, open_tab, wait }
+import test_tabs { css, wait }
 import ../helpers { add_reading, come_back, shown, start_soak }
+import ../rules/batch { Batch }
+import ../rules/soak { DrySpell, Soak }
+import ../saves { minute, open_on, soak_from }
 
 with test_tabs
 
@@ -29,16 +32,14 @@ test "the grain doesn't ask to be drained until the minute of its target" {
 }
 
 test "she's told when a wrong clock has dated part of the soak in the future" {
-  // 30064860 is now, and 30591900 is March 1, 2028.
-  (started, rest) = each(
-    (30_591_900, ""),
-    (30_064_860, `,"drained_at":30591900`),
-    (30_064_860, `,"dry_spells":[{"from":30064860,"to":30591900}]`),
+  (now, next_year) = ("2027-03-01T09:00", "2028-03-01T09:00")
+  started = soak_from(now, 12.0)
+  soak = each(
+    soak_from(next_year, 12.0),
+    Soak { ..started, drained_at: minute(next_year) },
+    Soak { ..started, dry_spells: [DrySpell { from: minute(now), to: minute(next_year) }] },
   )
-  var tab = open_tab("/")
-  log = `"readings":{"all":[{"celsius":12.0,"at":` + "{started}" + `}]}`
-  tab.store(:unsent, "rice-notebook", `{"real":{"soak":{` + log + rest + `}}}`)
-  tab = come_back(tab, 24h)
+  tab = come_back(open_on(Batch { soak }), 24h)
   expect shown(tab, "#pace").starts_with("Part of this soak is dated 365 days from now")
   expect tab.count(css("#pace.problem")) == 1
 }

@@ -3,6 +3,7 @@ import ../helpers {
   add_batch, add_reading, choose, come_back, correct_reading, delete, drain, go, leave_practice,
   rename, shown, start_both, start_soak,
 }
+import ../saves { store }
 
 with test_tabs
 
@@ -81,9 +82,8 @@ test "a practice run belongs to its tab, and doesn't undo what another enters" {
 
 test "the page opens on the real batch, even if an older version saved a practice run" {
   var tab = open_tab("/")
-  tab.store(
-    :unsent,
-    "rice-notebook",
+  store(
+    tab,
     `{"real":{"soak":{"readings":{"all":[{"at":30064860,"celsius":12.0}]}}},"practice":{"batch":{},"minutes_ahead":60}}`,
   )
   tab = come_back(tab, 12h)
