@@ -74,6 +74,11 @@ pub fn add_reading(tab: BrowserTab, celsius: Str) {
   tab.click("Add reading")
 }
 
+// The batches that are ticked under "Also for".
+pub fn ticked(tab: BrowserTab) -> List<Text> {
+  tab.texts(css("#also-for label")).filter(name => tab.is_checked(name))
+}
+
 // The temperatures in a batch's log, latest first.
 pub fn log_of(tab: BrowserTab, name: Str) -> Text {
   choose(tab, name)

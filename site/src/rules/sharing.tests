@@ -1,12 +1,55 @@
-// A plain model of readings that several tubs share. It has few tubs, minutes and temperatures, so
-// that readings often clash, or are equal by chance.
+// The rules of shared readings. Their page tests are views/adding_shared_readings.tests and
+// views/correcting_shared_readings.tests.
 import random
 import ./batch { Batch }
 import ./readings { Reading }
 import ./refusal { Refusal }
 import ./shed { Change, Id, Shed }
-import ./units { Celsius, Minute, day }
+import ./units { Celsius, Minute, day, degree_day }
 
+// Batch 1 and those after it, whose soaks start at these minutes.
+fn soaking_since(starts: [Minute]) -> Shed {
+  var shed = Shed("1", Batch {})
+  for i, at in starts {
+    if i > 0 { shed.apply(:add("{i + 1}", none)) }
+    shed.apply(:enter(i + 1, :start(Reading { at, celsius: 10.0 })))
+  }
+
+  shed
+}
+
+fn log_sizes(shed: Shed) -> List<Int> {
+  shed.under_way.map(lot => lot.batch.soak?.readings.all.size else 0)
+}
+
+test "a shared reading reaches each chosen batch once, and no other" {
+  var shed = soaking_since([0, 0, 0])
+  shed.apply(:measure_together([3, 1, 3], Reading { at: day, celsius: 20.0 }))
+  expect log_sizes(shed) == [2, 1, 2]
+  expect shed.under_way.map(lot => lot.batch.warmth(2 * day) / degree_day) == [30, 20, 30]
+}
+
+test "a shared reading is refused for all, by the first in the round that can't take it" {
+  var shed = soaking_since([0, 60, 120, 0])
+  shed.apply(:add("5", none))
+  shed.apply(:delete(4))
+  before = copy shed
+  refusals: List<(List<Id>, Minute, Refusal)> = [
+    ([3, 2, 1], 59, :before_start_of("2")),
+    ([3, 2, 1], 60, :time_taken_in("2")),
+    ([3, 2, 1], 61, :before_start_of("3")),
+    ([1, 5], 121, :before_start_of("5")),
+    ([1, 4], 121, :one_has_gone),
+  ]
+  for (chosen, at, expected) in refusals {
+    var refused: Refusal? = none
+    shed.apply(:measure_together(chosen, Reading { at, celsius: 20.0 })) catch why { refused = why }
+    expect refused == expected and shed == before
+  }
+}
+
+// The rest is a plain model of readings that several tubs share. It has few tubs, minutes and
+// temperatures, so that readings often clash, or are equal by chance.
 const ids: List<Id> = [1, 2, 3, 4]
 
 // `pick` chooses among the readings in that tub's log, after its first.

@@ -1,4 +1,4 @@
-import ./units { day, degree_day }
+import ./units { day }
 
 fn names(shed: Shed) -> List<Text> { shed.under_way.map(lot => lot.name) }
 
@@ -18,47 +18,6 @@ test "names are trimmed, counted and compared as a reader would" {
   shed.apply(:add("N", none))
   shed.apply(:rename(first_id, "NẾP"))
   expect names(shed) == ["NẾP", longest, "N"]
-}
-
-// Batch 1 and those after it, whose soaks start at these minutes.
-fn soaking_since(starts: [Minute]) -> Shed {
-  var shed = Shed("1", Batch {})
-  for i, at in starts {
-    if i > 0 { shed.apply(:add("{i + 1}", none)) }
-    shed.apply(:enter(i + 1, :start(Reading { at, celsius: 10.0 })))
-  }
-
-  shed
-}
-
-fn log_sizes(shed: Shed) -> List<Int> {
-  shed.under_way.map(lot => lot.batch.soak?.readings.all.size else 0)
-}
-
-test "a shared reading reaches each chosen batch once, and no other" {
-  var shed = soaking_since([0, 0, 0])
-  shed.apply(:measure_together([3, 1, 3], Reading { at: day, celsius: 20.0 }))
-  expect log_sizes(shed) == [2, 1, 2]
-  expect shed.under_way.map(lot => lot.batch.warmth(2 * day) / degree_day) == [30, 20, 30]
-}
-
-test "a shared reading is refused for all, by the first in the round that can't take it" {
-  var shed = soaking_since([0, 60, 120, 0])
-  shed.apply(:add("5", none))
-  shed.apply(:delete(4))
-  before = copy shed
-  refusals: List<(List<Id>, Minute, Refusal)> = [
-    ([3, 2, 1], 59, :before_start_of("2")),
-    ([3, 2, 1], 60, :time_taken_in("2")),
-    ([3, 2, 1], 61, :before_start_of("3")),
-    ([1, 5], 121, :before_start_of("5")),
-    ([1, 4], 121, :one_has_gone),
-  ]
-  for (ids, at, expected) in refusals {
-    var refused: Refusal? = none
-    shed.apply(:measure_together(ids, Reading { at, celsius: 20.0 })) catch why { refused = why }
-    expect refused == expected and shed == before
-  }
 }
 
 type Few = Int where 1 <= it <= 9
@@ -93,7 +52,7 @@ fn Card.can_take(self, at: Int) -> Bool {
   @readings.first() is some(start) and start <= at and not @readings.has(at)
 }
 
-// A plain model of the ticket, with a card for each batch that there has ever been.
+// A plain model of the list of batches, with a card for each batch that there has ever been.
 data Cards { all: List<Card> = [Card { name: 1 }], turn: Int = 0 }
 
 fn Cards.growing(self) -> List<Card> { @all.filter(card => card.fate == :growing) }

@@ -1,6 +1,9 @@
 // Every field that takes a number either takes what she typed, or keeps it and says what's allowed.
 import test_tabs { BrowserTab, css, open_blank_tab, open_tab }
-import ../helpers { come_back, go, really_drained_batch, shown, start, start_soak }
+import ../helpers {
+  add_reading, come_back, go, listed, really_drained_batch, shown, start, start_both, start_soak,
+  ticked,
+}
 import ../saves { saved_text }
 
 with test_tabs
@@ -70,4 +73,35 @@ test "a temperature is read in her own digits and decimal mark, and can be corre
   start(tab, typed)
   for step in [css("#log tbody button"), "Save correction"] { tab.click(step) }
   expect shown(tab, ".thermometer") == "12.5 °C" and not tab.is_visible("Save correction")
+}
+
+const temperature_limits = "Enter a temperature from 0 to 45 °C, with one decimal place at most."
+
+test "a temperature that's refused gets the limits, and the form keeps the typing and the tick" {
+  tab = come_back(start_both("10", "10"), 12h)
+  tab.click("Sticky")
+  saved = saved_text(tab)
+  for typed in ["54", "-1", "12.25"] {
+    add_reading(tab, typed)
+    expect shown(tab, "#take-reading form .problem") == temperature_limits
+    expect tab.value("Water temperature in °C") == typed and ticked(tab) == ["Sticky"]
+    expect saved_text(tab) == saved
+  }
+
+  add_reading(tab, "45")
+  expect listed(come_back(tab, 12h)) == "Main 27.5 of 100 | Sticky 27.5 of 100"
+}
+
+test "a refused temperature stays while she ticks a box, and an impossible time is refused too" {
+  set_time_limit(2m)
+  tab = come_back(start_both("10", "10"), 12h)
+  add_reading(tab, "54")
+  for step in ["Sticky", "Earlier…", "Add reading"] { tab.click(step) }
+  expect tab.value("Water temperature in °C") == "54"
+    and shown(tab, ".problem") == temperature_limits
+  tab.focus("Date and time")
+  for key in ["0", "2", "3", "0"] { tab.press(key) }
+  add_reading(tab, "12")
+  expect shown(tab, ".problem").starts_with("Check the date and time.")
+  expect ticked(tab) == ["Sticky"] and shown(tab, "#log tbody strong") == "10.0"
 }

@@ -1,17 +1,16 @@
+// Entering one reading for several tubs, with "Also for".
 import test_tabs { BrowserTab, css, open_tab, wait }
 import ../helpers {
   add_batch, add_earlier, add_reading, choose, choose_job, come_back, correct_to, delete, drain, go,
   is_in_view, jobs_shown, listed, log_of, rename, shown, start, start_both, start_soak, start_three,
+  ticked,
 }
+import ../rules/readings { Reading }
 import ../saves { minute, save_of, saved_shed, saved_text, store }
 
 with test_tabs
 
 fn boxes(tab: BrowserTab) -> Text { shown(tab, "#also-for label") }
-
-fn ticked(tab: BrowserTab) -> List<Text> {
-  tab.texts(css("#also-for label")).filter(name => tab.is_checked(name))
-}
 
 test "a reading goes to the batch on show and the ticked one, and not to the third" {
   tab = come_back(start_three("10", "14", "8"), 12h)
@@ -214,34 +213,4 @@ test "on a phone, a reading in the round leads to a form whose five boxes are al
   add_reading(tab, "12")
   expect shown(tab, ".problem").starts_with(longest)
   expect not tab.overflows_horizontally(css("html, #take-reading, .problem"))
-}
-
-const limits = "Enter a temperature from 0 to 45 °C, with one decimal place at most."
-
-test "a temperature that's refused gets the limits, and the form keeps the typing and the tick" {
-  tab = come_back(start_both("10", "10"), 12h)
-  tab.click("Sticky")
-  saved = saved_text(tab)
-  for typed in ["54", "-1", "12.25"] {
-    add_reading(tab, typed)
-    expect shown(tab, "#take-reading form .problem") == limits
-    expect tab.value("Water temperature in °C") == typed and ticked(tab) == ["Sticky"]
-    expect saved_text(tab) == saved
-  }
-
-  add_reading(tab, "45")
-  expect listed(come_back(tab, 12h)) == "Main 27.5 of 100 | Sticky 27.5 of 100"
-}
-
-test "a refused temperature stays while she ticks a box, and an impossible time is refused too" {
-  set_time_limit(2m)
-  tab = come_back(start_both("10", "10"), 12h)
-  add_reading(tab, "54")
-  for step in ["Sticky", "Earlier…", "Add reading"] { tab.click(step) }
-  expect tab.value("Water temperature in °C") == "54" and shown(tab, ".problem") == limits
-  tab.focus("Date and time")
-  for key in ["0", "2", "3", "0"] { tab.press(key) }
-  add_reading(tab, "12")
-  expect shown(tab, ".problem").starts_with("Check the date and time.")
-  expect ticked(tab) == ["Sticky"] and shown(tab, "#log tbody strong") == "10.0"
 }
