@@ -214,3 +214,12 @@ test "on a phone, a reading in the round leads to a form whose five boxes are al
   expect shown(tab, ".problem").starts_with(longest)
   expect not tab.overflows_horizontally(css("html, #take-reading, .problem"))
 }
+
+test "a drained batch can share a forgotten reading, and gains nothing after its draining" {
+  tab = come_back(start_both("10", "14"), 24h)
+  drain(tab, "Main")
+  tab.click("Sticky")
+  add_earlier(tab, "16", "2027-03-01T21:00")
+  expect listed(tab) == "Main 13.0 of 100 | Sticky 15.0 of 100"
+  expect listed(come_back(tab, 24h)) == "Main 13.0 of 100 | Sticky 31.0 of 100"
+}

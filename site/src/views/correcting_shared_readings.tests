@@ -1,5 +1,5 @@
 // Correcting, replacing and removing a reading that was entered with "Also for".
-import test_tabs { BrowserTab, open_tab }
+import test_tabs { BrowserTab, open_tab, wait }
 import ../helpers {
   add_batch, add_reading, choose, come_back, correct_to, delete, drain, go, leave_practice, listed,
   log_of, rename, shown, start, start_both, start_soak, start_three, steps_marked,
@@ -172,6 +172,34 @@ test "Undo leaves out a tub that another tab has deleted, and goes if it enters 
   }
 }
 
+test "Undo is refused once the tub where she pressed Remove is deleted" {
+  var tab = come_back(start_both("10", "14"), 12h)
+  share(tab, "20", ["Sticky"])
+  tab = come_back(tab, 12h)
+  expect figures(tab) == "Main 15.0 | Sticky 17.0"
+  open_evening(tab, "Main")
+  tab.click("Remove")
+  delete(tab, "Main")
+  tab.click("Undo")
+  expect tab.is_visible("That batch has been deleted.") and figures(tab) == "Sticky 14.0"
+}
+
+test "a water change's Undo takes the place of a removal's, and lasts ten seconds" {
+  var tab = come_back(start_both("10", "10"), 12h)
+  share(tab, "20", ["Sticky"])
+  tab = come_back(tab, 12h)
+  open_evening(tab, "Main")
+  for step in ["Remove", "I changed the water"] { tab.click(step) }
+  expect shown(tab, ".toast") == "Main: Fresh water! The soak carries on. Undo ×"
+  tab.click("Undo")
+  expect tab.is_visible("Time for fresh water!") and figures(tab) == "Main 10.0 | Sticky 10.0"
+  tab.click("I changed the water")
+  wait(9s)
+  expect tab.is_visible("Undo")
+  wait(2s)
+  expect not tab.is_visible("Undo")
+}
+
 test "two tabs can't both correct one reading, even from different tubs" {
   tab = three_at_their_target()
   other = open_tab("/")
@@ -217,4 +245,16 @@ test "equal readings in a save from before shared ones were marked stay separate
   expect not shown(tab, "dialog").contains("Sticky")
   correct_to(tab, "12")
   expect figures(tab) == "Main 11.0 | Sticky 15.5"
+}
+
+test "a save in which a reading is marked as shared still has it shared" {
+  var tab = open_tab("/")
+  store(
+    tab,
+    `{"stet_version":2,"real":{"under_way":[{"id":1,"name":"Main","batch":{"soak":{"readings":{"all":[{"at":30064860,"celsius":10.0},{"at":30065580,"celsius":21.0,"share":{"number":1,"ids":[1,2]}}]}}}},{"id":2,"name":"Sticky","batch":{"soak":{"readings":{"all":[{"at":30064860,"celsius":14.0},{"at":30065580,"celsius":21.0,"share":{"number":1,"ids":[1,2]}}]}}}}],"past":[],"next_id":3,"next_share":2}}`,
+  )
+  tab = come_back(tab, 24h)
+  open_evening(tab, "Main")
+  correct_to(tab, "12")
+  expect figures(tab) == "Main 11.0 | Sticky 13.0" and saved_shed(tab).next_share == 2
 }

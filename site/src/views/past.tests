@@ -1,7 +1,7 @@
 import test_tabs { BrowserTab, css, open_tab }
 import ../helpers {
   add_batch, choose, choose_job, come_back, count, delete, drain, go, jobs_shown, leave_practice,
-  listed, rename, set_target, shown, start_both, steps_marked,
+  listed, rename, set_target, shown, start_both, start_soak, steps_marked,
 }
 
 with test_tabs
@@ -122,4 +122,12 @@ test "a double click sows one batch, and not the next one too" {
   go(tab, "Sprout")
   tab.double_click("I've sown it")
   expect listed(tab) == "Main 100.0 of 100"
+}
+
+test "a batch that's reopened and sown again has one line, with the later date" {
+  var tab = come_back(start_soak("20"), 120h)
+  for step in ["I've drained the tub", "On to sprouting", "I've sown it"] { tab.click(step) }
+  tab = come_back(tab, 48h)
+  for step in ["Reopen Batch 1", "I've sown it"] { tab.click(step) }
+  expect past(tab) == "Batch 1 Mar 1, 2027, 9:00 AM 100.0 No count Mar 8, 2027, 9:00 AM Reopen"
 }

@@ -177,6 +177,17 @@ test "water that's already warm enough to catch up is to be kept so, and not war
   }
 }
 
+test "the warmest water that's suggested is 35 °C" {
+  tab = start_soak("10")
+  set_target(tab, "degree_days", "105")
+  set_target(tab, "sprout_hours", "27")
+  set_sowing_day(tab, "2027-03-05")
+  late = "Ready 8 days after your sowing day."
+  expect shown(tab, ".verdict") == "{late} Water at 35.0 °C would catch up."
+  set_target(tab, "degree_days", "106")
+  expect shown(tab, ".verdict") == "{late} Plan to sow later."
+}
+
 fn planned_for_april_20() -> BrowserTab {
   tab = start_soak("10")
   set_sowing_day(tab, "2027-04-20")
@@ -337,4 +348,15 @@ test "the click that leaves the field still lands, though the advice gets longer
   tab.type("Sowing day", "2027-03-10")
   tab.click("I changed the water")
   expect tab.bounding_box(css(".verdict")).height > height and tab.is_visible("Undo")
+}
+
+test "a day that's typed is taken when she leaves it for another step" {
+  set_time_limit(2m)
+  tab = planned_for_april_20()
+  type_over(tab, "0 5 1 1")
+  go(tab, "Rinse")
+  expect shown(tab, "h2") == "Rinse the good seed"
+  go(tab, "Soak")
+  expect shown(tab, ".sowing strong, .verdict")
+    == "Tue, May 11 | Ready 60 days before your sowing day."
 }

@@ -126,6 +126,16 @@ test "leaving practice says that another tab has deleted her batch, and waits fo
   expect question.contains("will go. Practice hasn't changed your real batches.")
 }
 
+test "a batch that's added in practice isn't taken for a real one that another tab adds" {
+  tab = start_both("10", "10")
+  tab.click("+1 h")
+  add_batch(tab, "Late")
+  add_batch(open_tab("/"), "Red")
+  leave_practice(tab)
+  expect shown(tab, "#round .name") == "Main | Sticky | Red"
+  expect shown(tab, "#batch-name") == "Sticky" and shown(tab, ".alert") == ""
+}
+
 // What another tab can do to a batch that's drained at its target.
 type Deed = delete | sow | sow_and_reopen | rename_and_delete
 
