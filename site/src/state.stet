@@ -3,12 +3,13 @@ import storage
 import widgets/dialog
 import widgets/toasts
 import ./rules/batch { Batch, Entry }
+import ./rules/batch_id { Id, first_id }
 import ./rules/example { example_batch }
 import ./rules/jobs { most_pressing }
 import ./rules/notebook { Notebook, Practice, first_visit }
 import ./rules/readings { Reading }
 import ./rules/refusal { Refusal }
-import ./rules/shed { Change, Id, Lot, first_id }
+import ./rules/shed { Change, Lot }
 import ./rules/steps { Step }
 import ./rules/units { Minute }
 import ./calendar

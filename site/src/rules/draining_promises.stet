@@ -1,9 +1,9 @@
 // The promises about the seed's time out of the water. The page doesn't run this code.
 import ./batch { Batch, Entry, after }
 import ./promises { after_all }
+import ./readings { Reading }
 import ./soak { DrySpell, Soak, is_possible_draining, is_possible_spell, same_pace_same_warmth }
 import ./units { Minute }
-import ./readings { Reading }
 
 fn moves_the_tick(entry: Entry) -> Bool {
   entry is :undo_drain | :put_back(_) | :correct_drain(_, _, _)

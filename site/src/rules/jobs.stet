@@ -1,8 +1,9 @@
 // What a batch needs from her, and when.
 import ./batch { Batch }
+import ./batch_id { Id }
 import ./forecast
 import ./schedule
-import ./shed { Id, Lot }
+import ./shed { Lot }
 import ./steps { Step }
 import ./units { Minute }
 

@@ -2,7 +2,8 @@
 // seed in a real tub is never credited with warmth that it hasn't had.
 import json { Json }
 import ./batch { Batch }
-import ./shed { Change, Id, Shed, first_id, is_accepted, is_logged, reaches_just_its_own }
+import ./batch_id { Id, first_id }
+import ./shed { Change, Shed, is_accepted, is_logged, reaches_just_its_own }
 import ./units { Minute, last_minute }
 
 const first_name = "Batch 1"

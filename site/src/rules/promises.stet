@@ -1,8 +1,9 @@
 // The promises that compare one history of a batch with another. The page doesn't run this code.
 import ./batch { Batch, Entry, after }
+import ./batch_id { Id }
 import ./notebook { Notebook }
 import ./readings { Reading }
-import ./shed { Change, Id, Lot, Shed, all_have_room, is_accepted, may_be_named }
+import ./shed { Change, Lot, Shed, all_have_room, is_accepted, may_be_named }
 import ./soak { drained_seed_gathers_nothing, same_pace_same_warmth }
 import ./units { Minute }
 

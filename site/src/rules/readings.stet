@@ -1,8 +1,8 @@
 // The log of water temperatures. It holds only what was typed, with no running total, so a
 // correction leaves no trace of the mistake.
 import json { Json }
+import ./batch_id { Id }
 import ./refusal { Refusal }
-import ./shed { Id }
 import ./units { Celsius, Minute }
 
 // The mark on each copy of a reading that was entered for several batches. `number` tells it from

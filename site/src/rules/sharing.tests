@@ -2,9 +2,10 @@
 // views/correcting_shared_readings.tests.
 import random
 import ./batch { Batch }
+import ./batch_id { Id }
 import ./readings { Reading }
 import ./refusal { Refusal }
-import ./shed { Change, Id, Shed }
+import ./shed { Change, Shed }
 import ./units { Celsius, Minute, day, degree_day }
 
 // Batch 1 and those after it, whose soaks start at these minutes.

@@ -2,6 +2,7 @@
 import json { Json }
 import unicode
 import ./batch { Batch, Entry, after }
+import ./batch_id { Id, first_id }
 import ./readings { Reading, Share }
 import ./refusal { Refusal }
 import ./targets { Targets }
@@ -9,12 +10,6 @@ import ./units { Minute }
 
 const most_under_way = 6
 const longest_name = 30
-
-// Ids count up in the order that batches are added, and none is used twice. So an entry for a
-// deleted batch can't reach a new one that has its name.
-pub type Id = Int
-
-pub const first_id: Id = 1
 
 // A batch with its label.
 pub data Lot is Json { key id: Id, name: Text, batch: Batch }

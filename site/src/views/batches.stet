@@ -1,7 +1,8 @@
 // Adding, renaming and deleting a batch, and the bar that names the one on show.
 import icons { Icon }
 import widgets/dialog
-import ../rules/shed { Id, Lot }
+import ../rules/batch_id { Id }
+import ../rules/shed { Lot }
 import ../state
 
 pub view NewBatchButton() {

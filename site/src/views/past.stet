@@ -4,7 +4,8 @@ import icons { Icon }
 import extra/data_table
 import extra/data_table/pagination
 import ../calendar
-import ../rules/shed { Id, Sown }
+import ../rules/batch_id { Id }
+import ../rules/shed { Sown }
 import ../rules/units { Degrees, in_degree_days }
 import ../state
 import ./batches { DeleteButton }

@@ -3,8 +3,9 @@ import editing { Draft }
 import widgets/dialog
 import ../calendar
 import ../rules/batch { Entry }
+import ../rules/batch_id { Id }
 import ../rules/readings { Reading }
-import ../rules/shed { Id, Lot }
+import ../rules/shed { Lot }
 import ../rules/units { Celsius, Minute }
 import ../state
 

@@ -1,7 +1,8 @@
 // The round, which lists the batches under way and what each needs.
 import ../calendar
+import ../rules/batch_id { Id }
 import ../rules/jobs { Job, Kind }
-import ../rules/shed { Id, Lot }
+import ../rules/shed { Lot }
 import ../rules/units { in_degree_days }
 import ../state
 
