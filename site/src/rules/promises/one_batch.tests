@@ -1,4 +1,4 @@
-import ./units { Celsius }
+import ../units { Celsius }
 
 test "a mistyped temperature makes no difference to what's refused later" (
   typo: Celsius,
