@@ -9,6 +9,7 @@ import ./rules/jobs { most_pressing }
 import ./rules/notebook { Notebook, Practice, first_visit }
 import ./rules/readings { Reading }
 import ./rules/refusal { Refusal }
+import ./rules/sharing { others_sharing }
 import ./rules/shed { Change, Lot }
 import ./rules/steps { Step }
 import ./rules/units { Minute }
@@ -104,7 +105,7 @@ fn change_real(change: Change) -> List<Lot> {
   proved require @practice is none
 
   subjects = @saved.change(newest => {
-    lots = newest.real.subjects(change)
+    lots = newest.real.reached_by(change)
     var changed = Notebook(newest, none)
     changed.apply(change)
     newest.real = changed.real
@@ -118,7 +119,7 @@ fn change_real(change: Change) -> List<Lot> {
 // Returns the batches under way that the change was made for.
 fn apply(change: Change) -> List<Lot> {
   if @practice is none { return change_real(change) }
-  subjects = @shed.subjects(change)
+  subjects = @shed.reached_by(change)
   change_practice(it => it.apply(change))
   subjects
 }
@@ -143,7 +144,7 @@ pub fn measure_together(others: [Id], reading: Reading) {
 
 // The names of the other batches that share this reading with the one on show, if there are any.
 pub fn sharing(reading: Reading) -> Text? {
-  others = @shed.others_sharing(try @on_show, reading)
+  others = others_sharing(@shed, try @on_show, reading)
   if others.is_empty() { none } else { names_of(others) }
 }
 

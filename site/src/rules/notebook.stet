@@ -3,7 +3,8 @@
 import json { Json }
 import ./batch { Batch }
 import ./batch_id { Id, first_id }
-import ./shed { Change, Shed, is_accepted, is_logged, reaches_just_its_own }
+import ./sharing { is_logged, with_new_mark }
+import ./shed { Change, Shed, is_accepted, reaches_just_its_own }
 import ./units { Minute, last_minute }
 
 const first_name = "Batch 1"
@@ -86,7 +87,7 @@ pub fn Notebook.apply(edit self, change: Change) {
   claim if fails { identical(self, old self) }
 
   // Each batch that an entry is made for takes it by its own rules, or else none does.
-  claim if old @shed().entry_in(change) is some(entry) {
+  claim if old @shed().entry_given_by(change) is some(entry) {
     succeeds == is_accepted(old @shed(), change, entry)
       and (fails or reaches_just_its_own(old @shed(), change, entry, @shed()))
   }
@@ -96,7 +97,7 @@ pub fn Notebook.apply(edit self, change: Change) {
   claim if change is :measure_together(ids, reading) {
     every id: Id {
       if succeeds and ids.has(id) {
-        @batch(id) is some(batch) and is_logged(batch, old @shed().marked(ids, reading))
+        @batch(id) is some(batch) and is_logged(batch, with_new_mark(old @shed(), ids, reading))
       } else {
         @shed().lot(id) == old @shed().lot(id)
       }

@@ -193,7 +193,7 @@ test "every tub's log agrees with a plain model in which a shared reading is one
     deed = yard.draw(edit rng)
     change = change_for(shed, deed, undo)
     if change is :enter(id, :remove_reading(reading)) {
-      undo = :restore_reading(id, shed.subjects(change).map(lot => lot.id), reading)
+      undo = :restore_reading(id, shed.reached_by(change).map(lot => lot.id), reading)
     }
 
     var refusal: Refusal? = none

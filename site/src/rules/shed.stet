@@ -1,10 +1,12 @@
-// All her batches: those that are under way, and those that she has sown.
+// All her batches: those that are under way, and those that she has sown. Only this file can write
+// the shed. How batches share a reading is in sharing.stet.
 import json { Json }
 import unicode
 import ./batch { Batch, Entry, after }
 import ./batch_id { Id, first_id }
-import ./readings { Reading, Share }
+import ./readings { Reading }
 import ./refusal { Refusal }
+import ./sharing
 import ./targets { Targets }
 import ./units { Minute }
 
@@ -64,47 +66,6 @@ pub fn Shed.lot(self, id: Id) -> Lot? {
 
 pub fn Shed.is_sown(self, id: Id) -> Bool { @past.any(sown => sown.lot.id == id) }
 
-// The batches that can be offered a reading that's taken for `id`, in the round's order.
-pub fn Shed.others_in_water(self, id: Id) -> List<Lot> {
-  claim every lot: Lot {
-    result.has(lot)
-      == (@under_way.has(lot)
-        and lot.id != id
-        and lot.batch.soak is some(soak)
-        and soak.drained_at is none)
-  }
-
-  claim every i in 1..result.size { result[i - 1].id < result[i].id }
-
-  @under_way.filter(
-    lot => lot.id != id and lot.batch.soak is not none and not lot.batch.is_drained()
-  )
-}
-
-// The batch is under way, and has this shared reading just as it is.
-pub fn Shed.has_part_in(self, id: Id, reading: Reading) -> Bool {
-  reading.share is some(share)
-    and share.ids.has(id)
-    and @lot(id)?.batch.soak is some(soak)
-    and soak.readings.all.has(reading)
-}
-
-fn Shed.shares(self, id: Id, other: Id, reading: Reading) -> Bool {
-  @has_part_in(id, reading) and @has_part_in(other, reading)
-}
-
-// The other batches that a change to this reading of `id` would reach, in the round's order.
-pub fn Shed.others_sharing(self, id: Id, reading: Reading) -> List<Lot> {
-  claim every lot: Lot {
-    result.has(lot)
-      == (@under_way.has(lot)
-        and lot.id != id
-        and @is_subject(:enter(id, :remove_reading(reading)), lot.id))
-  }
-
-  @under_way.filter(lot => lot.id != id and @shares(id, lot.id, reading))
-}
-
 // Everything that she can do to her batches. `restore_reading` undoes a removal from `ids`.
 pub type Change =
   | enter(id: Id, entry: Entry)
@@ -117,43 +78,25 @@ pub type Change =
   | delete(Id)
 
 // Whether a change is made for this batch.
-pub fn Shed.is_subject(self, change: Change, id: Id) -> Bool {
-  // An entry is made for another batch only if it mends a reading that was entered for both, and
-  // that both are under way and still have.
-  claim if change is :enter(one, entry) {
-    result
-      == (id == one
-        or (entry is :correct(seen, _) | :remove_reading(seen)
-          and seen.share is some(share)
-          and every each in [one, id] {
-            share.ids.has(each) and @lot(each) is some(lot) and is_logged(lot.batch, seen)
-          }))
-  }
-
+pub fn Shed.reaches(self, change: Change, id: Id) -> Bool {
   match change {
-    :enter(one, :correct(seen, _) | :remove_reading(seen)) => id == one or @shares(one, id, seen)
+    :enter(one, entry) => id == one or sharing.spreads_to(self, one, entry, id)
     :measure_together(ids, _) | :restore_reading(_, ids, _) => ids.has(id)
     :add(_, _) => id == @next_id
-    :enter(one, _) | :rename(one, _) | :sow(one, _) | :reopen(one) | :delete(one) => id == one
+    :rename(one, _) | :sow(one, _) | :reopen(one) | :delete(one) => id == one
   }
 }
 
 // The batches under way that a change is made for, in the round's order.
-pub fn Shed.subjects(self, change: Change) -> List<Lot> {
-  @under_way.filter(lot => @is_subject(change, lot.id))
-}
-
-pub spec fn may_be_named(shed: Shed, id: Id, typed: Str) -> Bool {
-  1 <= unicode.grapheme_count(unicode.trim(typed)) <= 30 and every lot in shed.under_way {
-    lot.id == id or not is_same_name(lot.name, unicode.trim(typed))
-  }
+pub fn Shed.reached_by(self, change: Change) -> List<Lot> {
+  @under_way.filter(lot => @reaches(change, lot.id))
 }
 
 // The entry that a change gives to each batch that it's made for, if it's that kind of change.
-pub fn Shed.entry_in(self, change: Change) -> Entry? {
+pub fn Shed.entry_given_by(self, change: Change) -> Entry? {
   match change {
-    :enter(_, entry) => @as_kept(entry)
-    :measure_together(ids, reading) => Entry.measure(@marked(ids, reading))
+    :enter(_, entry) => sharing.with_mark_kept(self, entry)
+    :measure_together(ids, reading) => Entry.measure(sharing.with_new_mark(self, ids, reading))
     :restore_reading(_, _, reading) => Entry.measure(reading)
     else => none
   }
@@ -169,7 +112,7 @@ pub spec fn is_accepted(shed: Shed, change: Change, entry: Entry) -> Bool {
   }
 
   is_under_way and every id: Id {
-    if shed.is_subject(change, id) and shed.lot(id) is some(lot) {
+    if shed.reaches(change, id) and shed.lot(id) is some(lot) {
       after(lot.batch, entry) is not none and (lot.batch.soak is not none or change is :enter(_, _))
     }
   }
@@ -178,7 +121,7 @@ pub spec fn is_accepted(shed: Shed, change: Change, entry: Entry) -> Bool {
 // Each batch under way that the change is made for has taken its entry, and no other has changed.
 pub spec fn reaches_just_its_own(was: Shed, change: Change, entry: Entry, now: Shed) -> Bool {
   now.past == was.past and every id: Id {
-    if was.is_subject(change, id) and was.lot(id) is some(lot) {
+    if was.reaches(change, id) and was.lot(id) is some(lot) {
       after(lot.batch, entry) returns _
         and after(lot.batch, entry) is some(batch)
         and now.lot(id) == Lot { ..lot, batch }
@@ -193,13 +136,13 @@ pub fn Shed.apply(edit self, change: Change) {
   claim if names_differ(old self) { names_differ(self) }
 
   // It changes only the batches that it was made for.
-  claim every id: Id { old @is_subject(change, id) or @lot(id) == old @lot(id) }
+  claim every id: Id { old @reaches(change, id) or @lot(id) == old @lot(id) }
   claim every sown: Sown {
-    old @is_subject(change, sown.lot.id) or @past.has(sown) == old @past.has(sown)
+    old @reaches(change, sown.lot.id) or @past.has(sown) == old @past.has(sown)
   }
 
   // An entry reaches all of those batches or none.
-  claim if old @entry_in(change) is some(entry) {
+  claim if old @entry_given_by(change) is some(entry) {
     succeeds == is_accepted(old self, change, entry)
       and (fails or reaches_just_its_own(old self, change, entry, self))
   }
@@ -214,9 +157,7 @@ pub fn Shed.apply(edit self, change: Change) {
   claim @next_id >= old @next_id
 
   match change {
-    :enter(id, entry) => @enter(id, entry)
-    :measure_together(ids, reading) => @measure_together(ids, reading)
-    :restore_reading(id, ids, reading) => @restore_reading(id, ids, reading)
+    :enter(_, _) | :measure_together(_, _) | :restore_reading(_, _, _) => @enter(change)
     :add(name, on_show) => @add(name, on_show)
     :rename(id, name) => @rename(id, name)
     :sow(id, at) => @sow(id, at)
@@ -225,232 +166,72 @@ pub fn Shed.apply(edit self, change: Change) {
   }
 }
 
-fn Shed.enter(edit self, id: Id, entry: Entry) {
+// Gives the change's entry to every batch that it reaches, or to none.
+fn Shed.enter(edit self, change: Change) {
+  require change is :enter(_, _) | :measure_together(_, _) | :restore_reading(_, _, _)
   claim if fails { identical(self, old self) }
   claim if names_differ(old self) { names_differ(self) }
-  claim succeeds == is_accepted(old self, :enter(id, entry), old @as_kept(entry))
-  claim fails or reaches_just_its_own(old self, :enter(id, entry), old @as_kept(entry), self)
-  claim @next_id == old @next_id
-    and @next_share == old @next_share
-    and @under_way.size == old @under_way.size
-
-  // No batch under way is left with a shared reading that she has removed or put right.
-  claim if succeeds and entry is :remove_reading(seen) and old @has_part_in(id, seen) {
-    every other: Id { not @has_part_in(other, seen) }
+  claim if old @entry_given_by(change) is some(entry) {
+    succeeds == is_accepted(old self, change, entry)
+      and (fails or reaches_just_its_own(old self, change, entry, self))
   }
 
-  // The batches that shared the wrong reading now share the right one, and no others do.
-  claim if succeeds
-      and entry is :correct(wrong, typed)
-      and old @has_part_in(id, wrong)
-      and old @as_kept(entry) is :correct(_, right) {
-    right.at == typed.at and right.celsius == typed.celsius and every other: Id {
-      @has_part_in(other, right) == old @has_part_in(other, wrong)
-        and (right == wrong or not @has_part_in(other, wrong))
-    }
-  }
-
-  position = @locate(id)
-  ids = @subjects(:enter(id, entry)).map(lot => lot.id)
-
-  // The proof is much quicker for knowing this.
-  prove every other: Id {
-    ids.has(other) == (@is_subject(:enter(id, entry), other) and @lot(other) is not none)
-  }
-
-  kept = @as_kept(entry)
-  if ids.any(other => other != id) {
-    @enter_together(ids, kept)
-  } else {
-    @under_way[position].batch.enter(kept)
-  }
-}
-
-// The entry as a batch is given it. A corrected reading keeps the mark of the one that it replaces.
-pub fn Shed.as_kept(self, entry: Entry) -> Entry {
-  claim if entry is :correct(seen, meant) {
-    result is :correct(replaced, kept)
-      and replaced == seen
-      and kept == Reading { ..meant, share: kept.share }
-      and kept.share?.number == seen.share?.number
-  } else {
-    result == entry
-  }
-
-  // Its mark covers each batch that shared the wrong one, and no other already has a part in it.
-  claim if result is :correct(seen, kept) {
-    every id: Id {
-      if @has_part_in(id, seen) {
-        kept.share is some(share) and share.ids.has(id)
-      } else {
-        not @has_part_in(id, kept)
-      }
-    }
-  }
-
-  :correct(wrong, typed) = entry else return entry
-  right = Reading { ..typed, share: wrong.share }
-  share = wrong.share else return :correct(wrong, right)
-  if right == wrong or share.ids.all(id => not @has_part_in(id, right)) {
-    return :correct(wrong, right)
-  }
-
-  // Copies part when one is sown and misses a correction. Making them equal doesn't join them
-  // again.
-  ids = share.ids.filter(id => @has_part_in(id, wrong))
-  :correct(wrong, Reading { ..right, share: Share { ..share, ids } })
-}
-
-pub spec fn is_logged(batch: Batch, reading: Reading) -> Bool {
-  batch.soak is some(soak) and soak.readings.all.has(reading)
-}
-
-spec fn has_reading_at(batch: Batch, at: Minute) -> Bool {
-  batch.soak is some(soak) and any logged in soak.readings.all { logged.at == at }
-}
-
-// Its soak had started by that minute, and has no reading for it.
-pub spec fn has_room_at(batch: Batch, at: Minute) -> Bool {
-  batch.soak is some(soak) and soak.start() <= at and not has_reading_at(batch, at)
-}
-
-pub spec fn all_have_room(shed: Shed, ids: [Id], at: Minute) -> Bool {
-  every id in ids { shed.lot(id) is some(lot) and has_room_at(lot.batch, at) }
-}
-
-// The reading, as the next one to be shared by these batches.
-pub fn Shed.marked(self, ids: [Id], reading: Reading) -> Reading {
-  claim result.at == reading.at and result.celsius == reading.celsius
-
-  Reading { ..reading, share: Share { number: @next_share, ids } }
-}
-
-fn Shed.measure_together(edit self, ids: [Id], typed: Reading) {
-  spec reading = old @marked(ids, typed)
-  claim succeeds == all_have_room(old self, ids, reading.at)
-
-  // Each that she chose is just as if she had typed the reading there, and no other changes.
+  // The list of batches stays as it is, and only a new shared reading uses up a mark.
   claim identical(@past, old @past)
     and @next_id == old @next_id
     and @under_way.size == old @under_way.size
-  claim if fails { identical(self, old self) }
-  claim if names_differ(old self) { names_differ(self) }
-  claim every id: Id { ids.has(id) or @lot(id) == old @lot(id) }
-  claim if succeeds {
-    every id: Id {
-      if ids.has(id) {
-        old @lot(id) is some(was)
-          and after(was.batch, :measure(reading)) returns _
-          and after(was.batch, :measure(reading)) is some(batch)
-          and @lot(id) == Lot { ..was, batch }
+  claim @next_share
+    == old @next_share + if succeeds and change is :measure_together(_, _) { 1 } else { 0 }
+
+  // A new shared reading that's refused gets the reason that sharing.stet gives.
+  claim if change is :measure_together(ids, reading)
+      and (every id in ids { old @lot(id) is not none }) {
+    if sharing.first_objection(old self, ids, reading.at) is some(why) {
+      fails why
+    } else {
+      succeeds
+    }
+  }
+
+  if change is :enter(id, _) | :restore_reading(id, _, _) { _ = @locate(id) }
+  entry = @entry_given_by(change) else panic("each of these changes gives an entry")
+  reached = @reached_by(change).map(lot => lot.id)
+
+  // The proof is much quicker for knowing this.
+  prove every id: Id {
+    reached.has(id) == (@reaches(change, id) and @lot(id) is not none)
+  }
+
+  sharing.check_all_accept(self, change, reached, entry)
+
+  // After that check, only a batch that's reached alone can refuse, so no entry is left half made.
+  spec before = @under_way
+  for i in 0..@under_way.size {
+    invariant @under_way.size == before.size and every j in 0..before.size {
+      if j < i and reached.has(before[j].id) {
+        has_taken(before[j], entry, @under_way[j])
+      } else {
+        identical(@under_way[j], before[j])
       }
     }
+
+    if reached.has(@under_way[i].id) { @under_way[i].batch.enter(entry) }
   }
 
-  claim if succeeds {
-    every lot in @under_way { not ids.has(lot.id) or is_logged(lot.batch, reading) }
-  }
-
-  // A refusal names the first in the round that has no room for it, and says why.
-  claim if (every id in ids { old @lot(id) is not none })
-      and (old @under_way).first_where(
-        lot => ids.has(lot.id) and not has_room_at(lot.batch, reading.at)
-      ) is some(first) {
-    if has_reading_at(first.batch, reading.at) {
-      fails Refusal.time_taken_in(name) and name == first.name
-    } else {
-      fails Refusal.before_start_of(name) and name == first.name
-    }
-  }
-
-  if ids.any(id => @lot(id) is none) { fail Refusal.one_has_gone }
-  @enter_together(ids, :measure(@marked(ids, typed)))
-  @next_share += 1
+  if change is :measure_together(_, _) { @next_share += 1 }
 }
 
-// It's refused if `id`, where she removed it, is no longer under way. Any other is just left out.
-fn Shed.restore_reading(edit self, id: Id, ids: [Id], reading: Reading) {
-  spec change = Change.restore_reading(id, ids, reading)
-  claim if fails { identical(self, old self) }
-  claim if names_differ(old self) { names_differ(self) }
-  claim succeeds == is_accepted(old self, change, :measure(reading))
-  claim fails or reaches_just_its_own(old self, change, :measure(reading), self)
-
-  _ = @locate(id)
-  @enter_together(ids, :measure(reading))
-}
-
-// A batch goes from `was` to `now` when an entry is accepted for the batches `ids`.
-spec fn is_shared_with(was: Lot, ids: [Id], entry: Entry, now: Lot) -> Bool {
-  if not ids.has(was.id) { return now == was }
+spec fn has_taken(was: Lot, entry: Entry, now: Lot) -> Bool {
   now.id == was.id
     and now.name == was.name
-    and was.batch.soak is not none
     and after(was.batch, entry) returns _
     and after(was.batch, entry) == now.batch
 }
 
-fn Shed.enter_together(edit self, ids: [Id], entry: Entry) {
-  claim succeeds == every id: Id {
-    if ids.has(id) and old @lot(id) is some(was) {
-      was.batch.soak is not none and after(was.batch, entry) is not none
-    }
+pub spec fn may_be_named(shed: Shed, id: Id, typed: Str) -> Bool {
+  1 <= unicode.grapheme_count(unicode.trim(typed)) <= 30 and every lot in shed.under_way {
+    lot.id == id or not is_same_name(lot.name, unicode.trim(typed))
   }
-
-  claim if fails { identical(self, old self) }
-  claim if names_differ(old self) { names_differ(self) }
-  claim identical(@past, old @past)
-    and @next_id == old @next_id
-    and @next_share == old @next_share
-    and @under_way.size == old @under_way.size
-  claim if succeeds {
-    every id: Id {
-      if old @lot(id) is some(was) {
-        @lot(id) is some(now) and is_shared_with(was, ids, entry, now)
-      } else {
-        @lot(id) is none
-      }
-    }
-  }
-
-  // A new reading is refused by the first in the round that has no room for it.
-  claim if entry is :measure(reading)
-      and (old @under_way).first_where(
-        lot => ids.has(lot.id) and not has_room_at(lot.batch, reading.at)
-      ) is some(first) {
-    if has_reading_at(first.batch, reading.at) {
-      fails Refusal.time_taken_in(name) and name == first.name
-    } else {
-      fails Refusal.before_start_of(name) and name == first.name
-    }
-  }
-
-  // The round is replaced only once every batch has agreed.
-  var lots = List<Lot>()
-  for i, lot in @under_way {
-    invariant lots.size == i
-      and every j in 0..i { is_shared_with(@under_way[j], ids, entry, lots[j]) }
-
-    lots.push(if ids.has(lot.id) { entered(lot, entry) } else { lot })
-  }
-
-  @under_way = lots
-}
-
-fn entered(take lot: Lot, entry: Entry) -> Lot {
-  // A batch that isn't soaking yet would ignore the entry, while the others took it.
-  if lot.batch.soak is none { fail Refusal.before_start_of(lot.name) }
-  lot.batch.enter(entry) catch refusal {
-    fail match (entry, refusal) {
-      (:measure(_), :time_taken) => Refusal.time_taken_in(lot.name)
-      (:measure(_), _) => Refusal.before_start_of(lot.name)
-      (_, :time_taken) => Refusal.new_time_taken_in(lot.name)
-      (_, :before_start) => Refusal.new_time_before(lot.name)
-      else => refusal
-    }
-  }
-
-  lot
 }
 
 fn Shed.add(edit self, typed: Str, on_show: Id?) {

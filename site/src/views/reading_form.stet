@@ -5,6 +5,7 @@ import ../calendar
 import ../rules/batch { Entry }
 import ../rules/batch_id { Id }
 import ../rules/readings { Reading }
+import ../rules/sharing { others_in_water }
 import ../rules/shed { Lot }
 import ../rules/units { Celsius, Minute }
 import ../state
@@ -39,7 +40,7 @@ pub view ReadingForm(purpose: Purpose, on.saved, children: view()) {
   var problem = ""
 
   live others = if purpose is :measure and state.on_show is some(id) {
-    state.shed.others_in_water(id)
+    others_in_water(state.shed, id)
   } else {
     []
   }

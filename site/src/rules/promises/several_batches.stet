@@ -4,7 +4,8 @@ import ../batch { Batch, Entry, after }
 import ../batch_id { Id }
 import ../notebook { Notebook }
 import ../readings { Reading }
-import ../shed { Change, Lot, Shed, all_have_room, is_accepted, may_be_named }
+import ../sharing { all_have_room, first_objection, has_copy, with_mark_kept, with_new_mark }
+import ../shed { Change, Lot, Shed, is_accepted, may_be_named }
 import ./one_batch {
   correcting_is_typing_it_right, is_about, one_entry_keeps_batch_correctable, typing,
   wrong_temperature_changes_no_refusal,
@@ -75,7 +76,7 @@ pub proof fn correcting_a_shared_reading_is_typing_it_right(
   logged: Reading,
   later: [Move],
 ) {
-  require ids.has(from) and logged == notebook.shed().marked(ids, wrong)
+  require ids.has(from) and logged == with_new_mark(notebook.shed(), ids, wrong)
   require all_have_room(notebook.shed(), ids, wrong.at)
   require all_have_room(notebook.shed(), ids, right.at)
   require every move in later { spares(ids, logged, move) }
@@ -88,10 +89,16 @@ pub proof fn correcting_a_shared_reading_is_typing_it_right(
     are_alike(corrected, ideal)
   }
 
-  meant = notebook.shed().marked(ids, right)
+  meant = with_new_mark(notebook.shed(), ids, right)
   if played(notebook, :apply(:measure_together(ids, wrong))) is some(slipped)
       and played(notebook, :apply(:measure_together(ids, right))) is some(careful)
       and (wrong.at == right.at or same_refusals_throughout(slipped, careful, later)) {
+    // Every batch has room at both times, so both readings are accepted.
+    prove first_objection(notebook.shed(), ids, wrong.at) is none
+    prove first_objection(notebook.shed(), ids, right.at) is none
+    prove slipped.shed().next_share == notebook.shed().next_share + 1
+    prove careful.shed().next_share == notebook.shed().next_share + 1
+
     prove every id: Id {
       if ids.has(id)
           and notebook.batch(id) is some(batch)
@@ -136,7 +143,7 @@ spec fn played_all(notebook: Notebook, moves: [Move]) -> Notebook? {
 // The entry that a move gives to this batch, if any.
 spec fn entry_for(id: Id, notebook: Notebook, move: Move) -> Entry? {
   :apply(change) = move else return none
-  if notebook.shed().is_subject(change, id) { notebook.shed().entry_in(change) } else { none }
+  if notebook.shed().reaches(change, id) { notebook.shed().entry_given_by(change) } else { none }
 }
 
 // The reading that a change corrects or removes, if any.
@@ -145,7 +152,7 @@ spec fn mended_by(change: Change) -> Reading? {
 }
 
 spec fn is_refused(shed: Shed, change: Change) -> Bool {
-  shed.entry_in(change) is some(entry) and not is_accepted(shed, change, entry)
+  shed.entry_given_by(change) is some(entry) and not is_accepted(shed, change, entry)
 }
 
 // The move is about a shared reading, and one of its batches can't take it, so that none does.

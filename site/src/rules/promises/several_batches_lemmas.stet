@@ -151,10 +151,10 @@ proof fn entering_adds_no_difference(
   claim differ_only_in_slip_after(one, other, ids, wrong, right, change)
 
   same_entry_reaches_same_batches(one, other, ids, wrong, right, change)
-  if one.entry_in(change) is some(entry) {
+  if one.entry_given_by(change) is some(entry) {
     prove every id: Id {
       if ids.has(id)
-          and one.is_subject(change, id)
+          and one.reaches(change, id)
           and one.lot(id) is some(a)
           and other.lot(id) is some(b) {
         (wrong.at != right.at or (after(a.batch, entry) is none) == (after(b.batch, entry) is none))
@@ -164,7 +164,7 @@ proof fn entering_adds_no_difference(
       }
     } by {
       if ids.has(id)
-          and one.is_subject(change, id)
+          and one.reaches(change, id)
           and one.lot(id) is some(a)
           and other.lot(id) is some(b) {
         one_entry_keeps_batch_correctable(a.batch, b.batch, wrong, right, entry)
@@ -219,10 +219,10 @@ proof fn same_entry_reaches_same_batches(
   change: Change,
 ) {
   require differ_only_in_slip(ids, wrong, right, one, other) and spares(ids, wrong, :apply(change))
-  claim one.entry_in(change) == other.entry_in(change)
-  claim every id: Id { one.is_subject(change, id) == other.is_subject(change, id) }
+  claim one.entry_given_by(change) == other.entry_given_by(change)
+  claim every id: Id { one.reaches(change, id) == other.reaches(change, id) }
   claim every id: Id {
-    if ids.has(id) and one.is_subject(change, id) and one.entry_in(change) is some(entry) {
+    if ids.has(id) and one.reaches(change, id) and one.entry_given_by(change) is some(entry) {
       not is_about(entry, wrong)
     }
   }
@@ -238,11 +238,11 @@ proof fn same_entry_reaches_same_batches(
     })
 
     if seen.share is some(share) {
-      prove share.ids.filter(id => one.has_part_in(id, seen))
-        == share.ids.filter(id => other.has_part_in(id, seen))
+      prove share.ids.filter(id => has_copy(one, id, seen))
+        == share.ids.filter(id => has_copy(other, id, seen))
     }
 
-    prove one.as_kept(:correct(seen, typed)) == other.as_kept(:correct(seen, typed))
+    prove with_mark_kept(one, :correct(seen, typed)) == with_mark_kept(other, :correct(seen, typed))
   }
 }
 
@@ -257,9 +257,7 @@ proof fn other_readings_have_same_sharers(
 ) {
   require differ_only_in_slip(ids, wrong, right, one, other)
   require reading.share is none or reading.share?.number != wrong.share?.number
-  claim every id: Id {
-    one.has_part_in(id, reading) == other.has_part_in(id, reading)
-  }
+  claim every id: Id { has_copy(one, id, reading) == has_copy(other, id, reading) }
 }
 
 // Each name that's taken in one shed is taken in the other, so both refuse the same names.
@@ -292,8 +290,8 @@ proof fn correction_removes_the_difference(
 
   shed = mistaken.shed()
   change = Change.enter(from, :correct(wrong, typed))
-  prove every id: Id { shed.is_subject(change, id) == ids.has(id) }
-  prove right == wrong or every id: Id { not shed.has_part_in(id, right) }
-  prove shed.entry_in(change) == Entry.correct(wrong, right)
+  prove every id: Id { shed.reaches(change, id) == ids.has(id) }
+  prove right == wrong or every id: Id { not has_copy(shed, id, right) }
+  prove shed.entry_given_by(change) == Entry.correct(wrong, right)
   prove is_accepted(shed, change, :correct(wrong, right))
 }
