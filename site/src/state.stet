@@ -4,8 +4,8 @@ import widgets/dialog
 import widgets/toasts
 import ./rules/batch { Batch, Entry }
 import ./rules/batch_id { Id, first_id }
+import ./rules/choice { Choice }
 import ./rules/example { example_batch }
-import ./rules/jobs { most_pressing }
 import ./rules/notebook { Notebook, Practice, first_visit }
 import ./rules/readings { Reading }
 import ./rules/refusal { Refusal }
@@ -34,21 +34,11 @@ pub live is_practice = @practice is not none
 pub live is_unreadable = @saved.is_unreadable
 pub live minutes_ahead = @open_notebook.minutes_ahead()
 
-// The real batches as they were before another tab's latest save.
-var last_heard = @saved.value.real
+var choice = Choice(@open_notebook, @now)
 
-// The batch on show, as she last saw it. Its dialogs go by this if another tab sows or deletes it.
-var chosen = lot_for(most_pressing(@shed.under_way, @now))
-
-pub live on_show = @chosen?.id
-
-// A batch that's added in practice can have the same id as a real one, so this is kept apart.
-var chosen_before_practice: Lot? = none
-
-var undo_offered_for: List<Id> = []
-
-pub live lot = if lot_for(@on_show) is some(current) { some(current) } else { @chosen }
-pub live is_under_way = lot_for(@on_show) is not none
+// The batch on show. It stays on show if another tab sows or deletes it, for its dialogs to go by.
+pub live lot = @choice.lot(@open_notebook)
+pub live is_under_way = @lot is some(lot) and @shed.lot(lot.id) is not none
 
 // With no batch on show, no step is drawn, and so this empty one is never seen.
 pub live batch = @lot?.batch else Batch {}
@@ -56,28 +46,19 @@ pub live is_warm_enough = @batch.is_warm_enough(@now)
 
 pub var step = @batch.current_step(@now)
 
-fn lot_for(id: Id?) -> Lot? { @shed.lot(try id) }
+// These two are only for telling whether another tab's save has overtaken the Undo on offer.
+var undo_offered_for: List<Id> = []
+var last_known_save = @saved.value.real
 
 fn hear_other_tab() {
-  before = replace(edit @last_heard, @saved.value.real)
-  if @is_practice {
-    if @chosen_before_practice is some(hers) and before.lot(hers.id) is some(seen) {
-      @chosen_before_practice = seen
-    }
+  if not @is_practice and is_undo_overtaken() { enter_with_undo.stop() }
+  keep_up_with_save()
+  if not @is_practice and @lot is none { choose(none) }
+}
 
-    return
-  }
-
-  // An Undo mustn't erase the other tab's work on any of its batches.
-  for id in @undo_offered_for {
-    if lot_for(id) is some(current) and before.lot(id)?.batch != current.batch {
-      enter_with_undo.stop()
-    }
-  }
-
-  // She's never moved from one batch to another unawares, or she might enter for the wrong tub.
-  id = @on_show else return choose(none)
-  if before.lot(id) is some(seen) { @chosen = seen }
+fn keep_up_with_save() {
+  @last_known_save = @saved.value.real
+  @choice.keep_up_with(@open_notebook)
 }
 
 fn read_clock() -> Minute {
@@ -94,17 +75,17 @@ task tick {
 }
 
 fn change_practice<E: Copy>(change: fn(edit Notebook) fails E) fails E {
-  if not @is_practice { @chosen_before_practice = @lot }
   var changed = copy @open_notebook
   change(edit changed)
   @practice = changed.practice
+  @choice.keep_up_with(@open_notebook)
 }
 
 // It starts from the newest batches, which another tab may just have saved.
 fn change_real(change: Change) -> List<Lot> {
   proved require @practice is none
 
-  subjects = @saved.change(newest => {
+  reached = @saved.change(newest => {
     lots = newest.real.reached_by(change)
     var changed = Notebook(newest, none)
     changed.apply(change)
@@ -112,16 +93,16 @@ fn change_real(change: Change) -> List<Lot> {
     lots
   })
 
-  @last_heard = @saved.value.real
-  subjects
+  keep_up_with_save()
+  reached
 }
 
 // Returns the batches under way that the change was made for.
 fn apply(change: Change) -> List<Lot> {
   if @practice is none { return change_real(change) }
-  subjects = @shed.reached_by(change)
+  reached = @shed.reached_by(change)
   change_practice(it => it.apply(change))
-  subjects
+  reached
 }
 
 fn lot_on_show() -> Lot {
@@ -144,7 +125,7 @@ pub fn measure_together(others: [Id], reading: Reading) {
 
 // The names of the other batches that share this reading with the one on show, if there are any.
 pub fn sharing(reading: Reading) -> Text? {
-  others = others_sharing(@shed, try @on_show, reading)
+  others = others_sharing(@shed, try @lot?.id, reading)
   if others.is_empty() { none } else { names_of(others) }
 }
 
@@ -170,6 +151,14 @@ pub action enter_with_undo(entry: Entry, message: Text, undo: Entry) {
   }
 }
 
+// An Undo mustn't erase another tab's work on any of its batches.
+fn is_undo_overtaken() -> Bool {
+  @undo_offered_for.any(
+    id => @saved.value.real.lot(id) is some(current)
+      and @last_known_save.lot(id)?.batch != current.batch
+  )
+}
+
 // A real batch's Undo mustn't reach its practice copy, or the other way round.
 task withdraw_undo {
   restart on @is_practice
@@ -181,8 +170,7 @@ pub fn show(wanted: Step) { @step = wanted }
 
 // Opens a batch at its current step, or the most pressing one if that isn't under way.
 pub fn choose(id: Id?) {
-  @chosen = lot_for(id)
-  if @chosen is none { @chosen = lot_for(most_pressing(@shed.under_way, @now)) }
+  @choice.choose(@open_notebook, id, @now)
   @step = @batch.current_step(@now)
 }
 
@@ -210,12 +198,11 @@ pub action end_practice() {
   change_practice(it => it.end_practice())
 
   // If another tab has sown or deleted her batch, the page says so, and she chooses the next.
-  @chosen = @chosen_before_practice
-  if @chosen is none { choose(none) } else { @step = @batch.current_step(@now) }
+  if @lot is none { choose(none) } else { @step = @batch.current_step(@now) }
 }
 
 pub fn add_batch(name: Str) {
-  _ = apply(:add(name, @on_show))
+  _ = apply(:add(name, @lot?.id))
   choose(@shed.under_way.last()?.id)
   Window.scroll_into_view("batch-name")
 }
@@ -233,7 +220,7 @@ pub action delete_batch(id: Id, name: Text) {
   )
   if not is_sure { return }
   _ = apply(:delete(id)) catch refusal { return warn(refusal) }
-  if @on_show == id { choose(none) }
+  if @lot?.id == id { choose(none) }
 }
 
 pub fn mark_sown() {

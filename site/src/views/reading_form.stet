@@ -39,8 +39,8 @@ pub view ReadingForm(purpose: Purpose, on.saved, children: view()) {
   var ticked: List<Id> = []
   var problem = ""
 
-  live others = if purpose is :measure and state.on_show is some(id) {
-    others_in_water(state.shed, id)
+  live others = if purpose is :measure and state.lot is some(lot) {
+    others_in_water(state.shed, lot.id)
   } else {
     []
   }

@@ -15,7 +15,7 @@ pub view Round() {
 }
 
 view Line(lot: Lot) {
-  live is_on_show = state.on_show == lot.id
+  live is_on_show = state.lot?.id == lot.id
   live to_do = jobs.to_show(lot.batch, state.now)
 
   <li class.on-show={@is_on_show}>
