@@ -133,7 +133,11 @@ fn names_of(lots: [Lot]) -> Text { in_words(lots.map(lot => lot.name)) }
 
 fn warn(refusal: Refusal) { toasts.show(refusal.reason(), kind: :warning) }
 
-pub action enter_with_undo(entry: Entry, message: Text, undo: Entry) {
+// What pressing Undo does. `enter` is for the batch that was on show, and `restore_reading` puts a
+// reading back in every batch that lost it.
+pub type Undo = enter(Entry) | restore_reading(Reading)
+
+pub action enter_with_undo(entry: Entry, message: Text, undo: Undo) {
   restart if running
 
   id = lot_on_show().id
@@ -142,10 +146,12 @@ pub action enter_with_undo(entry: Entry, message: Text, undo: Entry) {
   @undo_offered_for = ids
   if not await toasts.show_with_button("{names_of(lots)}: {message}", "Undo") { return }
 
-  // Only a reading can have been taken from several batches.
-  _ = apply(
-    if undo is :measure(reading) { :restore_reading(id, ids, reading) } else { :enter(id, undo) }
-  ) catch refusal {
+  change: Change = match undo {
+    :enter(opposite) => :enter(id, opposite)
+    :restore_reading(reading) => :restore_reading(id, ids, reading)
+  }
+
+  _ = apply(change) catch refusal {
     if refusal is :batch_sown | :batch_deleted { return warn(refusal) }
     toasts.show("That can't be undone, as the log has changed since.")
   }

@@ -113,5 +113,9 @@ view PastCounts() {
 
 fn remove(sample: Sample) {
   position = state.batch.samples.find(sample) else return
-  state.enter_with_undo(:remove_count(sample), "Count removed.", :restore_count(sample, position))
+  state.enter_with_undo(
+    :remove_count(sample),
+    "Count removed.",
+    :enter(:restore_count(sample, position)),
+  )
 }

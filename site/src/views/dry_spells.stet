@@ -73,7 +73,11 @@ view SpellCorrection(soak: Soak, wrong: DrySpell, on.close) {
   }
 
   fn remove() {
-    state.enter_with_undo(:remove_spell(wrong), "Spell removed.", :restore_spell(wrong, soak))
+    state.enter_with_undo(
+      :remove_spell(wrong),
+      "Spell removed.",
+      :enter(:restore_spell(wrong, soak)),
+    )
     on.close()
   }
 

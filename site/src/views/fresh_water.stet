@@ -45,6 +45,6 @@ fn change_water() {
   state.enter_with_undo(
     :change_water(state.now),
     "Fresh water! The soak carries on.",
-    :undo_water_change(state.now),
+    :enter(:undo_water_change(state.now)),
   )
 }

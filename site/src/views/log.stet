@@ -87,7 +87,7 @@ view Correction(reading: Reading, position: Size?, on.close) {
   live purpose = Purpose.correct(reading)
 
   fn remove() {
-    state.enter_with_undo(:remove_reading(reading), "Reading removed.", :measure(reading))
+    state.enter_with_undo(:remove_reading(reading), "Reading removed.", :restore_reading(reading))
     on.close()
   }
 
