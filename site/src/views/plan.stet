@@ -1,14 +1,13 @@
 // The expected finish, beside the day that she plans to sow.
-import browser
 import icons { Icon }
 import time { Date }
-import widgets/toasts
 import ../calendar
 import ../rules/forecast
 import ../rules/schedule
 import ../rules/soak { Soak }
 import ../rules/verdict { Remedy, Verdict, judge }
 import ../state
+import ./sowing_day { SowingDayField }
 
 live expected = schedule.expected(state.batch, state.now)
 
@@ -23,7 +22,11 @@ pub view Plan() {
     <div class="leaves">
       <Leaf title="Soaked" minute={@expected?.soaked} class="soaked"/>
       <Leaf title="Sprouted" minute={@expected?.sprouted} class="sprouted"/>
-      <SowingLeaf/>
+      <SowingDayField class="leaf sowing">
+        <strong>
+          {state.batch.sowing_day.map(date => calendar.date_text(date)) else "Pick a day"}
+        </strong>
+      </SowingDayField>
     </div>
     <Advice/>
   </section>
@@ -53,70 +56,6 @@ view Leaf(title: Str, minute: Int?, ...p) {
       <span class="hint">"not known yet"</span>
     }
   </p>
-}
-
-// The browser reports a change at each key, and typing "31" passes through the 3rd. So what's typed
-// waits until she leaves the field or presses Enter, and only a pick from the calendar doesn't.
-view SowingLeaf() {
-  live chosen = state.batch.sowing_day
-  var shown = @chosen
-  var is_typing = false
-
-  task follow_chosen {
-    restart on @chosen
-
-    @shown = @chosen
-  }
-
-  fn settle() {
-    field = document.get_element_by_id("sowing-day")?.as<HTMLInputElement>()
-      else panic("the field is drawn")
-    is_empty = field.value == "" and not field.validity.bad_input
-    if @shown is none and not is_empty {
-      toasts.show(
-        "That isn't a real date in full, so your sowing day wasn't changed.",
-        kind: :warning,
-      )
-      field.value = ""
-    } else if @shown != @chosen {
-      state.enter_or_warn(:plan_sowing(@shown))
-    }
-
-    @shown = @chosen
-  }
-
-  action leave() {
-    restart if running
-
-    @is_typing = false
-
-    // New advice can have more lines, which would move a button out from under her click.
-    if document.query_selector(":active") is not none {
-      await Window.wait_for(["pointerup", "mouseup", "pointercancel"])
-    }
-
-    settle()
-  }
-
-  // A field with no form would get a second notice, from the page's runtime.
-  <form class="leaf sowing" novalidate on.submit={settle()}>
-    <label class="binding" for="sowing-day">"Sowing day"</label>
-    <strong>{@chosen.map(date => calendar.date_text(date)) else "Pick a day"}</strong>
-    <input
-      id="sowing-day"
-      type="date"
-      max="9999-12-31"
-      value={edit @shown}
-      on.keydown={
-        // These keys open the calendar, which then hears them being let go.
-        @is_typing = not (event.alt or event.key is " " | "Enter" | "F4")
-        if event.key == "Enter" { settle() }
-      }
-      on.keyup={@is_typing = false}
-      on.change={if not @is_typing { settle() }}
-      on.blur={leave()}
-    />
-  </form>
 }
 
 view Advice() {
