@@ -3,8 +3,17 @@ import json { Json }
 import ./targets { Percent }
 import ./units { Minute }
 
-pub type SampleSize = Int where 10 <= it <= 400, "Count from 10 to 400 grains."
-pub type Sprouted = Int where it >= 0, "Enter how many have sprouted, or 0."
+const fewest_grains = 10
+const most_grains = 400
+
+pub type SampleSize = Int where fewest_grains <= it <= most_grains
+pub type Sprouted = Int where it >= 0
+
+// What the form says when it refuses one of those.
+pub const sample_size_limits = "Count from {fewest_grains} to {most_grains} whole grains."
+
+pub const sprouted_limits =
+  "Enter how many have sprouted, as a whole number from 0 up to the sample."
 
 pub data Sample is Json { at: Minute, grains: SampleSize, sprouted: Sprouted }
   where sprouted <= grains

@@ -12,7 +12,14 @@ pub type Minute = Int where 0 <= it <= last_minute
 pub type Degrees = Decimal(1)
 
 // Colder water is ice, and hotter water cooks the seed.
-pub type Celsius = Degrees where 0.0 <= it <= 45.0, "Enter a temperature from 0 to 45 °C."
+const coldest = 0
+const hottest = 45
+
+pub type Celsius = Degrees where coldest <= it <= hottest
+
+// What a form says when it refuses a temperature.
+pub const celsius_limits =
+  "Enter a temperature from {coldest} to {hottest} °C, with one decimal place at most."
 
 // Warmth is counted in tenths of a degree for a minute. This much of it is 1 °C for a day.
 pub const degree_day = 10 * day

@@ -2,7 +2,7 @@
 import icons { Icon }
 import ../art/tray { Tray }
 import ../calendar
-import ../rules/sample { Sample, SampleSize, Sprouted }
+import ../rules/sample { Sample, SampleSize, Sprouted, sample_size_limits, sprouted_limits }
 import ../state
 import ./past { Sowing }
 import ./trail { StepTitle }
@@ -53,15 +53,13 @@ pub view CountStep() {
         </label>
         <button class="primary">"Check the count"</button>
         if @is_refused and @grains is none {
-          <p class="problem" role="alert">"Count from 10 to 400 whole grains."</p>
+          <p class="problem" role="alert">{sample_size_limits}</p>
         }
         if @is_too_many {
           <p class="problem" role="alert">"That's more sprouts than there are grains."</p>
         }
         if @is_refused and (@sprouted is none or @is_too_many) {
-          <p class="problem" role="alert">
-            "Enter how many have sprouted, as a whole number from 0 up to the sample."
-          </p>
+          <p class="problem" role="alert">{sprouted_limits}</p>
         }
       </form>
       <div role="status">

@@ -7,7 +7,7 @@ import ../rules/batch_id { Id }
 import ../rules/readings { Reading }
 import ../rules/sharing { others_in_water }
 import ../rules/shed { Lot }
-import ../rules/units { Celsius, Minute }
+import ../rules/units { Celsius, Minute, celsius_limits }
 import ../state
 
 pub type Purpose = start | measure | correct(Reading)
@@ -60,7 +60,7 @@ pub view ReadingForm(purpose: Purpose, on.saved, children: view()) {
 
   fn submit() {
     temperature = @celsius.value() else {
-      @problem = "Enter a temperature from 0 to 45 °C, with one decimal place at most."
+      @problem = celsius_limits
       return
     }
 
