@@ -79,7 +79,7 @@ pub fn with_mark_kept(shed: Shed, entry: Entry) -> Entry {
     result == entry
   }
 
-  // Its mark covers each batch that shared the wrong one, and no other already has a part in it.
+  // Its mark covers each batch that shared the wrong one, and no other already has a copy of it.
   claim if result is :correct(seen, kept) {
     every id: Id {
       if has_copy(shed, id, seen) {
