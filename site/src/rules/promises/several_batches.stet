@@ -99,6 +99,7 @@ pub proof fn correcting_a_shared_reading_is_typing_it_right(
     prove slipped.shed().next_share == notebook.shed().next_share + 1
     prove careful.shed().next_share == notebook.shed().next_share + 1
 
+    // In each of those batches, the promise about one batch says that the slip can be corrected.
     prove every id: Id {
       if ids.has(id)
           and notebook.batch(id) is some(batch)
